@@ -1,0 +1,81 @@
+// The shape of a number, such as `@ #### ####`, and how to recognize one in text.
+
+// One character of a number. `exactly` holds a digit or a capital letter.
+type Slot = digit | letter | letter_or_digit | exactly(u8)
+
+// `may_follow_gap` is true if people may write a space, a dash or a dot before this character.
+data Position { slot: Slot, may_follow_gap: Bool }
+
+// Every shape has a place for a digit, so text without digits never holds a number.
+pub type Shape { positions: List<Position> }
+
+pub table ShapeError | message: Str {
+  bad_character      | "may only have #, @, *, capital letters, digits, spaces, dashes and dots"
+  misplaced_gap      | "may only have a space, a dash or a dot between two other characters"
+  no_digit           | "needs at least one # or digit"
+}
+
+// The characters that numbers are made of, as opposed to the punctuation in and around them.
+pub fn is_symbol(byte: u8) -> Bool { byte is '0'..='9' | 'A'..='Z' | 'a'..='z' }
+
+// Returns the text's digits and letters, in capitals. All spellings of a number give the same.
+pub fn symbols_of(text: [u8]) -> List<u8> {
+  var symbols = List<u8>()
+  for byte in text {
+    if is_symbol(byte) { symbols.push(byte.upper_ascii()) }
+  }
+
+  symbols
+}
+
+fn is_gap(byte: u8) -> Bool { byte is ' ' | '-' | '.' }
+
+fn Slot.accepts(self, byte: u8) -> Bool {
+  match self {
+    :digit => byte.is_digit()
+    :letter => byte.is_letter()
+    :letter_or_digit => is_symbol(byte)
+    :exactly(symbol) => byte.upper_ascii() == symbol
+  }
+}
+
+pub fn Shape.parse(pattern: Str) -> Shape {
+  var positions = List<Position>(), may_follow_gap = false
+  for byte in pattern.bytes {
+    if is_gap(byte) {
+      if may_follow_gap or positions.is_empty() { fail ShapeError.misplaced_gap }
+      may_follow_gap = true
+      continue
+    }
+
+    slot: Slot = match byte {
+      '#' => :digit
+      '@' => :letter
+      '*' => :letter_or_digit
+      '0'..='9' | 'A'..='Z' => :exactly(byte)
+      else => fail ShapeError.bad_character
+    }
+
+    positions.push(Position { slot, may_follow_gap })
+    may_follow_gap = false
+  }
+
+  if may_follow_gap { fail ShapeError.misplaced_gap }
+  if not pattern.bytes.any(byte => byte is '#' | '0'..='9') { fail ShapeError.no_digit }
+  Shape { positions }
+}
+
+// The number of digits and letters in a number of this shape.
+pub fn Shape.size(self) -> Size { @positions.size }
+
+// Returns the end of the number of this shape that begins at `start`, whatever is around it.
+pub fn Shape.end_of_match(self, text: [u8], start: Size) -> Size? {
+  var at = start
+  for position in @positions {
+    if position.may_follow_gap and is_gap(try text.get(at)) { at += 1 }
+    if not position.slot.accepts(try text.get(at)) { return none }
+    at += 1
+  }
+
+  at
+}
