@@ -1,0 +1,72 @@
+// Turns a file's bytes into plain text, in which a number has one spelling: ASCII.
+import unicode
+
+// Control characters that text doesn't have. Tabs, line ends, escapes and the ASCII field
+// separators are left out.
+const binary_bytes = ascii_set_where(byte => byte is 0..=6 | 14..=25)
+
+const unchanged_bytes = ascii_set_where(byte => byte != '\r')
+
+// Says whether a file that begins with these bytes is worth reading on. A PDF may have no control
+// characters at all, but its pages are encoded.
+pub fn looks_like_text(head: [u8]) -> Bool {
+  not head.starts_with("%PDF-") and decode(head).find_in(binary_bytes) is none
+}
+
+// Says whether decoded text has parts in which a number wouldn't be seen, such as the attachments
+// of a saved e-mail.
+pub fn has_encoded_parts(text: [u8]) -> Bool {
+  if text.find_in(binary_bytes) is not none { return true }
+  for line in text.split('\n') {
+    (header, value) = line.cut(':')
+    if header.equals_no_case_ascii("content-transfer-encoding")
+        and value is some(encoding)
+        and encoding.trim().equals_no_case_ascii("base64") {
+      return true
+    }
+  }
+
+  false
+}
+
+// Reads UTF-16 if there's a byte-order mark, and otherwise UTF-8. Returns UTF-8 with LF line ends.
+pub fn decode(bytes: [u8]) -> List<u8> {
+  if bytes.starts_with([0xff, 0xfe]) {
+    normalize(Text.from_utf16(bytes.chunks(2).filter_map(pair => pair.le16(0))))
+  } else if bytes.starts_with([0xfe, 0xff]) {
+    normalize(Text.from_utf16(bytes.chunks(2).filter_map(pair => pair.be16(0))))
+  } else {
+    normalize(bytes)
+  }
+}
+
+// A byte that isn't valid UTF-8 is taken as Latin-1, which keeps the digits of any older encoding.
+pub fn normalize(bytes: [u8]) -> List<u8> {
+  var text = List<u8>(), at = 0
+  loop {
+    end = bytes.skip(at, unchanged_bytes)
+    text.extend(bytes[at..end])
+    byte = bytes.get(end) else return text
+    (char, size) = bytes.decode_char(end) else (Char(byte), 1)
+    at = end + size
+
+    if char == '\r' {
+      if bytes.get(at) != '\n' { text.push('\n') }
+    } else if ascii_lookalike(char) is some(ascii) {
+      text.push(ascii)
+    } else if not unicode.is_default_ignorable(char) {
+      text.extend("{char}")
+    }
+  }
+}
+
+// Returns the ASCII for a digit of any script, a full-width character, a space or a dash.
+pub fn ascii_lookalike(char: Char) -> u8? {
+  if unicode.digit_value(char) is some(digit) { return '0' + u8(digit) }
+  if Int(char) is 0xff01..=0xff5e { return u8(Int(char) - 0xfee0) }
+  match unicode.category(char) {
+    :space_separator => ' '
+    :dash_punctuation => '-'
+    else => none
+  }
+}

@@ -1,0 +1,33 @@
+fn utf16(text: Str, is_big_endian: Bool) -> List<u8> {
+  var units = List<u16>(), bytes = List<u8>()
+  units.extend_utf16("\u{feff}{text}")
+  for unit in units {
+    if is_big_endian { bytes.put_be16(unit) } else { bytes.put_le16(unit) }
+  }
+
+  bytes
+}
+
+test "UTF-16 reads the same as UTF-8" (text: Text, is_big_endian: Bool) {
+  expect decode(utf16(text, is_big_endian)) == decode(text)
+}
+
+test "any bytes become valid UTF-8" (bytes: List<u8>) { expect decode(bytes).utf8() is not none }
+
+test "digits, spaces and dashes become ASCII, and invisible characters go" {
+  expect decode("\u{feff}Ｐ１２\u{a0}٣٤\u{2011}5\u{200b}6 é") == "P12 34-56 é".bytes
+}
+
+expect decode(['n', 0xba, 0xa0, '1']) == "nº 1".bytes
+expect decode("a\r\nb\rc\n") == "a\nb\nc\n".bytes
+
+test "documents and archives don't pass for text" {
+  expect looks_like_text(each("", "a\tb\r\n", "\u{1b}[0m"))
+  expect looks_like_text(utf16("notes", each(false, true)))
+  expect not looks_like_text(each("PK\u{3}\u{4}", "%PDF-1.7\n", "n\u{0}o\u{0}"))
+}
+
+test "binary data and attachments are noticed" {
+  expect has_encoded_parts(each("text\u{0}", "To: a\nContent-Transfer-Encoding: BASE64\n\nUDEy"))
+  expect not has_encoded_parts("Content-Transfer-Encoding: 8bit\n\nbase64")
+}
