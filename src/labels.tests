@@ -1,0 +1,50 @@
+fn vocabulary() -> Vocabulary {
+  var vocabulary = Vocabulary.new()
+  for phrase in ["passport", "travel document", "护照"] { _ = vocabulary.add(phrase, :kind(0)) }
+  for phrase in ["invoice", "order", "passport fee"] { _ = vocabulary.add(phrase, :other) }
+  _ = vocabulary.add("tax ID", :kind(1))
+  vocabulary
+}
+
+fn before(text: Str) -> Context { context_of(vocabulary().labels_before(text), [0]) }
+
+fn under(heading: Str) -> Context { context_of(vocabulary().heading_labels(heading), [0]) }
+
+test "a kind is named however its phrase is written" {
+  expect before(each("PASSPORTS: ", "travel_document=", `"passportNo": "`, "护照号码")) == :named(0)
+}
+
+test "part of a word or of a phrase is no label" {
+  expect before(each("border ", "travel ", "passporting ", "tax ID ")) == :unclear
+}
+
+test "a harmless label counts only when it's close" {
+  expect before(each("invoice ", "Order no. ", "invoice number is ", "passport fee ")) == :other
+  expect before(each("invoice sent to Ann ", "invoice paid, ", "invoice 17 ")) == :unclear
+}
+
+test "labels that disagree never make a number harmless" {
+  expect before("invoice for passport ") == :named(0)
+  expect before("passport (see invoice) ") == :unclear
+}
+
+test "a kind reaches eight words" {
+  expect before("passport a b c d e f g ") == :named(0)
+  expect before("passport a b c d e f g h ") == :unclear
+}
+
+test "after a number, only a kind counts" {
+  expect vocabulary().labels_after(" is her passport") == [:kind(0)]
+  expect vocabulary().labels_after(" invoice").is_empty()
+}
+
+test "a sentence isn't a harmless heading" {
+  expect under("Invoice No") == :other
+  expect under(each("I have paid the invoice", "ref,name,invoice")) == :unclear
+  expect under("Here are the passports that came in today:") == :named(0)
+}
+
+test "a phrase needs a word" {
+  var empty = Vocabulary.new()
+  expect not empty.add("#1", :other)
+}
