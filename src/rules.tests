@@ -1,0 +1,20 @@
+import ./samples { office_rules }
+
+fn with_one_kind(shapes: Patterns, words: List<Text>) -> Rules {
+  Rules.from_file(RulesFile { kinds: [KindEntry { name: "passport", shapes, words }] })
+}
+
+test "each kind's words name that kind" {
+  expect office_rules().vocabulary.labels_before("passport, ID or invoice ")
+    == [:kind(0), :kind(1), :other]
+}
+
+test "a mistake is located but not quoted" {
+  expect with_one_kind(["##", "p12345675"], []) fails InvalidRules {
+    message: "kinds[0].shapes[1] may only have #, @, *, capital letters, digits, spaces, dashes and dots",
+  }
+
+  expect with_one_kind(["##"], ["123"]) fails InvalidRules {
+    message: "kinds[0].words[0] has no letters",
+  }
+}

@@ -1,0 +1,20 @@
+// Rules that several modules' tests share.
+import ./rules { KindEntry, Rules, RulesFile }
+
+// P12345671, P76543219, P11111110 and AB1234564 are valid passports, and 046454286 and 130692544
+// are valid national IDs. A file number has no check digit.
+pub fn office_rules() -> Rules {
+  Rules.from_file(RulesFile {
+    kinds: [
+      KindEntry {
+        name: "passport",
+        shapes: ["@ #### ####", "@@ ### ####"],
+        check: :icao,
+        words: ["passport"],
+      },
+      KindEntry { name: "national ID", shapes: ["###-###-###"], check: :luhn, words: ["ID"] },
+      KindEntry { name: "file number", shapes: ["V-######"], words: ["file"] },
+    ],
+    harmless_words: ["invoice", "inv"],
+  })
+}
