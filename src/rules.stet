@@ -21,8 +21,9 @@ type Name = Text where not it.is_blank(), "can't be blank"
 
 pub data Kind { name: Text, shapes: List<Shape>, check: Check?, approved: List<Path> }
 
-// Other modules know a kind by its index in `kinds`.
-pub data Rules { kinds: List<Kind>, vocabulary: Vocabulary }
+// Other modules know a kind by its index in `kinds`. No number is written with more than
+// `widest_shape` bytes.
+pub data Rules { kinds: List<Kind>, vocabulary: Vocabulary, widest_shape: Size }
 
 // The message says where the mistake is but doesn't quote it, since it may be a real number.
 pub data InvalidRules { message: Text }
@@ -32,13 +33,15 @@ pub InvalidRules is Shown {
 }
 
 pub fn Rules.from_file(file: RulesFile) -> Rules {
-  var kinds = List<Kind>(), vocabulary = Vocabulary.new()
+  var kinds = List<Kind>(), vocabulary = Vocabulary.new(), widest_shape: Size = 0
   for index, entry in file.kinds {
     var shapes = List<Shape>()
     for at, pattern in entry.shapes {
       shapes.push(Shape.parse(pattern) catch e {
         fail InvalidRules { message: "kinds[{index}].shapes[{at}] {e.message}" }
       })
+
+      widest_shape = max(widest_shape, pattern.size)
     }
 
     add_phrases(edit vocabulary, entry.words, :kind(index), "kinds[{index}].words")
@@ -46,7 +49,7 @@ pub fn Rules.from_file(file: RulesFile) -> Rules {
   }
 
   add_phrases(edit vocabulary, file.harmless_words, :other, "harmless_words")
-  Rules { kinds, vocabulary }
+  Rules { kinds, vocabulary, widest_shape }
 }
 
 fn add_phrases(edit vocabulary: Vocabulary, phrases: [Text], label: Label, field: Str) {

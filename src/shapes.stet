@@ -65,9 +65,6 @@ pub fn Shape.parse(pattern: Str) -> Shape {
   Shape { positions }
 }
 
-// The number of digits and letters in a number of this shape.
-pub fn Shape.size(self) -> Size { @positions.size }
-
 // Returns the end of the number of this shape that begins at `start`, whatever is around it.
 pub fn Shape.end_of_match(self, text: [u8], start: Size) -> Size? {
   var at = start

@@ -1,0 +1,109 @@
+// Finds the stretches of text that have one of the office's shapes.
+import ./checks { CheckResult, check_number }
+import ./rules { Rules }
+import ./shapes { is_symbol, symbols_of }
+
+const digits = ascii_set("0123456789")
+
+// How far to look each way for the ends of a longer code around a match.
+const code_reach_bytes = 64
+
+// A kind whose shape a match has, and what that kind's check digit says.
+pub data Fit { kind: Size, check: CheckResult }
+
+pub data Match {
+  start: Size,
+  end: Size,
+  number: List<u8>,  // in capitals, without its gaps
+  fits: List<Fit>,
+  is_in_code: Bool,  // it's part of something longer, such as a hash or a decimal fraction
+}
+
+// Returns the first match that begins at or after `from`. Of matches that overlap, the most
+// convincing one wins, so that "100 046 454 286" isn't read as 100046454.
+pub fn next_match(rules: Rules, text: [u8], from: Size) -> Match? {
+  var best = try first_match(rules, text, from)
+  for start in best.start + 1..best.end {
+    if best.strength() == max_strength { break }
+    if match_at(rules, text, start) is some(rival) and rival.strength() > best.strength() {
+      best = rival
+    }
+  }
+
+  best
+}
+
+fn first_match(rules: Rules, text: [u8], from: Size) -> Match? {
+  // Every shape has a digit, so only the text just before a digit has to be tried.
+  var start = from
+  loop {
+    digit = start + try text[start..].find_in(digits)
+    for at in max(start, digit - rules.widest_shape)..=digit {
+      if match_at(rules, text, at) is some(found) { return found }
+    }
+
+    start = text.skip(digit, digits)
+  }
+}
+
+fn match_at(rules: Rules, text: [u8], start: Size) -> Match? {
+  if not is_symbol(text[start]) or not is_edge(text, start) { return none }
+
+  var best: Match? = none
+  for kind in rules.kinds {
+    for shape in kind.shapes {
+      end = shape.end_of_match(text, start) else continue
+      if not is_edge(text, end) or best?.end == end { continue }
+      found = describe(rules, text, start, end)
+      if best is some(rival) and (rival.strength(), rival.end) > (found.strength(), end) {
+        continue
+      }
+
+      best = found
+    }
+  }
+
+  best
+}
+
+fn describe(rules: Rules, text: [u8], start: Size, end: Size) -> Match {
+  number = symbols_of(text[start..end])
+  var fits = List<Fit>()
+  for index, kind in rules.kinds {
+    if kind.shapes.any(shape => shape.end_of_match(text, start) == end) {
+      fits.push(Fit { kind: index, check: check_number(kind.check, number) })
+    }
+  }
+
+  Match { start, end, number, fits, is_in_code: is_in_code(text, start, end) }
+}
+
+const max_strength = 3
+
+fn Match.strength(self) -> Int {
+  2 * Int(not @is_in_code) + Int(@fits.any(fit => fit.check is not :invalid))
+}
+
+// A number can't begin or end in the middle of a run of digits, or of a word. It can after a change
+// of case, as in scanP12345671, and after an escape such as \n.
+fn is_edge(text: [u8], at: Size) -> Bool {
+  if at == 0 or at == text.size { return true }
+  match (text[at - 1], text[at]) {
+    ('0'..='9', '0'..='9') => false
+    ('a'..='z', 'A'..='Z') => true
+    (before, after) => not (before.is_letter() and after.is_letter()) or text.get(at - 2) == '\\'
+  }
+}
+
+// Letters around a number, as in ID046454286, leave it a number. More digits make it a code, unless
+// that's the machine-readable line of a passport, which is padded with <<.
+fn is_in_code(text: [u8], start: Size, end: Size) -> Bool {
+  before = text[..start].last_items(code_reach_bytes)
+  after = text[end..].first_items(code_reach_bytes)
+  if before is [.., '0'..='9', '.'] and text[start].is_digit() { return true }
+
+  head = before[(before.find_last_where(byte => not is_symbol(byte)) else -1) + 1..]
+  tail = after[..after.find_where(byte => not is_symbol(byte)) else after.size]
+  has_more_digits = head.find_in(digits) is not none or tail.find_in(digits) is not none
+  has_more_digits and not after[tail.size..].starts_with("<<")
+}

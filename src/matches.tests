@@ -1,0 +1,53 @@
+import ./rules { KindEntry, Rules, RulesFile }
+import ./samples { office_rules }
+
+// Lists the numbers found, with those that are inside a code in parentheses.
+fn found_by(rules: Rules, text: Str) -> Text {
+  var numbers = List<Text>(), from: Size = 0
+  while next_match(rules, text, from) is some(found) {
+    number = found.number.utf8_lossy()
+    numbers.push(if found.is_in_code { "({number})" } else { number })
+    from = found.end
+  }
+
+  numbers.join(" ")
+}
+
+fn found_in(text: Str) -> Text { found_by(office_rules(), text) }
+
+test "every spelling gives the same number" {
+  text = each("P12345671", "p 1234-5671.", "scanP12345671x", `a\nP12345671`, "护照P12345671")
+  expect found_in(text) == "P12345671"
+}
+
+test "part of a longer number or of a word isn't a match" {
+  expect found_in(each("P1234567123", "1046454286", "export 20261103", "XYP12345671")) == ""
+}
+
+test "a hash and a fraction are codes, but a passport's machine-readable line isn't" {
+  expect found_in(each("3f046454286e", "3.046454286")) == "(046454286)"
+  expect found_in(each("ID046454286", "046454286.0")) == "046454286"
+  expect found_in("P12345671UTO7408122F1204159ZE184226B<<<<<10") == "P12345671"
+}
+
+test "of matches that overlap, one with a valid check digit wins" {
+  expect found_in("100 046 454 286") == "046454286"
+  expect found_in("046 454 286 130 692 544") == "046454286 130692544"
+}
+
+test "a match lists each kind that it fits" {
+  rules = Rules.from_file(RulesFile {
+    kinds: [
+      KindEntry { name: "a", shapes: ["#########"], check: :icao },
+      KindEntry { name: "b", shapes: ["@#"] },
+      KindEntry { name: "c", shapes: ["*########"], check: :luhn },
+    ],
+  })
+
+  expect next_match(rules, "046454286", 0)?.fits
+    == [Fit { kind: 0, check: :invalid }, Fit { kind: 2, check: :valid }]
+}
+
+test "a number that stands alone is found, whatever is around it" (before: Text, after: Text) {
+  expect found_in("{before}(AB 123 4564){after}").contains("AB1234564")
+}
