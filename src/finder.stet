@@ -1,0 +1,82 @@
+// Goes through a text, and weighs each match by its check digit and its context.
+import ./checks { CheckResult }
+import ./labels { Context, Label, context_of }
+import ./matches { Match, next_match }
+import ./rules { Rules }
+import ./words { words_of }
+
+// How strongly one sighting suggests an identifier. A number that's `set_aside` looks like one but
+// is called something harmless, so it's only counted if another sighting is `likely`.
+pub type Weight = set_aside | possible | likely
+
+pub data Sighting { number: [u8], kind: Size, weight: Weight }
+
+// None means that it's just some number. A named one with a wrong check digit may be mistyped.
+table weigh(context: Context, check: CheckResult) -> Weight? {
+  :named(_) | :invalid => :possible
+  :named(_) | _        => :likely
+  _         | :invalid => none
+  :unclear  | _        => :possible
+  :other    | _        => :set_aside
+}
+
+// A number that the text calls one of the office's kinds is always counted.
+claim every kind: Size, check: CheckResult {
+  weigh(:named(kind), check) is some(:possible | :likely)
+}
+
+// Calls `note` for each sighting, in order.
+pub fn find_numbers<E>(rules: Rules, text: [u8], note: fn(Sighting) fails E) {
+  var next = next_match(rules, text, 0), previous_end: Size = 0, labels = List<Label>()
+  while next.take() is some(found) {
+    next = next_match(rules, text, found.end)
+    gap = text[previous_end..found.start]
+    is_first = previous_end == 0
+    if is_first or not continues_list(gap) { labels = leading_labels(rules, gap, is_first) }
+
+    kinds = found.fits.map(fit => fit.kind)
+    var context = context_of(labels, kinds)
+    if context is :unclear {
+      trailing = trailing_labels(rules, text[found.end..next?.start else text.size], next is none)
+      if not labels.has(:other) { context = context_of(trailing, kinds) }
+    }
+
+    note_sightings(found, context, note)
+    previous_end = found.end
+  }
+}
+
+// A number that's named as one kind isn't taken for the others that it fits.
+fn note_sightings<E>(found: Match, given: Context, note: fn(Sighting) fails E) {
+  context = if found.is_in_code and given is :unclear { Context.other } else { given }
+  for fit in found.fits {
+    if context is :named(kind) and kind != fit.kind { continue }
+    weight = weigh(context, fit.check) else continue
+    note(Sighting { number: found.number, kind: fit.kind, weight })
+  }
+}
+
+// Numbers share a label while there's neither a word nor a blank line between them.
+fn continues_list(gap: [u8]) -> Bool { gap.count(byte => byte == '\n') <= 1 and not has_words(gap) }
+
+fn has_words(text: [u8]) -> Bool {
+  text.any(byte => byte.is_letter()) or (not text.is_ascii() and not words_of(text).is_empty())
+}
+
+// `gap` is the text since the previous number. With no words on its line, a number takes the line
+// above as its heading, unless that line has a number of its own.
+fn leading_labels(rules: Rules, gap: [u8], is_first: Bool) -> List<Label> {
+  (above, some(same_line)) = gap.cut_last('\n') else return rules.vocabulary.labels_before(gap)
+  if has_words(same_line) { return rules.vocabulary.labels_before(same_line) }
+  match above.cut_last('\n') {
+    (_, some(heading)) => rules.vocabulary.heading_labels(heading)
+    (_, none) => if is_first { rules.vocabulary.heading_labels(above) } else { [] }
+  }
+}
+
+// `gap` is the text up to the next number. If that's on the same line, the words belong to it.
+fn trailing_labels(rules: Rules, gap: [u8], is_last: Bool) -> List<Label> {
+  (same_line, below) = gap.cut('\n')
+  if below is none and not is_last { return [] }
+  rules.vocabulary.labels_after(same_line)
+}
