@@ -1,6 +1,7 @@
 // Goes through a text, and weighs each match by its check digit and its context.
 import ./checks { CheckResult }
-import ./labels { Context, Label, context_of }
+import ./columns { Cell, Columns }
+import ./labels { Context, Label, context_of, reach_bytes }
 import ./matches { Match, next_match }
 import ./rules { Rules }
 import ./words { words_of }
@@ -9,7 +10,11 @@ import ./words { words_of }
 // is called something harmless, so it's only counted if another sighting is `likely`.
 pub type Weight = set_aside | possible | likely
 
-pub data Sighting { number: [u8], kind: Size, weight: Weight }
+// `layout` stands for the headings of the table that the number is in.
+pub data Sighting { number: [u8], kind: Size, weight: Weight, layout: Str? = none }
+
+// Narrower tables are too often alike for their headings to say where they came from.
+const min_layout_columns = 3
 
 // None means that it's just some number. A named one with a wrong check digit may be mistyped.
 table weigh(context: Context, check: CheckResult) -> Weight? {
@@ -27,33 +32,61 @@ claim every kind: Size, check: CheckResult {
 
 // Calls `note` for each sighting, in order.
 pub fn find_numbers<E>(rules: Rules, text: [u8], note: fn(Sighting) fails E) {
-  var next = next_match(rules, text, 0), previous_end: Size = 0, labels = List<Label>()
+  var columns = Columns.new(), labels = List<Label>()
+  var next = next_match(rules, text, 0), previous_end: Size = 0
   while next.take() is some(found) {
     next = next_match(rules, text, found.end)
+    columns.move_to(rules.vocabulary, text, found.start)
+    cell = columns.cell_at(found.start)
+
     gap = text[previous_end..found.start]
     is_first = previous_end == 0
-    if is_first or not continues_list(gap) { labels = leading_labels(rules, gap, is_first) }
+    if cell is some(in_table) {
+      labels = cell_labels(rules, text, found, in_table)
+    } else if is_first or not continues_list(gap) {
+      labels = leading_labels(rules, gap, is_first)
+    }
 
     kinds = found.fits.map(fit => fit.kind)
     var context = context_of(labels, kinds)
-    if context is :unclear {
-      trailing = trailing_labels(rules, text[found.end..next?.start else text.size], next is none)
-      if not labels.has(:other) { context = context_of(trailing, kinds) }
+    if context is :unclear and not labels.has(:other) {
+      limit = cell?.end else text.size
+      rest = text[found.end..min(next?.start else limit, limit)]
+      is_last = found.end + rest.size == limit
+      context = context_of(trailing_labels(rules, rest, is_last), kinds)
     }
 
-    note_sightings(found, context, note)
+    note_sightings(found, context, cell, note)
     previous_end = found.end
+
+    // A list doesn't go on from a table's cell.
+    if cell is not none { labels.clear() }
   }
 }
 
 // A number that's named as one kind isn't taken for the others that it fits.
-fn note_sightings<E>(found: Match, given: Context, note: fn(Sighting) fails E) {
+fn note_sightings<E>(found: Match, given: Context, cell: Cell?, note: fn(Sighting) fails E) {
   context = if found.is_in_code and given is :unclear { Context.other } else { given }
+  layout = if cell is some(in_table) and in_table.column_count >= min_layout_columns {
+    in_table.layout
+  } else {
+    none
+  }
+
   for fit in found.fits {
     if context is :named(kind) and kind != fit.kind { continue }
     weight = weigh(context, fit.check) else continue
-    note(Sighting { number: found.number, kind: fit.kind, weight })
+    note(Sighting { number: found.number, kind: fit.kind, weight, layout })
   }
+}
+
+// A harmless heading only covers a cell without words, since remarks can go in any column.
+fn cell_labels(rules: Rules, text: [u8], found: Match, cell: Cell) -> List<Label> {
+  before = text[cell.start..found.start].last_items(reach_bytes)
+  after = text[found.end..cell.end].first_items(reach_bytes)
+  is_remark = has_words(before) or has_words(after)
+  heading = cell.heading.filter(label => label is not :other or not is_remark)
+  if is_remark { heading + rules.vocabulary.labels_before(before) } else { heading }
 }
 
 // Numbers share a label while there's neither a word nor a blank line between them.
@@ -74,7 +107,8 @@ fn leading_labels(rules: Rules, gap: [u8], is_first: Bool) -> List<Label> {
   }
 }
 
-// `gap` is the text up to the next number. If that's on the same line, the words belong to it.
+// `gap` is the text up to the next number, or to the end of the cell or the text if `is_last`. If
+// the next number is on the same line, the words belong to it.
 fn trailing_labels(rules: Rules, gap: [u8], is_last: Bool) -> List<Label> {
   (same_line, below) = gap.cut('\n')
   if below is none and not is_last { return [] }

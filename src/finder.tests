@@ -43,3 +43,50 @@ test "a number inside a code needs a label" {
   expect weights_in("sha 3f046454286e") == "set_aside"
   expect weights_in("ID 3f046454286e") == "likely"
 }
+
+test "a heading labels its column, whatever separates the cells" {
+  separator = each(",", ";", "\t", " | ", "   ")
+  table = "Export of 3 May\nname,invoice,ID\nAnn,046454286,130692544\nBo,130692544,046454286\n"
+  expect weights_in(table.replace(",", separator)) == "set_aside likely set_aside likely"
+}
+
+test "a quoted cell can hold the separator" {
+  expect weights_in("name,ID,invoice\n\"Lee, Ann\",046454286,\"130692544\"") == "likely set_aside"
+}
+
+test "a label doesn't spread to the next column or row" {
+  expect weights_in("invoice,ref\n046454286,130692544\n") == "set_aside possible"
+  expect weights_in("ref,invoice\n046454286,130692544\n046454286\n")
+    == "possible set_aside possible"
+}
+
+test "a row that doesn't line up isn't trusted to its headings" {
+  expect weights_in("name,invoice,ID\nLee, Ann,046454286,\nBo,046454286,") == "possible set_aside"
+  expect weights_in("name,invoice\nAnn,1\n\nBo,046454286") == "possible"
+}
+
+test "a remark is read for itself, even in a harmless column" {
+  expect weights_in("name,invoice\nAnn,passport P12345671\nBo,see P12345671") == "likely possible"
+  expect weights_in("name,passport\nAnn,invoice P12345671") == "possible"
+  expect weights_in("invoice,notes\n1,P12345671 is her passport") == "likely"
+}
+
+test "a data row isn't taken for headings, but a second table's are" {
+  expect weights_in("passport,notes\n,invoice sent\nP12345671,P76543219") == "likely possible"
+  expect weights_in("name,invoice\nAnn,1\nname,passport\nAnn,P12345671") == "likely"
+}
+
+table Piece | text: Str {
+  passport  | "P12345671"
+  word      | "passport"
+  harmless  | "invoice"
+  comma     | ","
+  quote     | "\""
+  spaces    | "  "
+  new_line  | "\n"
+}
+
+test "no layout makes a valid number go unseen" (pieces: List<Piece>) {
+  text = pieces.map(piece => "{piece.text} ").join("")
+  expect weights_in(text).words().count() == pieces.count(piece => piece is :passport)
+}

@@ -13,7 +13,7 @@ const kind_reach_words = 8
 const other_reach_words = 3
 
 // Only this much is split into words, so that a very long line costs no more than a short one.
-const reach_bytes = 128
+pub const reach_bytes = 128
 
 // A harmless label doesn't reach past a comma, or past a number of its own.
 const clause_ends = ascii_set(",;|\t0123456789")

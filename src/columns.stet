@@ -1,0 +1,116 @@
+// Follows the tables in a text, so that a number can be given its column's heading.
+import ./labels { Label, Vocabulary }
+import ./words { words_of }
+
+// A space stands for two or more, as in a table that's lined up by hand.
+const separators: [u8; 5] = ['\t', '|', ';', ',', ' ']
+
+// A longer line is taken for data, such as minified JSON.
+const max_heading_row_bytes = 1 << 16
+
+// `headings` has the labels of each column, and `layout` the words of the whole heading row.
+data Table { separator: u8, headings: List<List<Label>>, layout: Text }
+
+pub data Cell { start: Size, end: Size, heading: [Label], column_count: Size, layout: Str }
+
+// A table lasts from a row of headings to the next blank line. `line_end` is the end of the last
+// line that had a number, and `cells` are that line's, if it's a row of the table.
+pub type Columns { table: Table? = none, line_end: Size? = none, cells: List<(Size, Size)> = [] }
+
+pub fn Columns.new() -> Columns { Columns {} }
+
+// Call this with the position of each number in turn. Lines that it passes over have no number, so
+// they may be headings.
+pub fn Columns.move_to(edit self, vocabulary: Vocabulary, text: [u8], at: Size) {
+  if @line_end is some(end) and at < end { return }
+  unread = if @line_end is some(end) { end + 1 } else { 0 }
+  line_start = unread + (text[unread..at].find_last('\n') else -1) + 1
+  if line_start > unread {
+    for line in text[unread..line_start - 1].split('\n') { @pass_line(vocabulary, line) }
+  }
+
+  line_end = at + text[at..].find_or_end('\n')
+  cells = @table.map(table => table.cells_of(text[line_start..line_end])) else []
+  @cells = cells.map(((start, end)) => (line_start + start, line_start + end))
+  @line_end = line_end
+}
+
+// Returns the cell that has the position last passed to `move_to`.
+pub fn Columns.cell_at(self, at: Size) -> Cell? {
+  table = try @table
+  column = @cells.partition_point(((_, end)) => end <= at)
+  (start, end) = try @cells.get(column)
+  Cell {
+    start,
+    end,
+    heading: table.headings[column],
+    column_count: @cells.size,
+    layout: table.layout,
+  }
+}
+
+fn Columns.pass_line(edit self, vocabulary: Vocabulary, line: [u8]) {
+  if line.trim().is_empty() {
+    @table = none
+  } else if @table is some(table) and table.has_data_row(vocabulary, line) {
+    return
+  } else if read_headings(vocabulary, line) is some(table) {
+    @table = table
+  }
+}
+
+// A row that names a kind in a harmless column is the heading row of a second table. Going on with
+// the first would hide its numbers.
+fn Table.has_data_row(self, vocabulary: Vocabulary, line: [u8]) -> Bool {
+  cells = @cells_of(line)
+  for column, (start, end) in cells {
+    if not @headings[column].has(:other) { continue }
+    if vocabulary.heading_labels(line[start..end]).any(label => label is :kind(_)) { return false }
+  }
+
+  not cells.is_empty()
+}
+
+// Returns no cells unless the line has one for each column.
+fn Table.cells_of(self, line: [u8]) -> List<(Size, Size)> {
+  cells = split_cells(line, @separator, max_cells: @headings.size)
+  if cells.size == @headings.size { cells } else { [] }
+}
+
+// A row of headings has two or more cells, and a label in one of them.
+fn read_headings(vocabulary: Vocabulary, line: [u8]) -> Table? {
+  if line.size > max_heading_row_bytes { return none }
+  separator = try separators.max_by(candidate => split_cells(line, candidate).size)
+  cells = split_cells(line, separator)
+  if cells.size < 2 { return none }
+
+  headings = cells.map(((start, end)) => vocabulary.heading_labels(line[start..end]))
+  if headings.all(labels => labels.is_empty()) { return none }
+  layout = cells.map(((start, end)) => words_of(line[start..end]).join(" ")).join(",")
+  Table { separator, headings, layout }
+}
+
+// Returns where each cell starts and ends. There are none if the line has too many, or ends inside
+// quotes.
+fn split_cells(line: [u8], separator: u8, max_cells: Int = Int.max_value()) -> List<(Size, Size)> {
+  is_aligned = separator == ' '
+  end = if is_aligned { line.trim_end().size } else { line.size }
+  var start: Size = if is_aligned { line.skip(0, " ") } else { 0 }
+  var cells = List<(Size, Size)>(), is_quoted = false, at = start
+  while at < end {
+    if line[at] == '"' { is_quoted = not is_quoted }
+    if line[at] != separator or is_quoted or (is_aligned and line.get(at + 1) != ' ') {
+      at += 1
+      continue
+    }
+
+    cells.push((start, at))
+    if cells.size >= max_cells { return [] }
+    at = if is_aligned { line.skip(at, " ") } else { at + 1 }
+    start = at
+  }
+
+  if is_quoted or start > end { return [] }
+  cells.push((start, end))
+  cells
+}
