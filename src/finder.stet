@@ -6,9 +6,10 @@ import ./matches { Match, next_match }
 import ./rules { Rules }
 import ./words { words_of }
 
-// How strongly one sighting suggests an identifier. A number that's `set_aside` looks like one but
-// is called something harmless, so it's only counted if another sighting is `likely`.
-pub type Weight = set_aside | possible | likely
+// How strongly a sighting calls for a cleanup, from the weakest up. A number that's `set_aside`
+// looks like an identifier but is called something harmless. The finder doesn't know where a text
+// is kept, so it's the caller that lowers a weight to `approved`.
+pub type Weight = approved | set_aside | possible | likely
 
 // `layout` stands for the headings of the table that the number is in.
 pub data Sighting { number: [u8], kind: Size, weight: Weight, layout: Str? = none }

@@ -1,0 +1,93 @@
+// Decides which numbers count, ranks the locations, and gives the survey's verdict.
+import ./finder { Weight }
+import ./locations { Finding, Location }
+import ./numbers { NumberId }
+
+// A location on the cleanup list, by its index, with the numbers that count there.
+pub data Item { location: Size, numbers: Map<NumberId, Finding>, likely_count: Int }
+
+pub type Verdict = clean | numbers_found | incomplete
+
+// A number is confirmed if it's likely anywhere. That catches a column that was copied without its
+// heading, and a passport number that was reused as an invoice number.
+table final_weight(weight: Weight, is_confirmed: Bool) -> Weight {
+  :possible  | true => :likely
+  :set_aside | true => :possible
+  _          | _    => weight
+}
+
+fn counts(weight: Weight) -> Bool { weight is :possible | :likely }
+
+fn confirmed_numbers(locations: [Location]) -> Set<NumberId> {
+  var confirmed = Set<NumberId>()
+  for location in locations {
+    for number, finding in location.findings {
+      if finding.weight is :likely { confirmed.add(number) }
+    }
+  }
+
+  confirmed
+}
+
+fn stray_numbers(location: Location, confirmed: Set<NumberId>) -> Map<NumberId, Finding> {
+  claim every number, finding in location.findings {
+    if finding.weight is :possible | :likely { result.has(number) }
+  }
+
+  claim every number, _ in result {
+    location.findings.get(number) is some(finding) and finding.weight is not :approved
+  }
+
+  var stray = Map<NumberId, Finding>()
+  for number, finding in location.findings {
+    weight = final_weight(finding.weight, confirmed.has(number))
+    if counts(weight) { stray[number] = Finding { ..finding, weight } }
+  }
+
+  stray
+}
+
+spec fn has_stray_number(location: Location) -> Bool {
+  any _, finding in location.findings { finding.weight is :possible | :likely }
+}
+
+// Ties go to the location with more likely numbers, and then to the one that was reached first.
+pub fn cleanup_list(locations: [Location]) -> List<Item> {
+  // Those with the most distinct numbers come first.
+  claim every rank in 1..result.size { result[rank - 1].numbers.size >= result[rank].numbers.size }
+
+  // No location with a stray number is left out.
+  claim every index, location in locations {
+    if has_stray_number(location) {
+      any item in result { item.location == index }
+    }
+  }
+
+  // Nobody is sent to remove a number that isn't there, or that's where it belongs.
+  claim every item in result {
+    item.location < locations.size and item.numbers.size > 0 and every number, _ in item.numbers {
+      locations[item.location].findings.get(number) is some(finding)
+        and finding.weight is not :approved
+    }
+  }
+
+  confirmed = confirmed_numbers(locations)
+  var items = List<Item>()
+  for index, location in locations {
+    numbers = stray_numbers(location, confirmed)
+    if numbers.is_empty() { continue }
+    likely_count = numbers.count((_, finding) => finding.weight is :likely)
+    items.push(Item { location: index, numbers, likely_count })
+  }
+
+  items.sort_by(item => (-item.numbers.size, -item.likely_count))
+  items
+}
+
+pub fn verdict_of(locations: [Location], items: [Item]) -> Verdict {
+  claim (result is :clean) == (items.is_empty() and every each in locations { each.gap is none })
+  claim (result is :numbers_found) == not items.is_empty()
+
+  if not items.is_empty() { return :numbers_found }
+  if locations.any(location => location.gap is not none) { :incomplete } else { :clean }
+}
