@@ -1,0 +1,44 @@
+import system { FakeDisk }
+import ./budget { Budget }
+
+with Fs, Disk, FileInfo, FileControl = FakeDisk.new()
+
+fn meter_for(bytes: Size, file_bytes: Size) -> Meter {
+  Meter.start(Budget { bytes, file_bytes, entries: 1, numbers: 1, time: 1m })
+}
+
+fn read_with(edit meter: Meter, contents: [u8]) -> Contents {
+  Fs.files["file"] = copy contents
+  read_text(io.open("file"), edit meter)
+}
+
+test "a file is whole exactly when both limits cover it" {
+  (bytes, file_bytes) = (each(1..8), each(1..8))
+  var meter = meter_for(bytes, file_bytes)
+  contents = read_with(edit meter, "a b\n")
+  expect (contents.gap is none) == (min(bytes, file_bytes) >= 4)
+  expect meter.bytes_read == min(4, min(bytes, file_bytes))
+}
+
+test "a number that the limit cuts short is dropped" {
+  var meter = meter_for(100, file_bytes: 12)
+  expect read_with(edit meter, "ID 0464542861") == Contents { text: "ID ".bytes, gap: :too_long }
+}
+
+test "a long file is read in pieces, and binary data late in it is noticed" {
+  var meter = meter_for(1 << 20, 1 << 20)
+  text = "line\n".repeat(120_000) + "\u{0}"
+  expect read_with(edit meter, text) == Contents { text: text.bytes, gap: :encoded_parts }
+}
+
+test "a file that isn't text costs one read" {
+  var meter = meter_for(1 << 20, 1 << 20)
+  expect read_with(edit meter, List.filled(100_000, u8(0))).gap == :not_text
+  expect meter.bytes_read == first_read_bytes
+}
+
+test "reading stops when the time is up" {
+  var meter =
+    Meter.start(Budget { bytes: 1 << 20, file_bytes: 1 << 20, entries: 1, numbers: 1, time: 0s })
+  expect read_with(edit meter, "line\n".repeat(10_000)).gap == :stopped(:time)
+}
