@@ -1,0 +1,78 @@
+import system { FakeDisk }
+import ./locations { Stop }
+import ./samples { office_rules }
+
+with Fs, Disk, FileInfo, FileControl = FakeDisk.new()
+
+const ample = Budget { bytes: 1 << 20, file_bytes: 1 << 20, entries: 1000, numbers: 1000, time: 1m }
+
+fn write(path: Str, text: Str) { Fs.write_file(path, text) }
+
+// Gives each location's path, count of numbers and gap, in the order that they were finished.
+fn outline(roots: [Path], budget: Budget = ample) -> List<(Text, Int, Gap?)> {
+  survey_folders(roots, office_rules(), budget).locations.map(location => {
+    (copy location.path, Int(location.findings.size), location.gap)
+  })
+}
+
+test "numbers are found in contents and in names, and repeats count once" {
+  write("top/P76543219/P12345671.txt", "p 1234 5671, P12345671, P11111110")
+  expect outline(["top/"])
+    == [("top/P76543219/P12345671.txt", 2, none), ("top/P76543219", 1, none), ("top/", 0, none)]
+}
+
+test "a file that several roots lead to is read once" {
+  write("top/sub/a", "P12345671")
+  file_details.make_symlink("top", "alias")
+  roots: List<Path> = each(["top", "top/sub", "alias"], ["top/sub", "alias", "top"])
+  expect outline(roots).sum(row => row.1) == 1
+}
+
+test "what isn't read is recorded with its reason" {
+  write("outside", "P12345671")
+  write("top/denied", "")
+  Fs.denied = ["top/denied"]
+  file_details.make_symlink("../outside", "top/link")
+  file_details.make_pipe("top/pipe", 0o600)
+  expect outline(["top", "none", "outside"]) == [
+    ("none", 0, :failed(:missing)),
+    ("outside", 0, :failed(:not_folder)),
+    ("top/denied", 0, :failed(:denied)),
+    ("top/link", 0, :link),
+    ("top/pipe", 0, :special_file),
+    ("top", 0, none),
+  ]
+}
+
+test "another file system is entered only if it's named" {
+  write("top/disk/a", "P12345671")
+  Fs.mount("top/disk")
+  expect outline(["top"]) == [("top/disk", 0, :other_disk), ("top", 0, none)]
+  expect outline(["top", "top/disk"]).filter(row => row.1 > 0 or row.2 is not none)
+    == [("top/disk/a", 1, none)]
+}
+
+test "when the budget runs out, each unfinished folder says so" {
+  write("top/a/1", "P12345671")
+  write("top/a/2", "P76543219")
+  write("top/b", "P11111110")
+  (budget, stop) = each(
+    (Budget { ..ample, entries: 2 }, Stop.entries),
+    (Budget { ..ample, bytes: 9 }, Stop.bytes),
+    (Budget { ..ample, numbers: 1 }, Stop.numbers),
+  )
+
+  expect outline(["top"], budget)
+    == [("top/a/1", 1, none), ("top/a", 0, :stopped(stop)), ("top", 0, :stopped(stop))]
+}
+
+test "a file with more numbers than the budget holds is partly read" {
+  write("top/a", "P12345671 P12345671 P76543219")
+  expect outline(["top"], Budget { ..ample, numbers: 1 })[0] == ("top/a", 1, :stopped(:numbers))
+}
+
+test "whichever call fails, a number is found or a gap is recorded" {
+  write("top/sub/a", "line\n".repeat(2_000) + "P12345671")
+  Fs.failing_calls = [each(0..30)]
+  expect outline(["top"]).any(row => row.1 == 1 or row.2 is not none)
+}
