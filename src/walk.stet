@@ -3,9 +3,10 @@
 import file_details
 import io
 import unix { Metadata }
+import ./approvals { Approvals, folder_metadata }
 import ./budget { Budget, Meter }
 import ./decoding { normalize }
-import ./finder { find_numbers }
+import ./finder { Weight, find_numbers }
 import ./locations { FileDetails, Finding, Gap, Location }
 import ./numbers { Numbers }
 import ./reading { has_changed, read_text }
@@ -14,7 +15,13 @@ import ./rules { Rules }
 // Each level keeps a folder open, and a process may usually have only 1,024 open files.
 const max_depth = 500
 
-pub data Survey { locations: List<Location>, numbers: Numbers, bytes_read: Size }
+// Folders that are approved for every kind of number are counted but not read.
+pub data Survey {
+  locations: List<Location>,
+  numbers: Numbers,
+  bytes_read: Size,
+  approved_folder_count: Int,
+}
 
 // A folder is known by what it is and not by its path, which links and mounts can vary.
 data FolderId { device: Int, inode: Int }
@@ -23,11 +30,17 @@ fn id_of(metadata: Metadata) -> FolderId {
   FolderId { device: metadata.device, inode: metadata.inode }
 }
 
+// A folder on the way down. `metadata` is from before it was opened, and `approved` has the kinds
+// that it may hold.
+data Level { metadata: Metadata, approved: Set<Size>, depth: Int }
+
 type Walk {
   rules: read Rules,
+  approvals: Approvals,
   meter: Meter,
   roots: Set<FolderId> = Set(),
-  entered: Set<FolderId> = Set(),
+  reached: Set<FolderId> = Set(),
+  approved_folder_count: Int = 0,
   locations: List<Location> = [],
   numbers: Numbers = Numbers.new(),
 }
@@ -35,7 +48,7 @@ type Walk {
 data OutOfNumbers {}
 
 pub fn survey_folders(roots: [Path], rules: Rules, budget: Budget) -> Survey {
-  var walk = Walk { rules, meter: Meter.start(budget) }
+  var walk = Walk { rules, approvals: Approvals.look_up(rules), meter: Meter.start(budget) }
   var folders = List<(Path, Metadata)>()
   for root in roots {
     metadata = folder_metadata(root) catch e {
@@ -57,36 +70,42 @@ pub fn survey_folders(roots: [Path], rules: Rules, budget: Budget) -> Survey {
     walk.locations.push(Location { path: root.display(), is_folder: true, gap })
   }
 
-  Survey { locations: walk.locations, numbers: walk.numbers, bytes_read: walk.meter.bytes_read }
-}
-
-// The operator chose this path, so it may be a link.
-fn folder_metadata(path: Path) -> Metadata {
-  metadata = file_details.metadata(path, follow: true) else fail io.error(path, :missing)
-  if metadata.kind is not :folder { fail io.error(path, :not_folder) }
-  metadata
+  Survey {
+    locations: walk.locations,
+    numbers: walk.numbers,
+    bytes_read: walk.meter.bytes_read,
+    approved_folder_count: walk.approved_folder_count,
+  }
 }
 
 fn Walk.visit_root(edit self, root: Path, metadata: Metadata) -> Gap? {
-  if not @entered.add(id_of(metadata)) { return none }
-  @visit_contents(io.Folder.open_to_read(root), metadata, root.display(), 0)
+  approved = @approvals.kinds_in(metadata, inherited: @approvals.kinds_above(root))
+  if not @begin_folder(metadata, approved) { return none }
+  @visit_contents(io.Folder.open_to_read(root), root.display(), Level {
+    metadata,
+    approved,
+    depth: 0,
+  })
 }
 
-// `listed` is what was at the folder's name before it was opened.
-fn Walk.visit_contents(
-  edit self,
-  folder: io.Folder,
-  listed: Metadata,
-  path: Str,
-  depth: Int,
-) -> Gap? {
+// Returns false if there's no need to enter the folder.
+fn Walk.begin_folder(edit self, metadata: Metadata, approved: Set<Size>) -> Bool {
+  if not @reached.add(id_of(metadata)) { return false }
+  if not @allows_every_kind(approved) { return true }
+  @approved_folder_count += 1
+  false
+}
+
+fn Walk.allows_every_kind(self, approved: Set<Size>) -> Bool { approved.size == @rules.kinds.size }
+
+fn Walk.visit_contents(edit self, folder: io.Folder, path: Str, level: Level) -> Gap? {
   before = file_details.metadata_of(folder)
-  if not before.is_same_file(listed) { return :changed }
+  if not before.is_same_file(level.metadata) { return :changed }
 
   for name in folder.list_names() {
     if @meter.begin_entry() is some(stop) { return :stopped(stop) }
     var location = Location { path: "{path.trim_suffix("/")}/{name}", is_folder: false, gap: none }
-    location.gap = @visit_entry(folder, before, name, edit location, depth) catch e {
+    location.gap = @visit_entry(folder, level, name, edit location) catch e {
       match e {
         io.Error(failure) => Gap.failed(failure.reason)
         OutOfNumbers(_) => Gap.stopped(:numbers)
@@ -103,37 +122,41 @@ fn Walk.visit_contents(
 fn Walk.visit_entry(
   edit self,
   folder: io.Folder,
-  parent: Metadata,
+  parent: Level,
   name: Str,
   edit location: Location,
-  depth: Int,
 ) -> Gap? {
-  @search(normalize(name), edit location)
   metadata = file_details.metadata_in(folder, name) else return :changed
+  approved = @approvals.kinds_in(metadata, inherited: parent.approved)
+  location.is_folder = metadata.kind is :folder
+  @search(normalize(name), approved, edit location)
+
   match metadata.kind {
     :file => {
       location.details = FileDetails { size: metadata.size, modified: metadata.modified }
       contents = read_text(folder.open(name), edit @meter)
-      @search(contents.text, edit location)
+      @search(contents.text, approved, edit location)
       contents.gap
     }
     :folder => {
-      location.is_folder = true
-      if metadata.device != parent.device and not @roots.has(id_of(metadata)) { return :other_disk }
-      if depth == max_depth { return :too_deep }
-      if not @entered.add(id_of(metadata)) { return none }
-      @visit_contents(folder.subfolder(name), metadata, location.path, depth + 1)
+      is_other_disk = metadata.device != parent.metadata.device and not @roots.has(id_of(metadata))
+      if is_other_disk and not @allows_every_kind(approved) { return :other_disk }
+      if parent.depth == max_depth { return :too_deep }
+      if not @begin_folder(metadata, approved) { return none }
+      level = Level { metadata, approved, depth: parent.depth + 1 }
+      @visit_contents(folder.subfolder(name), location.path, level)
     }
     :link => :link
     :pipe | :socket | :char_device | :block_device | :unknown => :special_file
   }
 }
 
-fn Walk.search(edit self, text: [u8], edit location: Location) {
+fn Walk.search(edit self, text: [u8], approved: Set<Size>, edit location: Location) {
   find_numbers(@rules, text, sighting => {
     number = @numbers.id_of(sighting.number)
     if not location.findings.has(number) and not @meter.pay_for_number() { fail OutOfNumbers {} }
-    location.note(number, Finding { kind: sighting.kind, weight: sighting.weight })
-    if location.layout is none and sighting.weight is :likely { location.layout = sighting.layout }
+    weight = if approved.has(sighting.kind) { Weight.approved } else { sighting.weight }
+    location.note(number, Finding { kind: sighting.kind, weight })
+    if location.layout is none and weight is :likely { location.layout = sighting.layout }
   })
 }

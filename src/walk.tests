@@ -1,5 +1,6 @@
 import system { FakeDisk }
 import ./locations { Stop }
+import ./rules { InvalidRules }
 import ./samples { office_rules }
 
 with Fs, Disk, FileInfo, FileControl = FakeDisk.new()
@@ -75,4 +76,48 @@ test "whichever call fails, a number is found or a gap is recorded" {
   write("top/sub/a", "line\n".repeat(2_000) + "P12345671")
   Fs.failing_calls = [each(0..30)]
   expect outline(["top"]).any(row => row.1 == 1 or row.2 is not none)
+}
+
+// Every kind is approved in top/cases, and national IDs in top/staff too.
+fn rules_with_approvals() -> Rules {
+  var rules = office_rules()
+  for edit kind in rules.kinds { kind.approved.push("top/cases") }
+  rules.kinds[1].approved.push("top/staff")
+  rules
+}
+
+fn stray_counts(root: Path) -> List<(Text, Int)> {
+  survey_folders([root], rules_with_approvals(), ample).locations.filter_map(location => {
+    count = location.findings.count((_, finding) => finding.weight is not :approved)
+    if count > 0 { (copy location.path, count) } else { none }
+  })
+}
+
+test "an approval covers its own kind, in its own folder and below" {
+  for folder in ["cases/2026", "cases-old", "copy/cases", "staff/2026"] {
+    write("top/{folder}/a", "P12345671 046454286")
+  }
+
+  expect stray_counts("top")
+    == [("top/cases-old/a", 2), ("top/copy/cases/a", 2), ("top/staff/2026/a", 1)]
+  expect stray_counts("top/staff/2026") == [("top/staff/2026/a", 1)]
+
+  file_details.make_symlink("top/cases/2026", "shortcut")
+  root: Path = each("top/cases", "top/cases/2026", "top/staff/../cases", "shortcut")
+  expect stray_counts(root).is_empty()
+  expect survey_folders([root], rules_with_approvals(), ample).bytes_read == 0
+}
+
+test "a hard link to an approved file is a stray copy" {
+  write("top/cases/a", "P12345671")
+  write("top/staff/b", "")
+  file_details.make_hard_link("top/cases/a", "top/a")
+  expect stray_counts("top") == [("top/a", 1)]
+}
+
+test "an approved folder has to exist" {
+  write("top/cases/a", "")
+  expect stray_counts("top") fails InvalidRules {
+    message: "kinds[1].approved[1] can't be used: no such file or folder",
+  }
 }
