@@ -1,18 +1,65 @@
-// survey --rules FILE
+// survey --rules FILE [options] FOLDER...
 import cli
 import io
 import settings
 import system
+import ./budget { Budget }
+import ./cleanup { Verdict }
+import ./names { printable_message }
+import ./numbers { Numbers }
+import ./report { write_report }
 import ./rules { Rules, RulesFile }
+import ./walk { survey_folders }
+
+// The survey only reads, and the report is all that it prints once it has seen a number.
+claim never uses files except [files.read]
+claim never uses io.write_stdout except [print_report]
 
 const exit_bad_usage: u8 = 2
+const exit_output_lost: u8 = 4
 
-// Finds identifying numbers in text files outside their approved folders.
-data Options {
-  rules: cli.File,  // the office's number shapes, check digit rules and approved folders
+table exit_code(verdict: Verdict) -> u8 {
+  :clean         => 0
+  :numbers_found => 1
+  :incomplete    => 3
 }
 
-Options is cli.Cli { rules as "--rules FILE" }
+// Finds identifying numbers in text files outside their approved folders, without printing them.
+// Exits with 0 if all is clean, 1 if numbers were found, and 3 if none were but some files weren't
+// checked in full.
+data Options {
+  folders: Folders,
+  rules: cli.File,                 // the office's number shapes, check digits and approved folders
+  max_bytes: Text = "4G",          // read at most this much in all
+  max_file_bytes: Text = "64M",    // read at most this much of each file
+  max_entries: Count = 1_000_000,  // look at no more files and folders than this
+  max_numbers: Count = 2_000_000,  // keep track of no more numbers than this
+  max_time: Duration = 1h,         // stop reading after this long
+}
+
+type Folders = List<cli.File> where it.size > 0
+type Count = Size where it >= 1, "must be at least 1"
+
+Options is cli.Cli {
+  folders as "FOLDER"
+  rules as "--rules FILE"
+  max_bytes as "--max-bytes SIZE"
+  max_file_bytes as "--max-file-bytes SIZE"
+}
+
+fn Options.budget(self) -> Budget {
+  Budget {
+    bytes: parse_size(@max_bytes)
+      else fail cli.invalid("survey", "--max-bytes must be a size, such as 500M"),
+    file_bytes: parse_size(@max_file_bytes)
+      else fail cli.invalid("survey", "--max-file-bytes must be a size, such as 10M"),
+    entries: @max_entries,
+    numbers: @max_numbers,
+    time: @max_time,
+  }
+}
+
+fn parse_size(text: Str) -> Count? { Count.of(try settings.SizeBase.binary.parse_size(text)) }
 
 fn load_rules() -> Rules {
   Rules.from_file(settings.load(() => {
@@ -20,12 +67,32 @@ fn load_rules() -> Rules {
   }))
 }
 
+fn print_report(text: Str, numbers: Numbers) {
+  claim before io.write_stdout(bytes) { not numbers.appear_in(bytes) }
+
+  io.write_stdout(numbers.hide_in(text))
+}
+
+// A message may quote a path, and so a number.
 fn refuse(message: Str) -> u8 {
-  io.report(exit_bad_usage, "survey: {system.unquoted_line(message)}")
+  io.report(exit_bad_usage, "survey: {system.unquoted_line(printable_message(message))}")
+}
+
+fn refuse_command_line(error: cli.Error) -> u8 {
+  if error.reason is :help { cli.report(error) } else { refuse("{error}".trim_prefix("survey: ")) }
 }
 
 fn main() -> u8 {
-  _ = cli.read<Options>("survey") catch e { return cli.report(e) }
-  _ = load_rules() catch e { return refuse("{e}") }
-  0
+  options = cli.read<Options>("survey") catch e { return refuse_command_line(e) }
+  budget = options.budget() catch e { return refuse_command_line(e) }
+  rules = load_rules() catch e { return refuse("{e}") }
+  roots = options.folders.map(folder => folder.path())
+
+  survey = survey_folders(roots, rules, budget) catch e { return refuse("{e}") }
+  report = write_report(survey, rules)
+  print_report(report.text, survey.numbers) catch e {
+    return io.report(exit_output_lost, "survey: the report is incomplete: {e.reason}")
+  }
+
+  exit_code(report.verdict)
 }

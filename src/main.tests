@@ -14,12 +14,113 @@ const office = """
   """
 
 fn in_office(scene: fn()) {
-  scenarios.run(main, autostart: false, files: [("office.json", office)], scene)
+  scenarios.run(
+    main,
+    autostart: false,
+    files: [
+      ("office.json", office),
+      ("share/cases/a", "P12345671"),
+      ("share/staff/a", "046454286"),
+    ],
+    scene,
+  )
 }
 
-test "the rules are read" with scenarios {
+fn run_survey(options: Str = "") -> CommandResult {
+  run_command("--rules office.json share {options}")
+}
+
+// The simulated clock's time isn't the subject of these tests.
+fn without_times(report: Str) -> Text {
+  report.lines().map(line => "{line.cut_text(", modified").0}\n").join("")
+}
+
+test "the report ranks the stray files, and lists what it couldn't check" with scenarios {
   in_office(() => {
-    expect run_command("--rules office.json") == CommandResult {}
+    write_file("share/a-repeats.txt", "P11111110 ".repeat(5))
+    write_file("share/b.csv", "passport,invoice,ID\nP12345671,130692544,046454286\n")
+    write_file("share/invoices.txt", "invoice 130692544")
+    write_file("share/scan P76543219.pdf", "%PDF-1.7")
+    result = run_survey()
+    expect result.exit_code == 1 and result.stderr == ""
+    expect without_times(result.stdout) == """
+      Cleanup list
+        1. share/b.csv
+           2 numbers (2 likely): passport, national ID
+           50 bytes
+        2. share/a-repeats.txt
+           1 number (1 possible): passport
+           50 bytes
+        3. share/scan ?????????.pdf
+           1 number (1 possible): passport
+           8 bytes
+
+      Not checked in full
+        share/scan ?????????.pdf: skipped, not a text file
+
+      Summary
+        Bytes read: 134
+        Files read in full with nothing to remove: 2
+        Approved folders left unread: 1
+        Locations not checked in full: 1
+        Result: 4 distinct numbers out of place
+
+      """
+  })
+}
+
+test "only a complete survey is clean" with scenarios {
+  in_office(() => {
+    write_file("share/notes.txt", "nothing to see")
+    expect run_survey().exit_code == 0 and run_survey().stdout.ends_with("Result: clean\n")
+
+    result = run_survey(
+      each("--max-bytes 20", "--max-file-bytes 10", "--max-entries 2", "--max-time 0s", "missing")
+    )
+
+    expect result.exit_code == 3 and not result.stdout.contains("clean")
+    expect result.stdout.contains("Not checked in full\n")
+  })
+}
+
+table Separator | text: Str {
+  nothing       | ""
+  underscore    | "_"
+  slash         | "/"
+  new_line      | "\n"
+  invisible     | "\u{200b}"
+  question      | "?"
+}
+
+test "a number doesn't show, however a path spells it" (separators: [Separator; 9], is_lower: Bool)
+    with scenarios {
+  in_office(() => {
+    var path = "share/x"
+    for index, symbol in (if is_lower { "p12345671" } else { "P12345671" }).bytes {
+      path.add("{separators[index].text}{Char(symbol)}")
+    }
+
+    write_file(path, "passport P12345671")
+    result = run_survey()
+    expect result.exit_code == 1
+    expect not result.stdout.bytes.filter(byte => byte.is_digit()).contains("12345671")
+  })
+}
+
+test "a bad command line is refused without repeating a number" with scenarios {
+  in_office(() => {
+    result = run_command(
+      each(
+        "--rules office.json",
+        "--rules P12345671.json share",
+        "--rules office.json --P12345671 share",
+        "--rules office.json --max-bytes P12345671 share",
+        "--rules office.json --max-entries 0 share",
+      )
+    )
+
+    expect result.exit_code == 2 and result.stdout == ""
+    expect result.stderr.starts_with("survey: ") and not result.stderr.contains("12345671")
   })
 }
 
@@ -29,10 +130,11 @@ test "a mistake in the rules is refused" with scenarios {
       ("\"approved\"", "\"aproved\"", "aproved"),
       ("icao", "iaco", "check"),
       ("###-###-###", "###--###", "kinds[1].shapes[0]"),
+      ("share/staff", "share/stuff", "kinds[1].approved[1]"),
     )
 
     write_file("office.json", office.replace(right, wrong))
-    result = run_command("--rules office.json")
+    result = run_survey()
     expect result.exit_code == 2 and result.stdout == ""
     expect result.stderr.contains(message)
   })

@@ -1,0 +1,127 @@
+// Words the report. Paths are masked here, and main then masks every matched number in all of it.
+import ./cleanup { Item, Verdict, cleanup_list, verdict_of }
+import ./locations { Gap, Location }
+import ./names { plain_characters, printable_path }
+import ./rules { Rules }
+import ./walk { Survey }
+
+pub data Report { text: Text, verdict: Verdict }
+
+pub fn write_report(survey: Survey, rules: Rules) -> Report {
+  // A survey is only called clean if all of it was checked, and no stray number was seen.
+  claim if result.verdict is :clean {
+    every location in survey.locations {
+      location.gap is none
+        and every _, finding in location.findings { finding.weight is :approved | :set_aside }
+    }
+  }
+
+  items = cleanup_list(survey.locations)
+  verdict = verdict_of(survey.locations, items)
+  sections = [
+    cleanup_section(survey.locations, items, rules),
+    gaps_section(survey.locations, rules),
+    summary_section(survey, items, verdict),
+  ]
+
+  Report { text: sections.filter(section => not section.is_empty()).join("\n"), verdict }
+}
+
+fn counted(count: Int, noun: Str) -> Text {
+  "{count.with_commas()} {noun}{if count == 1 { "" } else { "s" }}"
+}
+
+fn path_of(location: Location, rules: Rules) -> Text {
+  slash = if location.is_folder and not location.path.ends_with("/") { "/" } else { "" }
+  "{printable_path(rules, location.path).utf8_lossy()}{slash}"
+}
+
+fn cleanup_section(locations: [Location], items: [Item], rules: Rules) -> Text {
+  if items.is_empty() { return "" }
+  var text = "Cleanup list\n"
+  for rank, item in items {
+    location = locations[item.location]
+    text.add("  {rank + 1}. {path_of(location, rules)}\n")
+    text.add("     {counted(item.numbers.size, "number")} ({certainty_of(item)}): ")
+    text.add("{kinds_of(item, rules)}\n")
+
+    // These tell apart two files whose names look the same once they're masked.
+    if location.details is some(details) {
+      modified = Moment.from_seconds(details.modified.moment().seconds())
+      text.add("     {counted(details.size, "byte")}, modified {modified}\n")
+    }
+  }
+
+  text
+}
+
+fn certainty_of(item: Item) -> Text {
+  likely = "{item.likely_count.with_commas()} likely"
+  possible = "{(item.numbers.size - item.likely_count).with_commas()} possible"
+  if item.likely_count == 0 { return possible }
+  if item.likely_count == item.numbers.size { likely } else { "{likely}, {possible}" }
+}
+
+fn kinds_of(item: Item, rules: Rules) -> Text {
+  var names = List<Str>()
+  for index, kind in rules.kinds {
+    if item.numbers.any((_, finding) => finding.kind == index) { names.push(kind.name) }
+  }
+
+  plain_characters(names.join(", ")).utf8_lossy()
+}
+
+fn gaps_section(locations: [Location], rules: Rules) -> Text {
+  var lines = List<Text>()
+  for location in locations {
+    if location.gap is some(gap) { lines.push("  {path_of(location, rules)}: {explain(gap)}\n") }
+  }
+
+  if lines.is_empty() { return "" }
+  lines.sort()
+  "Not checked in full\n{lines.join("")}"
+}
+
+fn explain(gap: Gap) -> Text {
+  match gap {
+    :not_text => "skipped, not a text file"
+    :encoded_parts => "partly read, it has binary or encoded parts"
+    :too_long => "partly read, it's longer than --max-file-bytes"
+    :link => "skipped, links aren't followed"
+    :special_file => "skipped, it's a pipe, a socket or a device"
+    :other_disk => "skipped, it's another file system (name it to have it surveyed)"
+    :too_deep => "skipped, it's nested too deeply (name it to have it surveyed)"
+    :changed => "changed during the survey"
+    :failed(reason) => "can't be read, {reason}"
+    :stopped(stop) => "unfinished, {stop.reason}"
+  }
+}
+
+fn summary_section(survey: Survey, items: [Item], verdict: Verdict) -> Text {
+  listed = Set.of(items.map(item => item.location))
+  var clean_files = 0, gaps = 0
+  for index, location in survey.locations {
+    if location.gap is not none {
+      gaps += 1
+    } else if not location.is_folder and not listed.has(index) {
+      clean_files += 1
+    }
+  }
+
+  distinct = Set.of(items.flat_map(item => item.numbers.keys())).size
+  result = match verdict {
+    :clean => "clean"
+    :incomplete => "no stray numbers were seen, but the survey is incomplete"
+    :numbers_found => "{counted(distinct, "distinct number")} out of place"
+  }
+
+  """
+    Summary
+      Bytes read: {survey.bytes_read.with_commas()}
+      Files read in full with nothing to remove: {clean_files.with_commas()}
+      Approved folders left unread: {survey.approved_folder_count.with_commas()}
+      Locations not checked in full: {gaps.with_commas()}
+      Result: {result}
+
+    """
+}
