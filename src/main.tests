@@ -69,6 +69,21 @@ test "the report ranks the stray files, and lists what it couldn't check" with s
   })
 }
 
+test "files from one export are reported together" with scenarios {
+  in_office(() => {
+    write_file("share/export.csv", "name,passport,fee\nA,P12345671,1\nB,P76543219,1\nC,P11111110,1")
+    write_file("share/page2.tsv", "Name\tPassport\tFee\nD\tP22222225\t1")
+    write_file("share/pasted.txt", "p11111110\np12345671\np76543219\n")
+    expect run_survey().stdout.contains("""
+      Probably from one export
+        share/export.csv
+        share/pasted.txt: 3 of its 3 numbers are also in share/export.csv
+        share/page2.tsv: it has the same column headings as share/export.csv
+
+      """)
+  })
+}
+
 test "only a complete survey is clean" with scenarios {
   in_office(() => {
     write_file("share/notes.txt", "nothing to see")

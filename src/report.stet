@@ -1,5 +1,6 @@
 // Words the report. Paths are masked here, and main then masks every matched number in all of it.
 import ./cleanup { Item, Verdict, cleanup_list, verdict_of }
+import ./exports { group_by_export }
 import ./locations { Gap, Location }
 import ./names { plain_characters, printable_path }
 import ./rules { Rules }
@@ -20,6 +21,7 @@ pub fn write_report(survey: Survey, rules: Rules) -> Report {
   verdict = verdict_of(survey.locations, items)
   sections = [
     cleanup_section(survey.locations, items, rules),
+    exports_section(survey.locations, items, rules),
     gaps_section(survey.locations, rules),
     summary_section(survey, items, verdict),
   ]
@@ -69,6 +71,29 @@ fn kinds_of(item: Item, rules: Rules) -> Text {
   }
 
   plain_characters(names.join(", ")).utf8_lossy()
+}
+
+fn exports_section(locations: [Location], items: [Item], rules: Rules) -> Text {
+  var groups = List<Text>()
+  for export in group_by_export(locations, items) {
+    var text = "Probably from one export\n"
+    text.add("  {path_of(locations[items[export.first].location], rules)}\n")
+    for link in export.links {
+      item = items[link.item]
+      source = path_of(locations[items[link.source].location], rules)
+      evidence = match link.evidence {
+        :shared_numbers(count) =>
+          "{count.with_commas()} of its {counted(item.numbers.size, "number")} are also in"
+        :same_headings => "it has the same column headings as"
+      }
+
+      text.add("  {path_of(locations[item.location], rules)}: {evidence} {source}\n")
+    }
+
+    groups.push(text)
+  }
+
+  groups.join("\n")
 }
 
 fn gaps_section(locations: [Location], rules: Rules) -> Text {
