@@ -91,3 +91,17 @@ pub fn verdict_of(locations: [Location], items: [Item]) -> Verdict {
   if not items.is_empty() { return :numbers_found }
   if locations.any(location => location.gap is not none) { :incomplete } else { :clean }
 }
+
+// Gives each folder the findings of its own name and of the files directly in it. The result is
+// only for ranking, since it doesn't carry their gaps.
+pub fn merge_by_folder(locations: [Location]) -> List<Location> {
+  var folders = Map<Text, Location>()
+  for location in locations {
+    if location.findings.is_empty() { continue }
+    path = if location.is_folder { location.path } else { location.path.cut_last('/').0 }
+    edit folder = folders.get_or_insert(path, Location { path, is_folder: true, gap: none })
+    for number, finding in location.findings { folder.note(number, finding) }
+  }
+
+  folders.values()
+}

@@ -7,7 +7,7 @@ import ./budget { Budget }
 import ./cleanup { Verdict }
 import ./names { printable_message }
 import ./numbers { Numbers }
-import ./report { write_report }
+import ./report { Unit, write_report }
 import ./rules { Rules, RulesFile }
 import ./walk { survey_folders }
 
@@ -30,6 +30,7 @@ table exit_code(verdict: Verdict) -> u8 {
 data Options {
   folders: Folders,
   rules: cli.File,                 // the office's number shapes, check digits and approved folders
+  unit: Unit = :file,              // what the cleanup list ranks
   max_bytes: Text = "4G",          // read at most this much in all
   max_file_bytes: Text = "64M",    // read at most this much of each file
   max_entries: Count = 1_000_000,  // look at no more files and folders than this
@@ -43,6 +44,7 @@ type Count = Size where it >= 1, "must be at least 1"
 Options is cli.Cli {
   folders as "FOLDER"
   rules as "--rules FILE"
+  unit as "--by"
   max_bytes as "--max-bytes SIZE"
   max_file_bytes as "--max-file-bytes SIZE"
 }
@@ -89,7 +91,7 @@ fn main() -> u8 {
   roots = options.folders.map(folder => folder.path())
 
   survey = survey_folders(roots, rules, budget) catch e { return refuse("{e}") }
-  report = write_report(survey, rules)
+  report = write_report(survey, rules, options.unit)
   print_report(report.text, survey.numbers) catch e {
     return io.report(exit_output_lost, "survey: the report is incomplete: {e.reason}")
   }

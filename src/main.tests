@@ -69,6 +69,21 @@ test "the report ranks the stray files, and lists what it couldn't check" with s
   })
 }
 
+test "by folder, a number counts once however many of the folder's files have it" with scenarios {
+  in_office(() => {
+    for name in ["1", "2", "3"] { write_file("share/copies/{name}", "passport P12345671") }
+    write_file("share/P11111110/a", "P76543219")
+    expect run_survey("--by folder").stdout.starts_with("""
+      Cleanup list
+        1. share/?????????/
+           2 numbers (2 possible): passport
+        2. share/copies/
+           1 number (1 likely): passport
+
+      """)
+  })
+}
+
 test "files from one export are reported together" with scenarios {
   in_office(() => {
     write_file("share/export.csv", "name,passport,fee\nA,P12345671,1\nB,P76543219,1\nC,P11111110,1")

@@ -1,5 +1,5 @@
 // Words the report. Paths are masked here, and main then masks every matched number in all of it.
-import ./cleanup { Item, Verdict, cleanup_list, verdict_of }
+import ./cleanup { Item, Verdict, cleanup_list, merge_by_folder, verdict_of }
 import ./exports { group_by_export }
 import ./locations { Gap, Location }
 import ./names { plain_characters, printable_path }
@@ -8,7 +8,10 @@ import ./walk { Survey }
 
 pub data Report { text: Text, verdict: Verdict }
 
-pub fn write_report(survey: Survey, rules: Rules) -> Report {
+// What the cleanup list ranks.
+pub type Unit = file | folder
+
+pub fn write_report(survey: Survey, rules: Rules, unit: Unit) -> Report {
   // A survey is only called clean if all of it was checked, and no stray number was seen.
   claim if result.verdict is :clean {
     every location in survey.locations {
@@ -19,8 +22,16 @@ pub fn write_report(survey: Survey, rules: Rules) -> Report {
 
   items = cleanup_list(survey.locations)
   verdict = verdict_of(survey.locations, items)
+  ranking = match unit {
+    :file => cleanup_section(survey.locations, items, rules)
+    :folder => {
+      folders = merge_by_folder(survey.locations)
+      cleanup_section(folders, cleanup_list(folders), rules)
+    }
+  }
+
   sections = [
-    cleanup_section(survey.locations, items, rules),
+    ranking,
     exports_section(survey.locations, items, rules),
     gaps_section(survey.locations, rules),
     summary_section(survey, items, verdict),
