@@ -25,6 +25,11 @@ pub type Gap =
   | failed(FsError)
   | stopped(Stop)
 
+// A signal cancels the survey, so the call that it interrupts fails through no fault of the file's.
+pub fn Gap.of_failure(reason: FsError) -> Gap {
+  if reason is :canceled { :stopped(:signal) } else { :failed(reason) }
+}
+
 // The strongest sighting of one number in one location.
 pub data Finding { kind: Size, weight: Weight }
 

@@ -2,6 +2,7 @@
 import cli
 import io
 import settings
+import sockets
 import system
 import ./budget { Budget }
 import ./cleanup { Verdict }
@@ -14,6 +15,9 @@ import ./walk { survey_folders }
 // The survey only reads, and the report is all that it prints once it has seen a number.
 claim never uses files except [files.read]
 claim never uses io.write_stdout except [print_report]
+
+// After a signal, the search of the text that's already been read has this long to finish.
+const time_to_stop = 1m
 
 const exit_bad_usage: u8 = 2
 const exit_output_lost: u8 = 4
@@ -90,7 +94,15 @@ fn main() -> u8 {
   rules = load_rules() catch e { return refuse("{e}") }
   roots = options.folders.map(folder => folder.path())
 
-  survey = survey_folders(roots, rules, budget) catch e { return refuse("{e}") }
+  // A signal ends the survey as a spent budget does, so that what was found is still reported.
+  (survey, _) = sockets.until_signal(
+    [:int, :term, :hup],
+    time_to_stop,
+    () => survey_folders(roots, rules, budget),
+  ) catch e {
+    return refuse("{e}")
+  }
+
   report = write_report(survey, rules, options.unit)
   print_report(report.text, survey.numbers) catch e {
     return io.report(exit_output_lost, "survey: the report is incomplete: {e.reason}")

@@ -1,5 +1,6 @@
 // These tests run the real main on a simulated machine.
-import server/scenarios { CommandResult, run_command, write_file }
+import sim
+import server/scenarios { CommandResult, run_command, start_command, write_file }
 
 const office = """
   \{
@@ -110,6 +111,48 @@ test "only a complete survey is clean" with scenarios {
 
     expect result.exit_code == 3 and not result.stdout.contains("clean")
     expect result.stdout.contains("Not checked in full\n")
+  })
+}
+
+test "an interrupted survey reports what it found, or that it's incomplete" with scenarios {
+  in_office(() => {
+    write_file("share/z/z", "passport P12345671")
+    process = start_command("--rules office.json share")
+    _ = sim.pause_at_file_operation(
+      each(10..70),
+      1m,
+      () => process.wait_for_exit(1m),
+      _ => process.signal(:int),
+    )
+
+    code = process.wait_for_exit(1m)
+    if process.stdout().contains("1. share/z/z") {
+      expect code == 1
+    } else {
+      expect code == 3 and process.stdout().contains("the survey was interrupted")
+    }
+  })
+}
+
+test "a file that's moved during the survey doesn't leave it clean" with scenarios {
+  in_office(() => {
+    write_file("share/z", "passport P12345671")
+    write_file("share/a", "")
+    operation = each(1..=50)
+
+    // The number moves from a file that may not have been read yet to one that may have been.
+    (result, moved) = sim.pause_at_file_operation(
+      operation,
+      1m,
+      () => run_survey(),
+      _ => {
+        write_file("share/0", "passport P12345671")
+        scenarios.remove_file("share/z")
+      },
+    )
+
+    if operation == 50 { expect moved is none }
+    expect result.exit_code is 1 | 3
   })
 }
 

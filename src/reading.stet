@@ -15,7 +15,7 @@ pub data Contents { text: List<u8>, gap: Gap? }
 
 pub fn read_text(file: io.File, edit meter: Meter) -> Contents {
   var bytes = List<u8>()
-  gap = read_bytes(file, edit meter, edit bytes) catch e { Gap.failed(e.reason) }
+  gap = read_bytes(file, edit meter, edit bytes) catch e { Gap.of_failure(e.reason) }
   if gap is some(:not_text) { return Contents { text: [], gap } }
 
   var text = decode(bytes)

@@ -55,7 +55,7 @@ pub fn survey_folders(roots: [Path], rules: Rules, budget: Budget) -> Survey {
       walk.locations.push(Location {
         path: root.display(),
         is_folder: true,
-        gap: :failed(e.reason),
+        gap: Gap.of_failure(e.reason),
       })
 
       continue
@@ -66,7 +66,7 @@ pub fn survey_folders(roots: [Path], rules: Rules, budget: Budget) -> Survey {
   }
 
   for (root, metadata) in folders {
-    gap = walk.visit_root(root, metadata) catch e { Gap.failed(e.reason) }
+    gap = walk.visit_root(root, metadata) catch e { Gap.of_failure(e.reason) }
     walk.locations.push(Location { path: root.display(), is_folder: true, gap })
   }
 
@@ -107,7 +107,7 @@ fn Walk.visit_contents(edit self, folder: io.Folder, path: Str, level: Level) ->
     var location = Location { path: "{path.trim_suffix("/")}/{name}", is_folder: false, gap: none }
     location.gap = @visit_entry(folder, level, name, edit location) catch e {
       match e {
-        io.Error(failure) => Gap.failed(failure.reason)
+        io.Error(failure) => Gap.of_failure(failure.reason)
         OutOfNumbers(_) => Gap.stopped(:numbers)
       }
     }
