@@ -84,10 +84,20 @@ fn read_headings(vocabulary: Vocabulary, line: [u8]) -> Table? {
   cells = split_cells(line, separator)
   if cells.size < 2 { return none }
 
-  headings = cells.map(((start, end)) => vocabulary.heading_labels(line[start..end]))
+  // A row with a date or an amount may be data, so it's not trusted to make a column harmless.
+  may_be_data = cells.any(((start, end)) => is_numeric(line[start..end]))
+  headings = cells.map(((start, end)) => {
+    vocabulary.heading_labels(line[start..end])
+      .filter(label => label is not :other or not may_be_data)
+  })
+
   if headings.all(labels => labels.is_empty()) { return none }
   layout = cells.map(((start, end)) => words_of(line[start..end]).join(" ")).join(",")
   Table { separator, headings, layout }
+}
+
+fn is_numeric(cell: [u8]) -> Bool {
+  cell.count(byte => byte.is_digit()) > cell.count(byte => byte.is_letter())
 }
 
 // Returns where each cell starts and ends. There are none if the line has too many, or ends inside

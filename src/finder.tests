@@ -76,6 +76,10 @@ test "a data row isn't taken for headings, but a second table's are" {
   expect weights_in("name,invoice\nAnn,1\nname,passport\nAnn,P12345671") == "likely"
 }
 
+test "a log entry that mentions an invoice isn't a heading for later entries" {
+  expect weights_in("2026-11-03,invoice\n2026-11-04,P12345671") == "possible"
+}
+
 table Piece | text: Str {
   passport  | "P12345671"
   word      | "passport"
