@@ -43,7 +43,7 @@ data Options {
 }
 
 type Folders = List<cli.File> where it.size > 0
-type Count = Size where it >= 1, "must be at least 1"
+type Count = Int where 1 <= it <= Size.largest()
 
 Options is cli.Cli {
   folders as "FOLDER"

@@ -1,4 +1,5 @@
 // Words the report. Paths are masked here, and main then masks every matched number in all of it.
+import time
 import ./cleanup { Item, Verdict, cleanup_list, merge_by_folder, verdict_of }
 import ./exports { group_by_export }
 import ./locations { Gap, Location }
@@ -60,8 +61,8 @@ fn cleanup_section(locations: [Location], items: [Item], rules: Rules) -> Text {
 
     // These tell apart two files whose names look the same once they're masked.
     if location.details is some(details) {
-      modified = Moment.from_seconds(details.modified.moment().seconds())
-      text.add("     {counted(details.size, "byte")}, modified {modified}\n")
+      date = time.date(details.modified.moment())
+      text.add("     {counted(details.size, "byte")}, modified {date}\n")
     }
   }
 
