@@ -4,7 +4,7 @@ import io
 import settings
 import sockets
 import system
-import ./budget { Budget }
+import ./budget { Budget, Meter }
 import ./cleanup { Verdict }
 import ./names { printable_message }
 import ./numbers { Numbers }
@@ -12,9 +12,15 @@ import ./report { Unit, write_report }
 import ./rules { Rules, RulesFile }
 import ./walk { survey_folders }
 
-// The survey only reads, and the report is all that it prints once it has seen a number.
+// The survey changes no file.
 claim never uses files except [files.read]
-claim never uses io.write_stdout except [print_report]
+
+// All that it prints is the masked report, the help, and errors.
+claim never uses Stdout except [print_report, cli.read, cli.report]
+claim never uses Log except [refuse, report_lost_output, cli.report, load_rules]
+
+// Nothing reads a surveyed file behind the budget's back.
+claim never uses Disk.read_at except [Meter.read, load_rules]
 
 // After a signal, the search of the text that's already been read has this long to finish.
 const time_to_stop = 1m
@@ -88,6 +94,10 @@ fn refuse_command_line(error: cli.Error) -> u8 {
   if error.reason is :help { cli.report(error) } else { refuse("{error}".trim_prefix("survey: ")) }
 }
 
+fn report_lost_output(reason: system.FsError) -> u8 {
+  io.report(exit_output_lost, "survey: the report is incomplete: {reason}")
+}
+
 fn main() -> u8 {
   options = cli.read<Options>("survey") catch e { return refuse_command_line(e) }
   budget = options.budget() catch e { return refuse_command_line(e) }
@@ -104,9 +114,7 @@ fn main() -> u8 {
   }
 
   report = write_report(survey, rules, options.unit)
-  print_report(report.text, survey.numbers) catch e {
-    return io.report(exit_output_lost, "survey: the report is incomplete: {e.reason}")
-  }
+  print_report(report.text, survey.numbers) catch e { return report_lost_output(e.reason) }
 
   exit_code(report.verdict)
 }

@@ -14,6 +14,8 @@ const later_read_bytes = 256 << 10
 pub data Contents { text: List<u8>, gap: Gap? }
 
 pub fn read_text(file: io.File, edit meter: Meter) -> Contents {
+  claim if result.gap is none { read_bytes returned none }
+
   var bytes = List<u8>()
   gap = read_bytes(file, edit meter, edit bytes) catch e { Gap.of_failure(e.reason) }
   if gap is some(:not_text) { return Contents { text: [], gap } }
@@ -30,6 +32,11 @@ pub fn read_text(file: io.File, edit meter: Meter) -> Contents {
 
 // What was read before a failure stays in `bytes`.
 fn read_bytes(file: io.File, edit meter: Meter, edit bytes: List<u8>) -> Gap? {
+  // A file only counts as whole if as many bytes were read as it had when it was opened.
+  claim if succeeds and result is none {
+    any file_details.metadata_of(_) returned metadata { bytes.size >= metadata.size }
+  }
+
   before = file_details.metadata_of(file)
   var progress = meter.read(file, first_read_bytes, edit bytes)
   if not looks_like_text(bytes) { return :not_text }
