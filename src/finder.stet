@@ -43,7 +43,7 @@ pub fn find_numbers<E>(rules: Rules, text: [u8], note: fn(Sighting) fails E) {
     gap = text[previous_end..found.start]
     is_first = previous_end == 0
     if cell is some(in_table) {
-      labels = cell_labels(rules, text, found, in_table)
+      labels = cell_labels(rules, text, found, in_table, gap)
     } else if is_first or not continues_list(gap) {
       labels = leading_labels(rules, gap, is_first)
     }
@@ -81,8 +81,13 @@ fn note_sightings<E>(found: Match, given: Context, cell: Cell?, note: fn(Sightin
   }
 }
 
-// A harmless heading only covers a cell without words, since remarks can go in any column.
-fn cell_labels(rules: Rules, text: [u8], found: Match, cell: Cell) -> List<Label> {
+// A harmless heading only covers a cell without words, since remarks can go in any column. Where
+// the heading says nothing, the row is read as a sentence, which it may well be.
+fn cell_labels(rules: Rules, text: [u8], found: Match, cell: Cell, gap: [u8]) -> List<Label> {
+  if cell.heading.is_empty() {
+    return rules.vocabulary.labels_before(gap[(gap.find_last('\n') else -1) + 1..])
+  }
+
   before = text[cell.start..found.start].last_items(reach_bytes)
   after = text[found.end..cell.end].first_items(reach_bytes)
   is_remark = has_words(before) or has_words(after)

@@ -80,6 +80,11 @@ test "a log entry that mentions an invoice isn't a heading for later entries" {
   expect weights_in("2026-11-03,invoice\n2026-11-04,P12345671") == "possible"
 }
 
+test "sentences that happen to line up as a table keep their labels" {
+  expect weights_in("Passports, as promised\nher passport, on invoice P12345671") == "possible"
+  expect weights_in("invoice,type,number\n1,passport,P12345671") == "likely"
+}
+
 table Piece | text: Str {
   passport  | "P12345671"
   word      | "passport"
