@@ -34,7 +34,7 @@ claim every kind: Size, check: CheckResult {
 // Calls `note` for each sighting, in order.
 pub fn find_numbers<E>(rules: Rules, text: [u8], note: fn(Sighting) fails E) {
   var columns = Columns.new(), labels = List<Label>()
-  var next = next_match(rules, text, 0), previous_end: Size = 0
+  var next = next_match(rules, text, 0), previous_end: Size = 0, previous_kinds = List<Size>()
   while next.take() is some(found) {
     next = next_match(rules, text, found.end)
     columns.move_to(rules.vocabulary, text, found.start)
@@ -42,13 +42,16 @@ pub fn find_numbers<E>(rules: Rules, text: [u8], note: fn(Sighting) fails E) {
 
     gap = text[previous_end..found.start]
     is_first = previous_end == 0
+    kinds = found.fits.map(fit => fit.kind)
     if cell is some(in_table) {
       labels = cell_labels(rules, text, found, in_table, gap)
     } else if is_first or not continues_list(gap) {
       labels = leading_labels(rules, gap, is_first)
+    } else if kinds != previous_kinds {
+      // A list of invoice numbers ends at a number of another shape.
+      labels.retain(label => label is not :other)
     }
 
-    kinds = found.fits.map(fit => fit.kind)
     var context = context_of(labels, kinds)
     if context is :unclear and not labels.has(:other) {
       limit = cell?.end else text.size
@@ -58,7 +61,7 @@ pub fn find_numbers<E>(rules: Rules, text: [u8], note: fn(Sighting) fails E) {
     }
 
     note_sightings(found, context, cell, note)
-    previous_end = found.end
+    (previous_end, previous_kinds) = (found.end, kinds)
 
     // A list doesn't go on from a table's cell.
     if cell is not none { labels.clear() }

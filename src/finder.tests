@@ -85,6 +85,11 @@ test "sentences that happen to line up as a table keep their labels" {
   expect weights_in("invoice,type,number\n1,passport,P12345671") == "likely"
 }
 
+test "an invoice's label doesn't cover the passport that follows its number" {
+  expect weights_in("invoice 046454286, P12345671") == "set_aside possible"
+  expect weights_in("Invoice 17\nP12345671") == "possible"
+}
+
 table Piece | text: Str {
   passport  | "P12345671"
   word      | "passport"

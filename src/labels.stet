@@ -83,10 +83,11 @@ pub fn Vocabulary.labels_after(self, text: [u8]) -> List<Label> {
   mentions.reversed().map(mention => mention.label).filter(label => label is not :other)
 }
 
-// Returns the labels in a column's or a list's heading. Only a short one can be harmless.
+// Returns the labels in a column's or a list's heading. Only a short one with no number of its
+// own can be harmless.
 pub fn Vocabulary.heading_labels(self, heading: [u8]) -> List<Label> {
   words = words_of(heading.trim().last_items(reach_bytes))
-  is_short = words.size <= other_reach_words and not heading.any(byte => byte is ',' | ';' | '|')
+  is_short = words.size <= other_reach_words and heading.trim().find_in(clause_ends) is none
   @mentions(words).map(mention => mention.label).filter(label => is_short or label is not :other)
 }
 
