@@ -62,6 +62,7 @@ test "the report ranks the stray files, and lists what it couldn't check" with s
       Summary
         Bytes read: 134
         Files read in full with nothing to remove: 2
+        Numbers set aside as harmless: 1
         Approved folders left unread: 1
         Locations not checked in full: 1
         Result: 4 distinct numbers out of place

@@ -4,6 +4,7 @@ import ./cleanup { Item, Verdict, cleanup_list, merge_by_folder, verdict_of }
 import ./exports { group_by_export }
 import ./locations { Gap, Location }
 import ./names { plain_characters, printable_path }
+import ./numbers { NumberId }
 import ./rules { Rules }
 import ./walk { Survey }
 
@@ -145,17 +146,25 @@ fn summary_section(survey: Survey, items: [Item], verdict: Verdict) -> Text {
     }
   }
 
-  distinct = Set.of(items.flat_map(item => item.numbers.keys())).size
+  stray = Set.of(items.flat_map(item => item.numbers.keys()))
+  var set_aside = Set<NumberId>()
+  for location in survey.locations {
+    for number, finding in location.findings {
+      if finding.weight is :set_aside and not stray.has(number) { set_aside.add(number) }
+    }
+  }
+
   result = match verdict {
     :clean => "clean"
     :incomplete => "no stray numbers were seen, but the survey is incomplete"
-    :numbers_found => "{counted(distinct, "distinct number")} out of place"
+    :numbers_found => "{counted(stray.size, "distinct number")} out of place"
   }
 
   """
     Summary
       Bytes read: {survey.bytes_read.with_commas()}
       Files read in full with nothing to remove: {clean_files.with_commas()}
+      Numbers set aside as harmless: {set_aside.size.with_commas()}
       Approved folders left unread: {survey.approved_folder_count.with_commas()}
       Locations not checked in full: {gaps.with_commas()}
       Result: {result}
