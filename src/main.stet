@@ -21,6 +21,7 @@ claim never uses Log except [refuse, report_lost_output, cli.report, load_rules]
 
 // Nothing reads a surveyed file behind the budget's back.
 claim never uses Disk.read_at except [Meter.read, load_rules]
+claim never uses Fs.read except [Meter.read, load_rules]
 
 // After a signal, the search of the text that's already been read has this long to finish.
 const time_to_stop = 1m
