@@ -1,5 +1,50 @@
 #!/bin/sh
-# Runs the built program, $PROGRAM, in an empty folder.
-set -e
+# Runs the built program, $PROGRAM, on a real file system. It starts in an empty folder.
+set -eu
+
+# Runs the survey, saves what it prints in the file out, and checks its exit code.
+expect_exit() {
+  expected=$1
+  shift
+  code=0
+  "$PROGRAM" --rules office.json "$@" > out 2>&1 || code=$?
+  [ "$code" = "$expected" ] || { echo "$*: exit code $code, not $expected"; head out; exit 1; }
+}
+
+expect_text() {
+  grep -qF -- "$1" out || { echo "expected '$1' in:"; head -40 out; exit 1; }
+}
+
+cat > office.json <<'END'
+{"kinds": [{"name": "passport", "shapes": ["@ #### ####"], "check": "icao", "words": ["passport"],
+            "approved": ["share/cases"]}]}
+END
 
 "$PROGRAM" --help | grep -q usage
+
+mkdir -p share/cases/2026
+echo 'passport P12345671' > share/cases/2026/a
+ln -s share/cases/2026 shortcut
+expect_exit 0 share
+expect_exit 0 shortcut
+
+# None of these may hang the survey, lead it astray or pass for clean.
+mkfifo share/pipe
+ln -s . share/loop
+truncate -s 1G share/sparse
+mkdir -p "share/$(printf 'd/%.0s' $(seq 600))"
+expect_exit 3 share
+expect_text "share/pipe: skipped, it's a pipe"
+expect_text "share/loop: skipped, links aren't followed"
+expect_text 'share/sparse: skipped, not a text file'
+expect_text 'nested too deeply'
+
+# The name isn't UTF-8, and has a line break in the middle of its number.
+echo 'passport P12345671' > "share/$(printf '\377xP1234\n5671')"
+ln share/cases/2026/a share/P12345671
+ls -lR --full-time share > before
+expect_exit 1 share
+expect_text 'Result: 1 distinct number out of place'
+expect_text '2. share/'
+if grep -q 1234 out; then echo 'a number was printed'; exit 1; fi
+ls -lR --full-time share | diff before -

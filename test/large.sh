@@ -1,0 +1,30 @@
+#!/bin/sh
+# Surveys a file at the default size limit and a tree of many files, and interrupts a long survey.
+set -eu
+
+expect_text() {
+  grep -qF -- "$1" out || { echo "expected '$1' in:"; tail out; exit 1; }
+}
+
+echo '{"kinds": [{"name": "passport", "shapes": ["@########"], "words": ["passport"]}]}' > office.json
+mkdir share
+
+# This is just over 64 MiB. After the heading's 16 bytes, each row has 40.
+awk 'BEGIN {
+  print "name,passport,x"
+  for (row = 0; row < 1700000; row++) printf "Applicant with a longer name,P%08d,\n", row
+}' > share/export.csv
+head -n 20001 share/export.csv | tail -n 20000 | cut -d, -f2 | (cd share && split -a 4 -l 4)
+
+"$PROGRAM" --rules office.json share > out || [ $? = 1 ]
+expect_text 'Result: 1,677,721 distinct numbers out of place'
+expect_text "share/export.csv: partly read, it's longer than --max-file-bytes"
+[ "$(grep -c '4 of its 4 numbers are also in share/export.csv' out)" = 5000 ]
+
+# Each link is searched as a file of its own, so this survey would take minutes.
+mkdir copies
+head -n 500000 share/export.csv | sed 's/P[0-9]*/P00000001/' > copies/0
+for name in $(seq 1000); do ln copies/0 "copies/$name"; done
+timeout --preserve-status 3 "$PROGRAM" --rules office.json --max-bytes 1T copies > out || [ $? = 1 ]
+expect_text 'copies/: unfinished, the survey was interrupted'
+expect_text 'Result: 1 distinct number out of place'
