@@ -18,3 +18,24 @@
 6. Nobody is told to clean a number out of a folder that's approved for it, and no other folder
    passes for an approved one.
 7. The survey changes no file, and sends nothing anywhere.
+
+## Other rules
+- A number in a file's or a folder's name counts for that location. The names of the folders on the
+  command line aren't searched, but are masked like any other.
+- Each hard link is a location of its own, since each has to be removed. Folders are known by device
+  and inode, so one that's reached twice is surveyed once.
+- These are listed as not checked: symbolic links, pipes, sockets, devices, other file systems that
+  weren't named, folders over 500 levels deep, and files and folders that change while being read.
+- A file is text unless it's a PDF or has control characters in its first 8 KiB. UTF-16 needs a
+  byte-order mark, and bytes that aren't UTF-8 are read as Latin-1. Digits of any script count.
+- A number can't begin or end inside a run of digits or a word. One that's inside a longer code or a
+  decimal fraction is set aside, unless a word names its kind.
+- A kind's word reaches eight words either way on its line. A harmless word reaches three words
+  forward, and not past a comma or another number. A label carries on down a list of numbers.
+- A table has cells separated by commas, semicolons, tabs, bars or runs of spaces, and ends at a
+  blank line. A row with another count of cells is read as ordinary text.
+- A file is taken to be from the same export as a larger one if they share at least three numbers,
+  and at least half of its own. So is one with the same three or more column headings.
+- In a printed path, whatever has a number's shape is masked, and so are six or more digits that
+  aren't a date. A count or a date in the report is masked if it happens to spell a matched number.
+- Reading a file may update its access time.

@@ -1,0 +1,1 @@
+Applicant: Ann Example, passport P12345671

@@ -1,0 +1,1 @@
+Invoice 046454286 was paid twice.
