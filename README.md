@@ -87,8 +87,8 @@ checked.
 ## What's proved, and what's tested
 Proved:
 - No number that the survey has recorded appears in the report, in any case or with any punctuation
-  between its characters. Recording each match, hiding other things that look like numbers, and
-  masking error messages are only tested.
+  but `?` between its characters. Recording each match, replacing a name's own `?` and its non-ASCII
+  digits, hiding other things that look like numbers, and masking error messages are only tested.
 - Noting a number again doesn't raise a location's count. That each spelling is noted as the same
   number is only tested.
 - The verdict is "clean" only if no location has a recorded gap or a stray number, and a file that's

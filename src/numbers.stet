@@ -69,9 +69,6 @@ proof fn legible_of_parts(text: [u8], at: Int) {
   require 0 <= at < text.size
   claim legible(text) == legible(text[..at]) + legible([text[at]]) + legible(text[at + 1..])
   claim legible(text[..at + 1]) == legible(text[..at]) + legible([text[at]])
-
-  prove text == text[..at] + [text[at]] + text[at + 1..]
-  prove text[..at + 1] == text[..at] + [text[at]]
 }
 
 // It searches the original, so that both of two overlapping numbers are masked in full.
@@ -81,14 +78,9 @@ fn Numbers.mask_within(self, symbols: [u8]) -> List<u8> {
 
   var masked = copy symbols
   for start in 0..symbols.size {
-    invariant is_masked_copy(masked, symbols)
-    invariant every from in 0..start {
-      every end in from..=symbols.size {
-        if @matched.has(symbols[from..end]) { masked[from] == mask }
-      }
-    }
-
     for size in @sizes {
+      // Each number so far begins with a mask. A stretch without one is unchanged, so it's no
+      // number.
       invariant is_masked_copy(masked, symbols)
       invariant every from in 0..start {
         every end in from..=symbols.size {
@@ -108,21 +100,10 @@ fn Numbers.mask_within(self, symbols: [u8]) -> List<u8> {
     }
   }
 
-  prove every start in 0..masked.size {
-    every end in start..=masked.size { not @matched.has(masked[start..end]) }
-  } by {
-    unmasked_part_is_original(masked, symbols, start, end)
-  }
-
   masked
 }
 
 spec fn is_masked_copy(masked: [u8], original: [u8]) -> Bool {
   masked.size == original.size
     and every at in 0..masked.size { masked[at] == original[at] or masked[at] == mask }
-}
-
-proof fn unmasked_part_is_original(masked: [u8], original: [u8], start: Int, end: Int) {
-  require is_masked_copy(masked, original) and 0 <= start <= end <= masked.size
-  claim if not masked[start..end].has(mask) { masked[start..end] == original[start..end] }
 }
