@@ -31,7 +31,7 @@ test "a label after a number counts, unless it belongs to the next" {
   expect weights_in("P12345671 is her passport") == "likely"
   expect weights_in("P12345671 passport P76543219") == "possible likely"
   expect weights_in("P12345671\npassport") == "possible"
-  expect weights_in("invoice P12345671 for a passport") == "set_aside"
+  expect weights_in("invoice P12345671 for a passport") == "possible"
 }
 
 test "the end of a sentence isn't a heading for the next line" {

@@ -213,3 +213,106 @@ test "a mistake in the rules is refused" with scenarios {
     expect result.stderr.contains(message)
   })
 }
+
+const notes_office = """
+  \{
+    "kinds": [
+      \{"name": "passport", "shapes": ["@ #### ####"], "check": "icao", "words": ["passport"]},
+      \{"name": "national ID", "shapes": ["###-###-###"], "check": "luhn", "words": ["national ID"]}
+    ],
+    "harmless_words": ["invoice", "order", "receipt", "phone", "passport fee"]
+  }
+  """
+
+// Surveys a folder with this one file, and expects the whole report. With no `listed`, it's clean.
+fn expect_report(name: Str, text: Str, listed: Str?, set_aside: Int) {
+  var report = "", result = "clean"
+  if listed is some(numbers) {
+    report = "Cleanup list\n  1. share/\n     {numbers}\n\n"
+    result = "{numbers.cut_text(" (").0.replace(" ", " distinct ")} out of place"
+  }
+
+  report.add("""
+    Summary
+      Bytes read: {text.size}
+      Files read in full with nothing to remove: {Int(listed is none)}
+      Numbers set aside as harmless: {set_aside}
+      Approved folders left unread: 0
+      Locations not checked in full: 0
+      Result: {result}
+
+    """)
+
+  scenarios.run(main, autostart: false, files: [("office.json", notes_office)], () => {
+    write_file("share/{name}", text)
+    expect run_survey("--by folder")
+      == CommandResult { exit_code: if listed is none { 0 } else { 1 }, stdout: report }
+  })
+}
+
+const one_possible_passport = "1 number (1 possible): passport"
+
+test "a note that calls a number a passport isn't clean, whatever comes first" with scenarios {
+  expect_report("note.txt", "Phone call: P12345671 is her passport\n", one_possible_passport, 0)
+  expect_report(
+    "note.txt",
+    "Receipt of P12345671 passport confirmed\nInvoice for P76543219 (passport)\n"
+      + "Invoice paid for 046454286, national ID seen\n",
+    "3 numbers (3 possible): passport, national ID",
+    set_aside: 0,
+  )
+}
+
+test "nor is a table's remark or a file's name that does" with scenarios {
+  calls = "name,notes,invoice\nAnn,Phone call: P12345671 is her passport,046454286\n"
+  expect_report("calls.csv", calls, one_possible_passport, set_aside: 1)
+  expect_report("Receipt P12345671 passport.txt", "nothing here\n", one_possible_passport, 0)
+}
+
+test "nor is a folder's name" with scenarios {
+  in_office(() => {
+    write_file("share/Invoice_P12345671_passport/a", "")
+    result = run_survey()
+    expect result.exit_code == 1
+    expect result.stdout.contains(
+      "1. share/Invoice_?????????_passport/\n     {one_possible_passport}"
+    )
+  })
+}
+
+test "a kind's word reaches back eight words" with scenarios {
+  expect_report(
+    "note.txt",
+    "Order P12345671 one two three four five six seven passport\n"
+      + "Order P76543219 one two three four five six seven eight passport\n",
+    one_possible_passport,
+    set_aside: 1,
+  )
+}
+
+test "an invoice number that no word for its kind reaches is clean" with scenarios {
+  expect_report(
+    "note.txt",
+    "invoice 046454286 for a passport\ninvoice P12345672 is her passport\n"
+      + "invoice P76543219 passport fee\ninvoice P11111110\npassport desk is closed\n",
+    listed: none,
+    set_aside: 3,
+  )
+}
+
+test "a word between two numbers goes to the later one if it has the shape" with scenarios {
+  expect_report(
+    "note.txt",
+    "Phone call: P12345671 is her passport, fee on invoice 046454286\n"
+      + "Ann says P76543219 is her passport, fee on invoice 130692544\n",
+    "2 numbers (1 likely, 1 possible): passport",
+    set_aside: 2,
+  )
+
+  expect_report(
+    "note.txt",
+    "invoice 046454286, national ID 130692544\n",
+    "1 number (1 likely): national ID",
+    set_aside: 1,
+  )
+}
