@@ -10,11 +10,11 @@ pub fn office_rules() -> Rules {
         name: "passport",
         shapes: ["@ #### ####", "@@ ### ####"],
         check: :icao,
-        words: ["passport"],
+        words: ["passport", "travel document"],
       },
       KindEntry { name: "national ID", shapes: ["###-###-###"], check: :luhn, words: ["ID"] },
       KindEntry { name: "file number", shapes: ["V-######"], words: ["file"] },
     ],
-    harmless_words: ["invoice", "inv"],
+    harmless_words: ["invoice", "inv", "passport fee"],
   })
 }

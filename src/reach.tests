@@ -1,0 +1,159 @@
+// Draws notes, and compares the finder with a plain model of which words reach which number. The
+// model sees the pieces that a note was made of, and shares no code with the finder.
+import ./finder { Weight, find_numbers }
+import ./samples { office_rules }
+
+type Kind = passport | national_id
+
+table Number | text: Str     | kind: Kind   | is_valid: Bool | is_in_code: Bool {
+  passport   | "P12345671"   | :passport    | true           | false
+  mistyped   | "P12345672"   | :passport    | false          | false
+  id         | "046454286"   | :national_id | true           | false
+  in_code    | "130692544e3" | :national_id | true           | true
+}
+
+table Phrase      | text: Str                     | word_count: Int | names: Kind? | is_harmless: Bool {
+  passport        | "passport"                    | 1               | :passport    | false
+  travel_document | "travel document"             | 2               | :passport    | false
+  id              | "ID"                          | 1               | :national_id | false
+  invoice         | "invoice"                     | 1               | none         | true
+  passport_fee    | "passport fee"                | 2               | none         | true
+  comma           | ","                           | 0               | none         | false
+  word            | "and"                         | 1               | none         | false
+  three_words     | "and so on"                   | 3               | none         | false
+  seven_words     | "as we were told to do today" | 7               | none         | false
+}
+
+type Phrases = List<Phrase> where it.size <= 4
+
+// A note is one line: numbers, each with the phrases that follow it.
+data Entry { number: Number, after: Phrases }
+type Entries = List<Entry> where 1 <= it.size <= 4
+data Note { opening: Phrases, entries: Entries }
+
+fn Note.text(self) -> Text {
+  var text = spelled(@opening)
+  for entry in @entries { text.add("{entry.number.text} {spelled(entry.after)}") }
+  text
+}
+
+fn spelled(phrases: [Phrase]) -> Text { phrases.map(phrase => "{phrase.text} ").join("") }
+
+// The rest of a code reads as a word and then a digit, which ends a clause as a comma does.
+fn Entry.gap(self) -> List<Phrase> {
+  var gap: List<Phrase> = if @number.is_in_code { [:word, :comma] } else { [] }
+  gap.extend(@after)
+  gap
+}
+
+fn word_count(phrases: [Phrase]) -> Int { phrases.sum(phrase => phrase.word_count) }
+
+// The phrases that reach a number from before it, in order. Those of a list's first number carry on
+// down the list, if `has_lists`.
+fn Note.leading(self, index: Int, has_lists: Bool) -> List<Phrase> {
+  gap: List<Phrase> = if index == 0 { copy @opening } else { @entries[index - 1].gap() }
+  if has_lists and index > 0 and word_count(gap) == 0 {
+    is_same_shape = @entries[index].number.kind == @entries[index - 1].number.kind
+    return @leading(index - 1, has_lists).filter(phrase => is_same_shape or not phrase.is_harmless)
+  }
+
+  var reaching = List<Phrase>()
+  for at, phrase in gap {
+    between = gap[at + 1..]
+    if phrase.names is not none and word_count(between) < 8 { reaching.push(phrase) }
+    if phrase.is_harmless and word_count(between) < 3 and not between.has(:comma) {
+      reaching.push(phrase)
+    }
+  }
+
+  reaching
+}
+
+fn Note.is_named_after(self, index: Int) -> Bool {
+  kind = @entries[index].number.kind
+  gap = @entries[index].gap()
+  next_has_shape = @entries.get(index + 1)?.number.kind == kind
+  any at in 0..gap.size {
+    gap[at].names == kind
+      and word_count(gap[..at]) < 8
+      and not (next_has_shape and word_count(gap[at + 1..]) < 8)
+  }
+}
+
+// The table in README.md. A kind's word that comes between a harmless word and its number wins.
+fn Note.weight(self, index: Int, has_lists: Bool) -> Weight? {
+  number = @entries[index].number
+  leading =
+    @leading(index, has_lists).filter(phrase => phrase.is_harmless or phrase.names == number.kind)
+  is_harmless = leading.last()?.is_harmless == true
+  is_named = leading.any(phrase => not phrase.is_harmless) or @is_named_after(index)
+  if is_named and not is_harmless {
+    return if number.is_valid { :likely } else { :possible }
+  }
+
+  if not number.is_valid { return none }
+  if not is_named and (is_harmless or number.is_in_code) { :set_aside } else { :possible }
+}
+
+fn Note.weights(self, has_lists: Bool) -> List<Weight> {
+  var weights = List<Weight>()
+  for index in 0..@entries.size {
+    if @weight(index, has_lists) is some(weight) { weights.push(weight) }
+  }
+
+  weights
+}
+
+fn found_weights(text: Str) -> List<Weight> {
+  var weights = List<Weight>()
+  find_numbers(office_rules(), text, sighting => weights.push(sighting.weight))
+  weights
+}
+
+// Neither the next line nor the next cell says anything about the note's numbers.
+fn expect_as_modeled(note: Note) {
+  expect found_weights(note.text()) == note.weights(has_lists: true)
+  expect found_weights("{note.text()}\npassport ID") == note.weights(has_lists: true)
+  expect found_weights("invoice\tnotes\tmore\n1\t{note.text()}\tpassport ID")
+    == note.weights(has_lists: false)
+}
+
+test "a note is weighed by the words that reach each number" (note: Note) {
+  expect_as_modeled(note)
+}
+
+// Drawn notes seldom put a word at the very edge of its reach.
+test "so is each short note with a word between two numbers" {
+  distances: List<List<Phrase>> = [[], [:seven_words], [:seven_words, :word]]
+  (opening, first, second) = (each(Phrase.invoice, :word), each(Number.all), each(Number.all))
+  for phrase in Phrase.all {
+    for before in distances {
+      for after in distances {
+        expect_as_modeled(Note {
+          opening: [opening],
+          entries: [
+            Entry { number: first, after: before + [phrase] + after },
+            Entry { number: second, after: [] },
+          ],
+        })
+      }
+    }
+  }
+}
+
+test "a valid number with its kind's word nearby is counted, under any heading" (note: Note) {
+  heading = each("invoice", "ID", "passport", "notes")
+  var weights = List<Weight>()
+  find_numbers(office_rules(), "inv\t{heading}\n1\t{note.text()}", sighting => {
+    if sighting.number != Number.mistyped.text.bytes { weights.push(sighting.weight) }
+  })
+
+  var rest = weights[..]
+  for index, entry in note.entries {
+    if not entry.number.is_valid { continue }
+    is_named_before =
+      note.leading(index, has_lists: false).any(phrase => phrase.names == entry.number.kind)
+    if is_named_before or note.is_named_after(index) { expect rest[0] is :possible | :likely }
+    rest = rest[1..]
+  }
+}
