@@ -28,6 +28,25 @@ test "labels that disagree never make a number harmless" {
   expect before("passport (see invoice) ") == :unclear
 }
 
+test "a longer phrase doesn't hide a kind's word across a comma or a sentence's end" {
+  for joint in [", ", "; ", "\t", " | ", ". ", "? ", "! "] {
+    expect before("passport{joint}fee ") == :named(0)
+    expect vocabulary().labels_after(" passport{joint}fee") == [:kind(0)]
+  }
+}
+
+test "otherwise, punctuation doesn't break a phrase" {
+  for joint in [" ", "-", "_", ".", " - "] {
+    expect before("passport{joint}fee ") == :other
+    expect vocabulary().labels_after(" passport{joint}fee").is_empty()
+  }
+
+  var words = vocabulary()
+  for phrase in ["ref no", "passport, postage"] { _ = words.add(phrase, :other) }
+  expect words.labels_before(each("ref. no. ", "passport, postage ")) == [:other]
+  expect before("travel, document ") == :named(0)
+}
+
 test "a kind reaches eight words" {
   expect before("passport a b c d e f g ") == :named(0)
   expect before("passport a b c d e f g h ") == :unclear

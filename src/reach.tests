@@ -19,12 +19,14 @@ table Phrase      | text: Str                     | word_count: Int | names: Kin
   invoice         | "invoice"                     | 1               | none         | true
   passport_fee    | "passport fee"                | 2               | none         | true
   comma           | ","                           | 0               | none         | false
+  comma_fee       | ", fee"                       | 1               | none         | false
+  stop_fee        | ". Fee"                       | 1               | none         | false
   word            | "and"                         | 1               | none         | false
   three_words     | "and so on"                   | 3               | none         | false
   seven_words     | "as we were told to do today" | 7               | none         | false
 }
 
-type Phrases = List<Phrase> where it.size <= 4
+type Phrases = List<Phrase> where it.size <= 5
 
 // A note is one line: numbers, each with the phrases that follow it.
 data Entry { number: Number, after: Phrases }
@@ -61,7 +63,9 @@ fn Note.leading(self, index: Int, has_lists: Bool) -> List<Phrase> {
   for at, phrase in gap {
     between = gap[at + 1..]
     if phrase.names is not none and word_count(between) < 8 { reaching.push(phrase) }
-    if phrase.is_harmless and word_count(between) < 3 and not between.has(:comma) {
+    if phrase.is_harmless
+        and word_count(between) < 3
+        and not between.any(each => each is :comma | :comma_fee) {
       reaching.push(phrase)
     }
   }
