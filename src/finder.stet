@@ -2,7 +2,7 @@
 import ./checks { CheckResult }
 import ./columns { Cell, Columns }
 import ./labels { Context, Label, context_of, reach_bytes }
-import ./matches { Match, next_match }
+import ./matches { Fit, Match, next_match }
 import ./rules { Rules }
 import ./words { words_of }
 
@@ -19,11 +19,11 @@ const min_layout_columns = 3
 
 // None means that it's just some number. A named one with a wrong check digit may be mistyped.
 table weigh(context: Context, check: CheckResult) -> Weight? {
-  :named(_) | :invalid => :possible
-  :named(_) | _        => :likely
-  _         | :invalid => none
-  :unclear  | _        => :possible
-  :other    | _        => :set_aside
+  :named(_)             | :invalid => :possible
+  :named(_)             | _        => :likely
+  _                     | :invalid => none
+  :unclear or :disputed | _        => :possible
+  :other                | _        => :set_aside
 }
 
 // A number that the text calls one of the office's kinds is always counted.
@@ -42,7 +42,7 @@ pub fn find_numbers<E>(rules: Rules, text: [u8], note: fn(Sighting) fails E) {
 
     gap = text[previous_end..found.start]
     is_first = previous_end == 0
-    kinds = found.fits.map(fit => fit.kind)
+    kinds = kinds_of(found)
     if cell is some(in_table) {
       labels = cell_labels(rules, text, found, in_table, gap)
     } else if is_first or not continues_list(gap) {
@@ -52,15 +52,8 @@ pub fn find_numbers<E>(rules: Rules, text: [u8], note: fn(Sighting) fails E) {
       labels.retain(label => label is not :other)
     }
 
-    var context = context_of(labels, kinds)
-    if context is :unclear and not labels.has(:other) {
-      limit = cell?.end else text.size
-      rest = text[found.end..min(next?.start else limit, limit)]
-      is_last = found.end + rest.size == limit
-      context = context_of(trailing_labels(rules, rest, is_last), kinds)
-    }
-
-    note_sightings(found, context, cell, note)
+    after = trailing_labels(rules, text[..cell?.end else text.size], found, next)
+    note_sightings(found, labels, after, cell, note)
     (previous_end, previous_kinds) = (found.end, kinds)
 
     // A list doesn't go on from a table's cell.
@@ -68,9 +61,48 @@ pub fn find_numbers<E>(rules: Rules, text: [u8], note: fn(Sighting) fails E) {
   }
 }
 
-// A number that's named as one kind isn't taken for the others that it fits.
-fn note_sightings<E>(found: Match, given: Context, cell: Cell?, note: fn(Sighting) fails E) {
-  context = if found.is_in_code and given is :unclear { Context.other } else { given }
+fn kinds_of(found: Match) -> List<Size> { found.fits.map(fit => fit.kind) }
+
+// Weighs a match as one of the kinds that it fits, by the labels that reach it from each side.
+fn weigh_as(fit: Fit, found: Match, before: [Label], after: [Label]) -> Weight? {
+  require found.fits.has(fit)
+
+  // A number is never set aside while a word for its kind reaches it, from either side.
+  claim if (before + after).has(:kind(fit.kind)) { result is not some(:set_aside) }
+
+  // A kind's word after a number counts, whatever stands before it.
+  claim if after.has(:kind(fit.kind)) and fit.check is not :invalid {
+    result is some(:possible | :likely)
+  }
+
+  // An invoice number that no word for its kinds reaches isn't counted.
+  claim if before.has(:other)
+      and found.fits.all(each => not (before + after).has(:kind(each.kind))) {
+    result is none | some(:set_aside)
+  }
+
+  // The last label has the most say, so a harmless word disputes a kind that's named afterwards.
+  context: Context = match context_of(after + before, kinds_of(found)) {
+    // A number that's named as one kind is only taken for another if a word after it says so.
+    :named(kind) if kind != fit.kind => if after.has(:kind(fit.kind)) {
+      :disputed
+    } else {
+      return none
+    }
+    :unclear if found.is_in_code => :other
+    given => given
+  }
+
+  weigh(context, fit.check)
+}
+
+fn note_sightings<E>(
+  found: Match,
+  before: [Label],
+  after: [Label],
+  cell: Cell?,
+  note: fn(Sighting) fails E,
+) {
   layout = if cell is some(in_table) and in_table.column_count >= min_layout_columns {
     in_table.layout
   } else {
@@ -78,8 +110,7 @@ fn note_sightings<E>(found: Match, given: Context, cell: Cell?, note: fn(Sightin
   }
 
   for fit in found.fits {
-    if context is :named(kind) and kind != fit.kind { continue }
-    weight = weigh(context, fit.check) else continue
+    weight = weigh_as(fit, found, before, after) else continue
     note(Sighting { number: found.number, kind: fit.kind, weight, layout })
   }
 }
@@ -116,10 +147,13 @@ fn leading_labels(rules: Rules, gap: [u8], is_first: Bool) -> List<Label> {
   }
 }
 
-// `gap` is the text up to the next number, or to the end of the cell or the text if `is_last`. If
-// the next number is on the same line, the words belong to it.
-fn trailing_labels(rules: Rules, gap: [u8], is_last: Bool) -> List<Label> {
-  (same_line, below) = gap.cut('\n')
-  if below is none and not is_last { return [] }
-  rules.vocabulary.labels_after(same_line)
+// `text` ends where the number's cell does, if it's in one. Looking stops there, at the end of the
+// line, or at the next number.
+fn trailing_labels(rules: Rules, text: [u8], found: Match, next: Match?) -> List<Label> {
+  (same_line, _) = text[found.end..min(next?.start else text.size, text.size)].cut('\n')
+  if next is some(later) and later.start == found.end + same_line.size {
+    rules.vocabulary.labels_after(same_line, kinds_of(later))
+  } else {
+    rules.vocabulary.labels_after(same_line)
+  }
 }

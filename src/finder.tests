@@ -1,3 +1,4 @@
+import ./rules { KindEntry, RulesFile }
 import ./samples { office_rules }
 
 fn weights_in(text: Str) -> Text {
@@ -34,6 +35,35 @@ test "a label after a number counts, unless it belongs to the next" {
   expect weights_in("invoice P12345671 for a passport") == "possible"
 }
 
+test "a harmless word above a number, or at the head of its list, is disputed too" {
+  expect weights_in("Invoices:\nP12345671 is her passport") == "possible"
+  expect weights_in("invoices 046454286, 130692544 (her ID)") == "set_aside possible"
+}
+
+test "a word after a number doesn't weaken the same word before it" {
+  expect weights_in("invoice for passport P12345671, her new passport") == "likely"
+}
+
+test "a word after a number counts even if another kind is named before it" {
+  rules = Rules.from_file(RulesFile {
+    kinds: [
+      KindEntry { name: "staff", shapes: ["#########"], words: ["staff"] },
+      KindEntry { name: "national ID", shapes: ["#########"], check: :luhn, words: ["ID"] },
+    ],
+  })
+
+  (text, expected) = each(
+    ("staff say 046454286 is her ID", "0 likely, 1 possible"),
+    ("staff say 046454287 is her ID", "0 likely"),
+    ("staff say 046454286 is hers", "0 likely"),
+    ("046454286 is her ID", "1 likely"),
+  )
+
+  var sightings = List<Text>()
+  find_numbers(rules, text, sighting => sightings.push("{sighting.kind} {sighting.weight.name}"))
+  expect sightings.join(", ") == expected
+}
+
 test "the end of a sentence isn't a heading for the next line" {
   expect weights_in("I have paid the invoice\nP12345671") == "possible"
   expect weights_in("Ann P76543219 owes an invoice\nP12345671") == "possible possible"
@@ -42,6 +72,7 @@ test "the end of a sentence isn't a heading for the next line" {
 test "a number inside a code needs a label" {
   expect weights_in("sha 3f046454286e") == "set_aside"
   expect weights_in("ID 3f046454286e") == "likely"
+  expect weights_in(each("ID on invoice 046454286e3", "invoice 046454286e3 ID")) == "possible"
 }
 
 test "a heading labels its column, whatever separates the cells" {

@@ -1,12 +1,13 @@
 // Reads the words around a number, to tell what its writer took it for.
-import ./words { words_of }
+import ./words { Word, split_words }
 
 // What a phrase says a number is: a kind, by its place in the rules, or something harmless such as
 // an invoice number.
 pub type Label = kind(Size) | other
 
-// What the labels of a number say, taken together.
-pub type Context = named(kind: Size) | unclear | other
+// What the labels of a number say, taken together. They disagree if it's `disputed`, and say
+// nothing if it's `unclear`.
+pub type Context = named(kind: Size) | disputed | unclear | other
 
 // A harmless label has to be closer than a kind's, because it takes a number off the list.
 const kind_reach_words = 8
@@ -18,10 +19,10 @@ pub const reach_bytes = 128
 // A harmless label doesn't reach past a comma, or past a number of its own.
 const clause_ends = ascii_set(",;|\t0123456789")
 
-data Phrase { words: List<Text>, label: Label }
+data Phrase { words: List<Word>, label: Label }
 
-// A phrase that was found. `end` is the index after its last word.
-data Mention { label: Label, end: Int }
+// A phrase that was found. `start` is the index of its first word, and `end` is after its last.
+data Mention { label: Label, start: Int, end: Int }
 
 pub type Vocabulary { phrases: List<Phrase> = [] }
 
@@ -29,31 +30,50 @@ pub fn Vocabulary.new() -> Vocabulary { Vocabulary {} }
 
 // Returns false if the phrase has no words.
 pub fn Vocabulary.add(edit self, phrase: [u8], label: Label) -> Bool {
-  words = words_of(phrase)
+  words = split_words(phrase)
   if words.is_empty() { return false }
   @phrases.push(Phrase { words, label })
   true
 }
 
 // A plural in -s matches too.
-fn Phrase.begins(self, words: [Text]) -> Bool {
+fn Phrase.begins(self, words: [Word]) -> Bool {
   @words.size <= words.size and every index in 0..@words.size {
-    words[index] == @words[index] or words[index].strip_suffix("s") == @words[index][..]
+    words[index].text == @words[index].text
+      or words[index].text.strip_suffix("s") == @words[index].text[..]
   }
 }
 
+// A phrase can't hide a kind's word by running across a pause that it doesn't have itself. So "her
+// passport, fee paid" isn't about a passport fee.
+fn Vocabulary.stands_at(self, phrase: Phrase, words: [Word]) -> Bool {
+  if not phrase.begins(words) { return false }
+  size = phrase.words.size
+  is_split = any at in 1..size {
+    words[at].follows_pause and not phrase.words[at].follows_pause
+  }
+
+  not is_split or not @phrases.any(inner => {
+    inner.label is :kind(_)
+      and inner.words.size < size
+      and any at in 0..size { inner.begins(words[at..size]) }
+  })
+}
+
 // The longest phrase wins, so "passport fee" can be harmless although "passport" isn't.
-fn Vocabulary.mentions(self, words: [Text]) -> List<Mention> {
+fn Vocabulary.mentions(self, words: [Word]) -> List<Mention> {
   var mentions = List<Mention>(), at = 0
   while at < words.size {
     var longest = 1
     for phrase in @phrases {
-      if phrase.words.size > longest and phrase.begins(words[at..]) { longest = phrase.words.size }
+      if phrase.words.size > longest and @stands_at(phrase, words[at..]) {
+        longest = phrase.words.size
+      }
     }
 
     for phrase in @phrases {
-      if phrase.words.size == longest and phrase.begins(words[at..]) {
-        mentions.push(Mention { label: phrase.label, end: at + longest })
+      if phrase.words.size == longest and @stands_at(phrase, words[at..]) {
+        mentions.push(Mention { label: phrase.label, start: at, end: at + longest })
       }
     }
 
@@ -67,45 +87,55 @@ fn Vocabulary.mentions(self, words: [Text]) -> List<Mention> {
 pub fn Vocabulary.labels_before(self, text: [u8]) -> List<Label> {
   near = text.last_items(reach_bytes)
   clause_start = (near.find_last_where(byte => clause_ends.has(byte)) else -1) + 1
-  clause = words_of(near[clause_start..])
-  other_reach = min(clause.size, other_reach_words)
-  words = words_of(near[..clause_start]) + clause
+  other_reach = min(split_words(near[clause_start..]).size, other_reach_words)
+  words = split_words(near)
   @mentions(words).filter_map(mention => {
     reach = if mention.label is :other { other_reach } else { kind_reach_words }
     if words.size - mention.end < reach { mention.label } else { none }
   })
 }
 
-// Returns the kinds that the text after a number names, as in "123 is her passport".
-pub fn Vocabulary.labels_after(self, text: [u8]) -> List<Label> {
-  words = words_of(text.first_items(reach_bytes))
-  mentions = @mentions(words.first_items(kind_reach_words))
-  mentions.reversed().map(mention => mention.label).filter(label => label is not :other)
+// Returns the kinds that the text after a number names, as in "123 is her passport", with the
+// nearest last. If the text ends at another number, `next_kinds` are those whose shape that one
+// has, and their words belong to it alone if they reach it.
+pub fn Vocabulary.labels_after(self, text: [u8], next_kinds: [Size] = []) -> List<Label> {
+  words = split_words(text.first_items(reach_bytes))
+  @mentions(words).reversed().filter_map(mention => {
+    :kind(kind) = mention.label else return none
+    reaches_next = text.size <= reach_bytes and words.size - mention.end < kind_reach_words
+    if reaches_next and next_kinds.has(kind) { return none }
+    if mention.start < kind_reach_words { mention.label } else { none }
+  })
 }
 
 // Returns the labels in a column's or a list's heading. Only a short one with no number of its
 // own can be harmless.
 pub fn Vocabulary.heading_labels(self, heading: [u8]) -> List<Label> {
-  words = words_of(heading.trim().last_items(reach_bytes))
+  words = split_words(heading.trim().last_items(reach_bytes))
   is_short = words.size <= other_reach_words and heading.trim().find_in(clause_ends) is none
   @mentions(words).map(mention => mention.label).filter(label => is_short or label is not :other)
 }
 
 // `kinds` are those whose shape the number has. Labels of other kinds say nothing about it.
 pub fn context_of(labels: [Label], kinds: [Size]) -> Context {
-  // A number is never taken for harmless while a label calls it one of its kinds.
-  claim if result is :other {
+  // A label that calls a number one of its kinds is never overruled or overlooked.
+  claim if result is :other | :unclear {
     every kind in kinds { not labels.has(:kind(kind)) }
   }
 
   claim if result is :other { labels.has(:other) }
+  claim if result is :unclear { not labels.has(:other) }
+  claim if result is :named(_) | :disputed {
+    any kind in kinds { labels.has(:kind(kind)) }
+  }
+
   claim if result is :named(kind) { kinds.has(kind) and labels.has(:kind(kind)) }
 
   var context = Context.unclear, is_named = false
   for label in labels {
     match label {
       :kind(kind) => if kinds.has(kind) { (context, is_named) = (:named(kind), true) }
-      :other => context = if is_named { :unclear } else { :other }
+      :other => context = if is_named { :disputed } else { :other }
     }
   }
 

@@ -25,7 +25,7 @@ test "a harmless label counts only when it's close" {
 
 test "labels that disagree never make a number harmless" {
   expect before("invoice for passport ") == :named(0)
-  expect before("passport (see invoice) ") == :unclear
+  expect before("passport (see invoice) ") == :disputed
 }
 
 test "a longer phrase doesn't hide a kind's word across a comma or a sentence's end" {
@@ -36,7 +36,7 @@ test "a longer phrase doesn't hide a kind's word across a comma or a sentence's 
 }
 
 test "otherwise, punctuation doesn't break a phrase" {
-  for joint in [" ", "-", "_", ".", " - "] {
+  for joint in [" ", "-", "_", ".", " - ", " 2027 "] {
     expect before("passport{joint}fee ") == :other
     expect vocabulary().labels_after(" passport{joint}fee").is_empty()
   }

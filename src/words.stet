@@ -17,10 +17,16 @@ fn classify(char: Char) -> CharClass {
   }
 }
 
+// A word `follows_pause` if a clause or a sentence ends just before it.
+pub data Word { text: Text, follows_pause: Bool }
+
+pub fn words_of(bytes: [u8]) -> List<Text> { split_words(bytes).map(word => word.text) }
+
 // Digits and punctuation separate words, and so do the capitals in passportNo and IDNumber.
-pub fn words_of(bytes: [u8]) -> List<Text> {
+pub fn split_words(bytes: [u8]) -> List<Word> {
   text = bytes.utf8_lossy()
-  var words = List<Text>(), start = 0, at = 0, previous = CharClass.not_letter
+  var words = List<Word>(), start = 0, at = 0, previous = CharClass.not_letter
+  var follows_pause = false
   for char in text.chars {
     class = classify(char)
     next = at + char.utf8_size()
@@ -31,15 +37,28 @@ pub fn words_of(bytes: [u8]) -> List<Text> {
     }
 
     if not continues_word {
-      if previous is not :not_letter { words.push(folded(text[start..at])) }
+      if previous is not :not_letter {
+        words.push(Word { text: folded(text[start..at]), follows_pause })
+        follows_pause = false
+      }
+
+      if begins_with_pause(text[at..]) { follows_pause = true }
       start = at
     }
 
     (previous, at) = (class, next)
   }
 
-  if previous is not :not_letter { words.push(folded(text[start..])) }
+  if previous is not :not_letter {
+    words.push(Word { text: folded(text[start..]), follows_pause })
+  }
+
   words
+}
+
+// A dot with no space after it joins words, as in a file's name.
+fn begins_with_pause(text: [u8]) -> Bool {
+  text is [',' | ';' | '|' | '\t' | '!' | '?', ..] | ['.', ' ', ..]
 }
 
 // Whether the rest of a word follows its capital. One small letter is a plural, as in IDs.
