@@ -40,6 +40,18 @@ test "a harmless word above a number, or at the head of its list, is disputed to
   expect weights_in("invoices 046454286, 130692544 (her ID)") == "set_aside possible"
 }
 
+test "a kind's word reaches eight words, however many bytes they take" {
+  between = each("подтверждение ".repeat(6), "_".repeat(200), "1 + ".repeat(50))
+  expect weights_in("invoice P12345671 {between} passport") == "possible"
+  expect weights_in("passport {between} invoice P12345671") == "possible"
+  expect weights_in("name,invoice\nAnn,passport {between} P12345671") == "likely"
+}
+
+test "a remark in a harmless column is a remark to its end" {
+  weights = weights_in("name,invoice\nAnn,IDs: {"046454286 / ".repeat(30)}")
+  expect weights.words().count() == 30 and not weights.contains("set_aside")
+}
+
 test "a word after a number doesn't weaken the same word before it" {
   expect weights_in("invoice for passport P12345671, her new passport") == "likely"
 }
