@@ -24,6 +24,8 @@ table Phrase      | text: Str                     | word_count: Int | names: Kin
   word            | "and"                         | 1               | none         | false
   three_words     | "and so on"                   | 3               | none         | false
   seven_words     | "as we were told to do today" | 7               | none         | false
+  long_words      | "подтверждение "              | 6               | none         | false
+  ruled_line      | "_"                           | 0               | none         | false
 }
 
 type Phrases = List<Phrase> where it.size <= 5
@@ -39,7 +41,15 @@ fn Note.text(self) -> Text {
   text
 }
 
-fn spelled(phrases: [Phrase]) -> Text { phrases.map(phrase => "{phrase.text} ").join("") }
+fn spelled(phrases: [Phrase]) -> Text {
+  phrases.map(phrase => "{phrase.text.repeat(repeats(phrase))} ").join("")
+}
+
+table repeats(phrase: Phrase) -> Size {
+  :long_words => 6
+  :ruled_line => 200
+  else        => 1
+}
 
 // The rest of a code reads as a word and then a digit, which ends a clause as a comma does.
 fn Entry.gap(self) -> List<Phrase> {
@@ -51,7 +61,7 @@ fn Entry.gap(self) -> List<Phrase> {
 fn word_count(phrases: [Phrase]) -> Int { phrases.sum(phrase => phrase.word_count) }
 
 // The phrases that reach a number from before it, in order. Those of a list's first number carry on
-// down the list, if `has_lists`.
+// down the list, if `has_lists`. A ruled line is too long for a harmless word to reach across.
 fn Note.leading(self, index: Int, has_lists: Bool) -> List<Phrase> {
   gap: List<Phrase> = if index == 0 { copy @opening } else { @entries[index - 1].gap() }
   if has_lists and index > 0 and word_count(gap) == 0 {
@@ -65,7 +75,7 @@ fn Note.leading(self, index: Int, has_lists: Bool) -> List<Phrase> {
     if phrase.names is not none and word_count(between) < 8 { reaching.push(phrase) }
     if phrase.is_harmless
         and word_count(between) < 3
-        and not between.any(each => each is :comma | :comma_fee) {
+        and not between.any(each => each is :comma | :comma_fee | :ruled_line) {
       reaching.push(phrase)
     }
   }
@@ -128,7 +138,13 @@ test "a note is weighed by the words that reach each number" (note: Note) {
 
 // Drawn notes seldom put a word at the very edge of its reach.
 test "so is each short note with a word between two numbers" {
-  distances: List<List<Phrase>> = [[], [:seven_words], [:seven_words, :word]]
+  distances: List<List<Phrase>> = [
+    [],
+    [:seven_words],
+    [:seven_words, :word],
+    [:long_words, :word],
+    [:ruled_line],
+  ]
   (opening, first, second) = (each(Phrase.invoice, :word), each(Number.all), each(Number.all))
   for phrase in Phrase.all {
     for before in distances {
