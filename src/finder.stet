@@ -4,7 +4,7 @@ import ./columns { Cell, Columns }
 import ./labels { Context, Label, context_of, reach_bytes }
 import ./matches { Fit, Match, next_match }
 import ./rules { Rules }
-import ./words { words_of }
+import ./words { last_words }
 
 // How strongly a sighting calls for a cleanup, from the weakest up. A number that's `set_aside`
 // looks like an identifier but is called something harmless. The finder doesn't know where a text
@@ -33,7 +33,7 @@ claim every kind: Size, check: CheckResult {
 
 // Calls `note` for each sighting, in order.
 pub fn find_numbers<E>(rules: Rules, text: [u8], note: fn(Sighting) fails E) {
-  var columns = Columns.new(), labels = List<Label>()
+  var columns = Columns.new(), labels = List<Label>(), is_remark = false
   var next = next_match(rules, text, 0), previous_end: Size = 0, previous_kinds = List<Size>()
   while next.take() is some(found) {
     next = next_match(rules, text, found.end)
@@ -44,7 +44,12 @@ pub fn find_numbers<E>(rules: Rules, text: [u8], note: fn(Sighting) fails E) {
     is_first = previous_end == 0
     kinds = kinds_of(found)
     if cell is some(in_table) {
-      labels = cell_labels(rules, text, found, in_table, gap)
+      // Looking back past another number is limited, so that a cell full of them stays quick.
+      lead = text[max(in_table.start, min(previous_end, found.start - reach_bytes))..found.start]
+      is_remark = (is_remark and previous_end > in_table.start)
+        or has_words(lead)
+        or has_words(text[found.end..in_table.end].first_items(reach_bytes))
+      labels = cell_labels(rules, in_table, gap, lead, is_remark)
     } else if is_first or not continues_list(gap) {
       labels = leading_labels(rules, gap, is_first)
     } else if kinds != previous_kinds {
@@ -116,24 +121,22 @@ fn note_sightings<E>(
 }
 
 // A harmless heading only covers a cell without words, since remarks can go in any column. Where
-// the heading says nothing, the row is read as a sentence, which it may well be.
-fn cell_labels(rules: Rules, text: [u8], found: Match, cell: Cell, gap: [u8]) -> List<Label> {
+// the heading says nothing, the row is read as a sentence, which it may well be. `gap` is the text
+// since the previous number, and `lead` is the cell's text before this one.
+fn cell_labels(rules: Rules, cell: Cell, gap: [u8], lead: [u8], is_remark: Bool) -> List<Label> {
   if cell.heading.is_empty() {
     return rules.vocabulary.labels_before(gap[(gap.find_last('\n') else -1) + 1..])
   }
 
-  before = text[cell.start..found.start].last_items(reach_bytes)
-  after = text[found.end..cell.end].first_items(reach_bytes)
-  is_remark = has_words(before) or has_words(after)
   heading = cell.heading.filter(label => label is not :other or not is_remark)
-  if is_remark { heading + rules.vocabulary.labels_before(before) } else { heading }
+  if is_remark { heading + rules.vocabulary.labels_before(lead) } else { heading }
 }
 
 // Numbers share a label while there's neither a word nor a blank line between them.
 fn continues_list(gap: [u8]) -> Bool { gap.count(byte => byte == '\n') <= 1 and not has_words(gap) }
 
 fn has_words(text: [u8]) -> Bool {
-  text.any(byte => byte.is_letter()) or (not text.is_ascii() and not words_of(text).is_empty())
+  text.any(byte => byte.is_letter()) or (not text.is_ascii() and not last_words(text, 1).is_empty())
 }
 
 // `gap` is the text since the previous number. With no words on its line, a number takes the line

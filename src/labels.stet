@@ -1,5 +1,5 @@
 // Reads the words around a number, to tell what its writer took it for.
-import ./words { Word, split_words }
+import ./words { Word, last_words, split_words }
 
 // What a phrase says a number is: a kind, by its place in the rules, or something harmless such as
 // an invoice number.
@@ -13,7 +13,8 @@ pub type Context = named(kind: Size) | disputed | unclear | other
 const kind_reach_words = 8
 const other_reach_words = 3
 
-// Only this much is split into words, so that a very long line costs no more than a short one.
+// A harmless label and a heading are only looked for in this much text. A kind's reach is in words
+// alone, since it has to hold however long they are.
 pub const reach_bytes = 128
 
 // A harmless label doesn't reach past a comma, or past a number of its own.
@@ -24,7 +25,7 @@ data Phrase { words: List<Word>, label: Label }
 // A phrase that was found. `start` is the index of its first word, and `end` is after its last.
 data Mention { label: Label, start: Int, end: Int }
 
-pub type Vocabulary { phrases: List<Phrase> = [] }
+pub type Vocabulary { phrases: List<Phrase> = [], longest_phrase_words: Size = 0 }
 
 pub fn Vocabulary.new() -> Vocabulary { Vocabulary {} }
 
@@ -32,6 +33,7 @@ pub fn Vocabulary.new() -> Vocabulary { Vocabulary {} }
 pub fn Vocabulary.add(edit self, phrase: [u8], label: Label) -> Bool {
   words = split_words(phrase)
   if words.is_empty() { return false }
+  @longest_phrase_words = max(@longest_phrase_words, words.size)
   @phrases.push(Phrase { words, label })
   true
 }
@@ -83,12 +85,16 @@ fn Vocabulary.mentions(self, words: [Word]) -> List<Mention> {
   mentions
 }
 
+// Only this many words are split off, so that a very long line costs no more than a short one. It's
+// enough for two numbers that a phrase both reaches to see all the same words between them.
+fn Vocabulary.words_in_view(self) -> Int { 2 * kind_reach_words + @longest_phrase_words }
+
 // Returns the labels in the text that leads up to a number, with the nearest last.
 pub fn Vocabulary.labels_before(self, text: [u8]) -> List<Label> {
   near = text.last_items(reach_bytes)
   clause_start = (near.find_last_where(byte => clause_ends.has(byte)) else -1) + 1
-  other_reach = min(split_words(near[clause_start..]).size, other_reach_words)
-  words = split_words(near)
+  other_reach = split_words(near[clause_start..], max_count: other_reach_words).size
+  words = last_words(text, @words_in_view())
   @mentions(words).filter_map(mention => {
     reach = if mention.label is :other { other_reach } else { kind_reach_words }
     if words.size - mention.end < reach { mention.label } else { none }
@@ -99,10 +105,10 @@ pub fn Vocabulary.labels_before(self, text: [u8]) -> List<Label> {
 // nearest last. If the text ends at another number, `next_kinds` are those whose shape that one
 // has, and their words belong to it alone if they reach it.
 pub fn Vocabulary.labels_after(self, text: [u8], next_kinds: [Size] = []) -> List<Label> {
-  words = split_words(text.first_items(reach_bytes))
+  words = split_words(text, max_count: @words_in_view())
   @mentions(words).reversed().filter_map(mention => {
     :kind(kind) = mention.label else return none
-    reaches_next = text.size <= reach_bytes and words.size - mention.end < kind_reach_words
+    reaches_next = words.size - mention.end < kind_reach_words
     if reaches_next and next_kinds.has(kind) { return none }
     if mention.start < kind_reach_words { mention.label } else { none }
   })

@@ -23,22 +23,17 @@ pub data Word { text: Text, follows_pause: Bool }
 pub fn words_of(bytes: [u8]) -> List<Text> { split_words(bytes).map(word => word.text) }
 
 // Digits and punctuation separate words, and so do the capitals in passportNo and IDNumber.
-pub fn split_words(bytes: [u8]) -> List<Word> {
+pub fn split_words(bytes: [u8], max_count: Int = Int.max_value()) -> List<Word> {
   text = bytes.utf8_lossy()
   var words = List<Word>(), start = 0, at = 0, previous = CharClass.not_letter
   var follows_pause = false
   for char in text.chars {
     class = classify(char)
     next = at + char.utf8_size()
-    continues_word = match (previous, class) {
-      (:lower | :upper, :lower) => true
-      (:upper, :upper) => not is_rest_of_word(text[next..])
-      else => false
-    }
-
-    if not continues_word {
+    if not continues_word(previous, class, text[next..]) {
       if previous is not :not_letter {
         words.push(Word { text: folded(text[start..at]), follows_pause })
+        if words.size == max_count { return words }
         follows_pause = false
       }
 
@@ -54,6 +49,33 @@ pub fn split_words(bytes: [u8]) -> List<Word> {
   }
 
   words
+}
+
+// Splits only as much of the text's end as it takes to get `count` words.
+pub fn last_words(bytes: [u8], count: Int) -> List<Word> {
+  // `class` and `end` are those of the character that follows the one at `at`.
+  var class = CharClass.not_letter, end = bytes.size, passed = 0
+  for at in reverse 0..bytes.size {
+    (char, size) = bytes.decode_char(at) else continue
+    previous = classify(char)
+    if class is not :not_letter and not continues_word(previous, class, bytes[end..]) {
+      passed += 1
+      if passed == count { return split_words(bytes[at + size..]) }
+    }
+
+    (class, end) = (previous, at + size)
+  }
+
+  split_words(bytes)
+}
+
+// `rest` is the text after the character of this `class`.
+fn continues_word(previous: CharClass, class: CharClass, rest: [u8]) -> Bool {
+  match (previous, class) {
+    (:lower | :upper, :lower) => true
+    (:upper, :upper) => not is_rest_of_word(rest)
+    else => false
+  }
 }
 
 // A dot with no space after it joins words, as in a file's name.
