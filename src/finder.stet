@@ -57,7 +57,10 @@ pub fn find_numbers<E>(rules: Rules, text: [u8], note: fn(Sighting) fails E) {
       labels.retain(label => label is not :other)
     }
 
-    after = trailing_labels(rules, text[..cell?.end else text.size], found, next)
+    // Later words can add nothing to a number that's already named as the only kind it fits.
+    is_settled = kinds.size == 1 and context_of(labels, kinds) is :named(_)
+    limit = cell?.end else text.size
+    after = if is_settled { [] } else { trailing_labels(rules, text[..limit], found, next) }
     note_sightings(found, labels, after, cell, note)
     (previous_end, previous_kinds) = (found.end, kinds)
 

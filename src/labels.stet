@@ -66,20 +66,17 @@ fn Vocabulary.stands_at(self, phrase: Phrase, words: [Word]) -> Bool {
 fn Vocabulary.mentions(self, words: [Word]) -> List<Mention> {
   var mentions = List<Mention>(), at = 0
   while at < words.size {
-    var longest = 1
+    var end = at + 1
+    earlier_count = mentions.size
     for phrase in @phrases {
-      if phrase.words.size > longest and @stands_at(phrase, words[at..]) {
-        longest = phrase.words.size
-      }
+      phrase_end = at + phrase.words.size
+      if phrase_end < end or not @stands_at(phrase, words[at..]) { continue }
+      if phrase_end > end { mentions.truncate(earlier_count) }
+      end = phrase_end
+      mentions.push(Mention { label: phrase.label, start: at, end })
     }
 
-    for phrase in @phrases {
-      if phrase.words.size == longest and @stands_at(phrase, words[at..]) {
-        mentions.push(Mention { label: phrase.label, start: at, end: at + longest })
-      }
-    }
-
-    at += longest
+    at = end
   }
 
   mentions
@@ -105,7 +102,9 @@ pub fn Vocabulary.labels_before(self, text: [u8]) -> List<Label> {
 // nearest last. If the text ends at another number, `next_kinds` are those whose shape that one
 // has, and their words belong to it alone if they reach it.
 pub fn Vocabulary.labels_after(self, text: [u8], next_kinds: [Size] = []) -> List<Label> {
-  words = split_words(text, max_count: @words_in_view())
+  // Words that are too far to reach back only matter for telling how far the next number is.
+  max_count = @words_in_view() - if next_kinds.is_empty() { kind_reach_words } else { 0 }
+  words = split_words(text, max_count)
   @mentions(words).reversed().filter_map(mention => {
     :kind(kind) = mention.label else return none
     reaches_next = words.size - mention.end < kind_reach_words

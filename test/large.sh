@@ -1,5 +1,5 @@
 #!/bin/sh
-# Surveys a file at the default size limit and a tree of many files, and interrupts a long survey.
+# Surveys files near the default size limit and a tree of many files, and interrupts a long survey.
 set -eu
 
 expect_text() {
@@ -20,6 +20,18 @@ head -n 20001 share/export.csv | tail -n 20000 | cut -d, -f2 | (cd share && spli
 expect_text 'Result: 1,677,721 distinct numbers out of place'
 expect_text "share/export.csv: partly read, it's longer than --max-file-bytes"
 [ "$(grep -c '4 of its 4 numbers are also in share/export.csv' out)" = 5000 ]
+
+# A kind's word reaches across any amount of text without words, yet a cell full of numbers has to
+# stay quick.
+echo '{"kinds": [{"name": "ID", "shapes": ["#########"], "words": ["ID"]}],
+       "harmless_words": ["invoice"]}' > ids.json
+mkdir long
+{ printf 'invoice 111111111 '; head -c 60000000 /dev/zero | tr '\0' _; echo ' ID'; } > long/line
+{ printf 'name,invoice\nAnn,'; yes '222222222 /' | head -n 5000000 | tr '\n' ' '; } > long/cell
+"$PROGRAM" --rules ids.json long > out || [ $? = 1 ]
+expect_text '1. long/line'
+expect_text 'Numbers set aside as harmless: 1'
+expect_text 'Result: 1 distinct number out of place'
 
 # Each link is searched as a file of its own, so this survey would take minutes.
 mkdir copies
