@@ -78,6 +78,13 @@ fn weigh_as(fit: Fit, found: Match, before: [Label], after: [Label]) -> Weight? 
   // A number is never set aside while a word for its kind reaches it, from either side.
   claim if (before + after).has(:kind(fit.kind)) { result is not some(:set_aside) }
 
+  // Nor is it ignored, unless its check digit is wrong or it's named as another kind too.
+  claim if before.has(:kind(fit.kind)) and fit.check is not :invalid and result is none {
+    any rival in found.fits {
+      rival.kind != fit.kind and (before + after).has(:kind(rival.kind))
+    }
+  }
+
   // A kind's word after a number counts, whatever stands before it.
   claim if after.has(:kind(fit.kind)) and fit.check is not :invalid {
     result is some(:possible | :likely)
