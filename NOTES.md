@@ -8,6 +8,13 @@
 - **Should approved folders be read, to find the export that stray files came from?** They aren't,
   so that the budget goes to the places where numbers shouldn't be. Stray files are only compared
   with each other.
+- **Is "her passport (fee paid)" about a passport fee?** If that's a harmless phrase, it is. A
+  comma, a semicolon, a bar, a tab or a sentence's end splits the phrase, but brackets, a colon or a
+  dash don't.
+- **Do the words in "invoice for passport P12345671" disagree?** They don't: a kind's word between a
+  harmless word and the number makes it likely, and a second one after the number doesn't undo that.
+- **Does a word at the end of a cell belong to the next cell's number alone?** It doesn't. It always
+  reaches back to the number in its own cell.
 
 ## Rules that must always hold
 1. No number that the survey matched appears in what it prints, even as part of a file's name.
@@ -18,6 +25,10 @@
 6. Nobody is told to clean a number out of a folder that's approved for it, and no other folder
    passes for an approved one.
 7. The survey changes no file, and sends nothing anywhere.
+8. A number with a right check digit is never set aside while a word for its kind reaches it, from
+   either side.
+9. An invoice number that no word for its kind reaches stays off the cleanup list, unless the same
+   number is likely somewhere else.
 
 ## Other rules
 - A number in a file's or a folder's name counts for that location. The names of the folders on the
@@ -30,8 +41,13 @@
   byte-order mark, and bytes that aren't UTF-8 are read as Latin-1. Digits of any script count.
 - A number can't begin or end inside a run of digits or a word. One that's inside a longer code or a
   decimal fraction is set aside, unless a word names its kind.
-- A kind's word reaches eight words either way on its line. A harmless word reaches three words
-  forward, and not past a comma or another number. A label carries on down a list of numbers.
+- A harmless word doesn't reach past a comma, a digit or 128 bytes.
+- Going forward, a kind's word stops at the next number, but outside a table a label carries on down
+  a list of numbers. In a column with a label, only the heading and the cell's own words count, and
+  there a kind's word also passes other numbers, for up to 128 bytes.
+- A phrase is in reach if its nearest word is.
+- A number that fits two kinds is taken for the one that's named nearest before it, or else nearest
+  after it. If a word after it names the other, it's also a possible number of that kind.
 - A table has cells separated by commas, semicolons, tabs, bars or runs of spaces, and ends at a
   blank line. A row with another count of cells is read as ordinary text.
 - A file is taken to be from the same export as a larger one if they share at least three numbers,

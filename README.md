@@ -76,6 +76,18 @@ identifiers, such as invoice numbers. Each of the `kinds` has a `name`, and thes
 | say nothing, or disagree | possible | ignored |
 | call it harmless | set aside | ignored |
 
+A kind's word reaches eight words either way on its line, and says nothing about a number that lacks
+the kind's shape. A harmless word reaches three words, and only forward. So in `Phone call:
+P12345671 is her passport` the words disagree, and the number is possible. The longest phrase wins,
+so "passport fee" can be harmless, though "passport, fee" still names a passport. All this holds in
+sentences, in a table's remarks, and in the names of files and folders.
+
+Looking after a number stops at the end of its line or table cell, or at the next number. A kind's
+word between two numbers belongs to the later one alone if that one is in reach and has the kind's
+shape, even with a wrong check digit. Otherwise it reaches back to the earlier one. So in `P12345671
+is her passport, fee on invoice 046454286` the passport is likely and the invoice number is set
+aside, but in `invoice P12345671, passport P76543219` the first number is set aside.
+
 Likely and possible numbers are counted. A number that's likely in one file moves up a row in the
 others. One in ten random numbers passes a check digit, so a long file of figures can rank high with
 only possible ones.
@@ -99,6 +111,10 @@ Proved:
 - Every location with a likely or possible number is on the cleanup list, the list is in order of
   distinct numbers, and it has no number that was marked as approved. Telling which folders are
   approved, and merging files for `--by folder`, are only tested.
+- Where a word for a number's kind was found, on either side, the number isn't set aside. Unless its
+  check digit is wrong, it's weighed as likely or possible, or is also named as another kind. Where
+  only harmless words were found, it's set aside or ignored. Finding the words that reach a number
+  is only tested, against a plain model.
 - The program has no call that changes a file. Its limits allow no network and no other program.
 
 Shapes, check digits, words, headings, decoding and the grouping by export are only tested.
