@@ -24,15 +24,24 @@ pub fn Numbers.id_of(edit self, number: [u8]) -> NumberId {
 }
 
 // What a reader could piece a number together from: the digits and letters, in capitals, with
-// nothing between them but masks.
+// nothing between them but masks. The claims use this, so that a slip in the code can't change
+// them.
+spec fn as_read(text: [u8]) -> [u8] {
+  text.filter(byte => is_read(byte)).map(byte => byte.upper_ascii())
+}
+
+spec fn is_read(byte: u8) -> Bool { byte is '0'..='9' | 'A'..='Z' | 'a'..='z' | '?' }
+
 fn legible(text: [u8]) -> List<u8> {
+  claim result == as_read(text)
+
   text.filter(byte => is_legible(byte)).map(byte => byte.upper_ascii())
 }
 
 fn is_legible(byte: u8) -> Bool { is_symbol(byte) or byte == mask }
 
 // Whether the text has a matched number in it, in any case and with any punctuation.
-pub spec fn Numbers.appear_in(self, text: [u8]) -> Bool { @any_within(legible(text)) }
+pub spec fn Numbers.appear_in(self, text: [u8]) -> Bool { @any_within(as_read(text)) }
 
 spec fn Numbers.any_within(self, symbols: [u8]) -> Bool {
   any start in 0..symbols.size {
@@ -40,19 +49,37 @@ spec fn Numbers.any_within(self, symbols: [u8]) -> Bool {
   }
 }
 
+// Whether the byte at `at` is a digit or a letter of a matched number.
+pub spec fn Numbers.include_byte(self, text: [u8], at: Int) -> Bool {
+  0 <= at < text.size and is_read(text[at]) and @cover(as_read(text), as_read(text[..at]).size)
+}
+
+spec fn Numbers.cover(self, symbols: [u8], at: Int) -> Bool {
+  any start in 0..symbols.size {
+    any end in start..=symbols.size { start <= at < end and @matched.has(symbols[start..end]) }
+  }
+}
+
 // Returns the text with every matched number masked.
 pub fn Numbers.hide_in(self, text: [u8]) -> List<u8> {
   claim not @appear_in(result)
-  claim is_masked_copy(result, text)
+
+  // Each number is masked in full, and nothing else changes.
+  claim result.size == text.size and every at in 0..text.size {
+    result[at] == if @include_byte(text, at) { mask } else { text[at] }
+  }
 
   symbols = legible(text)
   masked = @mask_within(symbols)
   var output = List<u8>(), next = 0
   for at, byte in text {
-    invariant next == legible(text[..at]).size and next <= masked.size
-    invariant legible(output) == masked[..next]
+    invariant next == as_read(text[..at]).size and next <= masked.size
+    invariant as_read(output) == masked[..next]
+    invariant output.size == at and every done in 0..at {
+      output[done] == if @include_byte(text, done) { mask } else { text[done] }
+    }
 
-    proof legible_of_parts(text, at)
+    proof read_in_parts(text, at)
     if is_legible(byte) {
       output.push(if masked[next] == mask { mask } else { byte })
       next += 1
@@ -61,36 +88,36 @@ pub fn Numbers.hide_in(self, text: [u8]) -> List<u8> {
     }
   }
 
-  prove legible(output) == masked
+  prove as_read(output) == masked
   output
 }
 
-proof fn legible_of_parts(text: [u8], at: Int) {
+proof fn read_in_parts(text: [u8], at: Int) {
   require 0 <= at < text.size
-  claim legible(text) == legible(text[..at]) + legible([text[at]]) + legible(text[at + 1..])
-  claim legible(text[..at + 1]) == legible(text[..at]) + legible([text[at]])
+  claim as_read(text) == as_read(text[..at]) + as_read([text[at]]) + as_read(text[at + 1..])
+  claim as_read(text[..at + 1]) == as_read(text[..at]) + as_read([text[at]])
 }
 
 // It searches the original, so that both of two overlapping numbers are masked in full.
 fn Numbers.mask_within(self, symbols: [u8]) -> List<u8> {
   claim not @any_within(result)
-  claim is_masked_copy(result, symbols)
+  claim result.size == symbols.size and every at in 0..symbols.size {
+    result[at] == if @cover(symbols, at) { mask } else { symbols[at] }
+  }
 
   var masked = copy symbols
   for start in 0..symbols.size {
     for size in @sizes {
-      // Each number so far begins with a mask. A stretch without one is unchanged, so it's no
-      // number.
-      invariant is_masked_copy(masked, symbols)
-      invariant every from in 0..start {
-        every end in from..=symbols.size {
-          if @matched.has(symbols[from..end]) { masked[from] == mask }
-        }
+      invariant masked.size == symbols.size and every at in 0..symbols.size {
+        masked[at] == symbols[at] or (masked[at] == mask and @cover(symbols, at))
       }
 
-      invariant every end in start..=symbols.size {
-        if @matched.has(symbols[start..end]) and not _rest.has(end - start) {
-          masked[start] == mask
+      // Each number so far is masked in full.
+      invariant every from in 0..=start {
+        every end in from..=symbols.size {
+          if @matched.has(symbols[from..end]) and (from < start or not _rest.has(end - from)) {
+            every at in from..end { masked[at] == mask }
+          }
         }
       }
 
@@ -101,9 +128,4 @@ fn Numbers.mask_within(self, symbols: [u8]) -> List<u8> {
   }
 
   masked
-}
-
-spec fn is_masked_copy(masked: [u8], original: [u8]) -> Bool {
-  masked.size == original.size
-    and every at in 0..masked.size { masked[at] == original[at] or masked[at] == mask }
 }
