@@ -56,9 +56,9 @@ fn Vocabulary.stands_at(self, phrase: Phrase, words: [Word]) -> Bool {
   }
 
   not is_split or not @phrases.any(inner => {
-    inner.label is :kind(_)
-      and inner.words.size < size
-      and any at in 0..size { inner.begins(words[at..size]) }
+    inner.label is :kind(_) and any at in 0..size {
+      (at > 0 or inner.words.size < size) and inner.begins(words[at..])
+    }
   })
 }
 

@@ -35,6 +35,15 @@ test "a longer phrase doesn't hide a kind's word across a comma or a sentence's 
   }
 }
 
+test "nor does it hide a kind's phrase that runs on past its end" {
+  var words = vocabulary()
+  _ = words.add("business travel", :other)
+  expect words.labels_before(each("business, travel document ", "business. Travel document "))
+    == [:kind(0)]
+  expect words.labels_after(" on business; travel document seen") == [:kind(0)]
+  expect words.labels_before("business, travel ") == [:other]
+}
+
 test "otherwise, punctuation doesn't break a phrase" {
   for joint in [" ", "-", "_", ".", " - ", " 2027 "] {
     expect before("passport{joint}fee ") == :other
