@@ -45,7 +45,8 @@
 - Going forward, a kind's word stops at the next number, but outside a table a label carries on down
   a list of numbers. In a column with a label, only the heading and the cell's own words count, and
   there a kind's word also passes other numbers, for up to 128 bytes.
-- A phrase is in reach if its nearest word is.
+- A phrase is in reach if its nearest word is. Where one phrase begins inside another, the earlier
+  one counts, and the later one only if it's a kind's and is longer.
 - A number that fits two kinds is taken for the one that's named nearest before it, or else nearest
   after it. If a word after it names the other, it's also a possible number of that kind.
 - A table has cells separated by commas, semicolons, tabs, bars or runs of spaces, and ends at a

@@ -62,21 +62,26 @@ fn Vocabulary.stands_at(self, phrase: Phrase, words: [Word]) -> Bool {
   })
 }
 
-// The longest phrase wins, so "passport fee" can be harmless although "passport" isn't.
+// The longest phrase wins, so "passport fee" can be harmless although "passport" isn't. One that
+// begins inside another only counts if it's a kind's, and the longer of the two.
 fn Vocabulary.mentions(self, words: [Word]) -> List<Mention> {
-  var mentions = List<Mention>(), at = 0
-  while at < words.size {
-    var end = at + 1
-    earlier_count = mentions.size
-    for phrase in @phrases {
-      phrase_end = at + phrase.words.size
-      if phrase_end < end or not @stands_at(phrase, words[at..]) { continue }
-      if phrase_end > end { mentions.truncate(earlier_count) }
-      end = phrase_end
-      mentions.push(Mention { label: phrase.label, start: at, end })
+  var mentions = List<Mention>()
+  for at in 0..words.size {
+    outer_size = if mentions.last() is some(outer) and outer.end > at {
+      outer.end - outer.start
+    } else {
+      0
     }
 
-    at = end
+    var size = outer_size + 1
+    earlier_count = mentions.size
+    for phrase in @phrases {
+      if phrase.words.size < size or (outer_size > 0 and phrase.label is :other) { continue }
+      if not @stands_at(phrase, words[at..]) { continue }
+      if phrase.words.size > size { mentions.truncate(earlier_count) }
+      size = phrase.words.size
+      mentions.push(Mention { label: phrase.label, start: at, end: at + size })
+    }
   }
 
   mentions

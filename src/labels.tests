@@ -44,6 +44,22 @@ test "nor does it hide a kind's phrase that runs on past its end" {
   expect words.labels_before("business, travel ") == [:other]
 }
 
+test "a kind's phrase isn't hidden by a shorter one that begins earlier" {
+  var words = vocabulary()
+  _ = words.add("order travel", :other)
+  expect words.labels_before("order travel document ") == [:other]
+
+  _ = words.add("travel document no", :kind(0))
+  expect words.labels_before("order travel document no ") == [:other, :kind(0)]
+  expect words.labels_after(" order travel document no") == [:kind(0)]
+}
+
+test "nor by a longer harmless one that begins inside it" {
+  var words = vocabulary()
+  _ = words.add("document handling fee", :other)
+  expect words.labels_before("travel document handling fee ") == [:kind(0)]
+}
+
 test "otherwise, punctuation doesn't break a phrase" {
   for joint in [" ", "-", "_", ".", " - ", " 2027 "] {
     expect before("passport{joint}fee ") == :other
