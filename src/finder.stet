@@ -71,6 +71,12 @@ pub fn find_numbers<E>(rules: Rules, text: [u8], note: fn(Sighting) fails E) {
 
 fn kinds_of(found: Match) -> List<Size> { found.fits.map(fit => fit.kind) }
 
+// A row of the table in README.md is known by the weight that it gives a right check digit.
+spec fn is_in_row(weight: Weight?, fit: Fit, row: Weight) -> Bool {
+  if fit.check is not :invalid { return weight == row }
+  if row is :likely { weight is some(:possible) } else { weight is none }
+}
+
 // Weighs a match as one of the kinds that it fits, by the labels that reach it from each side.
 fn weigh_as(fit: Fit, found: Match, before: [Label], after: [Label]) -> Weight? {
   require found.fits.has(fit)
@@ -95,6 +101,34 @@ fn weigh_as(fit: Fit, found: Match, before: [Label], after: [Label]) -> Weight? 
       and found.fits.all(each => not (before + after).has(:kind(each.kind))) {
     result is none | some(:set_aside)
   }
+
+  // The table in README.md, for a number that no other kind's word competes for. A harmless word
+  // has no say if the kind's word comes between it and the number.
+  spec labels = after + before
+  spec is_named = labels.has(:kind(fit.kind))
+  spec has_rival = any rival in found.fits {
+    rival.kind != fit.kind and labels.has(:kind(rival.kind))
+  }
+
+  spec is_harmless = any at in 0..labels.size {
+    labels[at] is :other and not labels[at..].has(:kind(fit.kind))
+  }
+
+  claim if not has_rival {
+    is_in_row(result, fit, match (is_named, is_harmless) {
+      (true, false) => :likely
+      (true, true) => :possible
+      (false, false) => if found.is_in_code { :set_aside } else { :possible }
+      (false, true) => :set_aside
+    })
+  }
+
+  // Where kinds compete, the nearest word before the number wins.
+  claim if before.last() == :kind(fit.kind) { is_in_row(result, fit, :likely) }
+
+  // Nothing is likely without a word for its kind, or with a wrong check digit.
+  claim if result is some(:likely) { is_named and fit.check is not :invalid }
+  claim result is not some(:approved)
 
   // The last label has the most say, so a harmless word disputes a kind that's named afterwards.
   context: Context = match context_of(after + before, kinds_of(found)) {

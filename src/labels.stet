@@ -141,6 +141,24 @@ pub fn context_of(labels: [Label], kinds: [Size]) -> Context {
 
   claim if result is :named(kind) { kinds.has(kind) and labels.has(:kind(kind)) }
 
+  // Of the labels that say something about the number, the last has the most say.
+  claim every at, label in labels {
+    if every kind in kinds { not labels[at + 1..].has(:kind(kind)) } {
+      match label {
+        :kind(kind) => if kinds.has(kind) and not labels[at + 1..].has(:other) {
+          result == :named(kind)
+        }
+        :other => result is :disputed | :other
+      }
+    }
+  }
+
+  claim if result is :disputed | :other {
+    any at in 0..labels.size {
+      labels[at] is :other and every kind in kinds { not labels[at..].has(:kind(kind)) }
+    }
+  }
+
   var context = Context.unclear, is_named = false
   for label in labels {
     match label {
