@@ -26,6 +26,7 @@ data Phrase { words: List<Word>, label: Label }
 data Mention { label: Label, start: Int, end: Int }
 
 pub type Vocabulary { phrases: List<Phrase> = [], longest_phrase_words: Size = 0 }
+  claim every phrase in @phrases { 1 <= phrase.words.size <= @longest_phrase_words }
 
 pub fn Vocabulary.new() -> Vocabulary { Vocabulary {} }
 
@@ -38,46 +39,109 @@ pub fn Vocabulary.add(edit self, phrase: [u8], label: Label) -> Bool {
   true
 }
 
+// Whether the words from `at` on are the phrase's, or their plurals in -s.
+spec fn Phrase.is_at(self, words: [Word], at: Int) -> Bool {
+  0 <= at and at + @words.size <= words.size and every index, word in @words {
+    words[at + index].text.bytes == word.text.bytes
+      or words[at + index].text.bytes == word.text.bytes + ['s']
+  }
+}
+
+// The same, with no pause in it that the phrase doesn't have itself.
+spec fn Phrase.is_unbroken_at(self, words: [Word], at: Int) -> Bool {
+  @is_at(words, at) and every index in 1..@words.size {
+    @words[index].follows_pause or not words[at + index].follows_pause
+  }
+}
+
+// Whether a kind's phrase is at `at` and counts. All that can hide it is an unbroken phrase that
+// has its first word, and is longer, or as long and earlier.
+spec fn Vocabulary.names_kind_at(self, phrase: Phrase, words: [Word], at: Int) -> Bool {
+  phrase.label is :kind(_) and phrase.is_unbroken_at(words, at) and every outer in @phrases {
+    every start in 0..=at {
+      if outer.is_unbroken_at(words, start) and at < start + outer.words.size {
+        outer.words.size < phrase.words.size
+          or (outer.words.size == phrase.words.size and start == at)
+      }
+    }
+  }
+}
+
 // A plural in -s matches too.
-fn Phrase.begins(self, words: [Word]) -> Bool {
-  @words.size <= words.size and every index in 0..@words.size {
-    words[index].text == @words[index].text
-      or words[index].text.strip_suffix("s") == @words[index].text[..]
+fn Phrase.begins_at(self, words: [Word], at: Size) -> Bool {
+  claim result == @is_at(words, at)
+
+  at + @words.size <= words.size and every index in 0..@words.size {
+    words[at + index].text == @words[index].text
+      or words[at + index].text.strip_suffix("s") == @words[index].text[..]
   }
 }
 
 // A phrase can't hide a kind's word by running across a pause that it doesn't have itself. So "her
 // passport, fee paid" isn't about a passport fee.
-fn Vocabulary.stands_at(self, phrase: Phrase, words: [Word]) -> Bool {
-  if not phrase.begins(words) { return false }
-  size = phrase.words.size
-  is_split = any at in 1..size {
-    words[at].follows_pause and not phrase.words[at].follows_pause
+fn Vocabulary.stands_at(self, phrase: Phrase, words: [Word], start: Size) -> Bool {
+  claim if result { phrase.is_at(words, start) }
+  claim if phrase.is_unbroken_at(words, start) { result }
+  claim if result {
+    phrase.is_unbroken_at(words, start) or @hides_no_kind(phrase, words, start)
   }
 
-  not is_split or not @phrases.any(inner => {
-    inner.label is :kind(_) and any at in 0..size {
-      (at > 0 or inner.words.size < size) and inner.begins(words[at..])
+  if not phrase.begins_at(words, start) { return false }
+  size = phrase.words.size
+  is_split = any at in 1..size {
+    words[start + at].follows_pause and not phrase.words[at].follows_pause
+  }
+
+  if not is_split { return true }
+  for inner in @phrases {
+    if inner.label is :other { continue }
+    for at in start..start + size {
+      if (at > start or inner.words.size < size) and inner.begins_at(words, at) { return false }
     }
-  })
+  }
+
+  true
 }
 
 // The longest phrase wins, so "passport fee" can be harmless although "passport" isn't. One that
 // begins inside another only counts if it's a kind's, and the longer of the two.
 fn Vocabulary.mentions(self, words: [Word]) -> List<Mention> {
+  claim every mention in result { @stands_as(mention, words) }
+  claim @has_kinds_before(result, words, words.size)
+
   var mentions = List<Mention>()
   for at in 0..words.size {
+    invariant every mention in mentions { mention.start < at and @stands_as(mention, words) }
+    invariant @has_kinds_before(mentions, words, at)
+
     outer_size = if mentions.last() is some(outer) and outer.end > at {
       outer.end - outer.start
     } else {
       0
     }
 
+    prove every phrase in @phrases {
+      if @names_kind_at(phrase, words, at) { phrase.words.size > outer_size }
+    }
+
     var size = outer_size + 1
     earlier_count = mentions.size
-    for phrase in @phrases {
+    spec earlier = mentions
+    for index, phrase in @phrases {
+      invariant earlier.is_prefix_of(mentions)
+      invariant every mention in mentions { mention.start <= at and @stands_as(mention, words) }
+      invariant every each in @phrases {
+        if @names_kind_at(each, words, at) { each.words.size >= size }
+      }
+
+      invariant every done in @phrases[..index] {
+        if @names_kind_at(done, words, at) {
+          done.words.size == size and has_mention(mentions, done, at)
+        }
+      }
+
       if phrase.words.size < size or (outer_size > 0 and phrase.label is :other) { continue }
-      if not @stands_at(phrase, words[at..]) { continue }
+      if not @stands_at(phrase, words, at) { continue }
       if phrase.words.size > size { mentions.truncate(earlier_count) }
       size = phrase.words.size
       mentions.push(Mention { label: phrase.label, start: at, end: at + size })
@@ -87,12 +151,76 @@ fn Vocabulary.mentions(self, words: [Word]) -> List<Mention> {
   mentions
 }
 
+// No kind's phrase begins inside this one, unless it starts with it and is at least as long.
+spec fn Vocabulary.hides_no_kind(self, phrase: Phrase, words: [Word], start: Int) -> Bool {
+  every inner in @phrases {
+    every at in start..start + phrase.words.size {
+      if inner.label is :kind(_) and inner.is_at(words, at) {
+        at == start and inner.words.size >= phrase.words.size
+      }
+    }
+  }
+}
+
+// The mention is of a phrase that's really there, and that hides no kind's across a pause.
+spec fn Vocabulary.stands_as(self, mention: Mention, words: [Word]) -> Bool {
+  any phrase in @phrases {
+    phrase.label == mention.label
+      and mention.end == mention.start + phrase.words.size
+      and phrase.is_at(words, mention.start)
+      and (phrase.is_unbroken_at(words, mention.start)
+        or @hides_no_kind(phrase, words, mention.start))
+  }
+}
+
+// Each kind's phrase that counts, and begins before `end`, has its mention.
+spec fn Vocabulary.has_kinds_before(self, mentions: [Mention], words: [Word], end: Int) -> Bool {
+  every phrase in @phrases {
+    every at in 0..end {
+      if @names_kind_at(phrase, words, at) { has_mention(mentions, phrase, at) }
+    }
+  }
+}
+
+spec fn has_mention(mentions: [Mention], phrase: Phrase, at: Int) -> Bool {
+  any mention in mentions {
+    mention.label == phrase.label and mention.start == at and mention.end == at + phrase.words.size
+  }
+}
+
 // Only this many words are split off, so that a very long line costs no more than a short one. It's
 // enough for two numbers that a phrase both reaches to see all the same words between them.
 fn Vocabulary.words_in_view(self) -> Int { 2 * kind_reach_words + @longest_phrase_words }
 
+spec fn words_past(phrase: Phrase, words: [Word], at: Int) -> Int {
+  words.size - (at + phrase.words.size)
+}
+
 // Returns the labels in the text that leads up to a number, with the nearest last.
 pub fn Vocabulary.labels_before(self, text: [u8]) -> List<Label> {
+  // A kind's phrase reaches eight words.
+  claim any last_words(from, count) returned words {
+    from == text and every phrase in @phrases {
+      count >= phrase.words.size + 8 and every at in 0..words.size {
+        if @names_kind_at(phrase, words, at) and words_past(phrase, words, at) < 8 {
+          result.has(phrase.label)
+        }
+      }
+    }
+  }
+
+  // No phrase reaches further, and a harmless one only reaches three.
+  claim any last_words(from, _) returned words {
+    from == text and every label in result {
+      any phrase in @phrases {
+        phrase.label == label and any at in 0..words.size {
+          phrase.is_at(words, at)
+            and words_past(phrase, words, at) < if label is :other { 3 } else { 8 }
+        }
+      }
+    }
+  }
+
   near = text.last_items(reach_bytes)
   clause_start = (near.find_last_where(byte => clause_ends.has(byte)) else -1) + 1
   other_reach = split_words(near[clause_start..], max_count: other_reach_words).size
@@ -107,6 +235,30 @@ pub fn Vocabulary.labels_before(self, text: [u8]) -> List<Label> {
 // nearest last. If the text ends at another number, `next_kinds` are those whose shape that one
 // has, and their words belong to it alone if they reach it.
 pub fn Vocabulary.labels_after(self, text: [u8], next_kinds: [Size] = []) -> List<Label> {
+  // A kind's phrase reaches back eight words, unless it belongs to the next number.
+  claim any split_words(from, count) returned words {
+    from == text and every phrase in @phrases {
+      count >= phrase.words.size + (if next_kinds.is_empty() { 8 } else { 16 })
+        and every at in 0..8 {
+          if @names_kind_at(phrase, words, at)
+              and not belongs_to_next(phrase, words, at, next_kinds) {
+            result.has(phrase.label)
+          }
+        }
+    }
+  }
+
+  // Nothing else does.
+  claim any split_words(from, _) returned words {
+    from == text and every label in result {
+      label is :kind(_) and any phrase in @phrases {
+        phrase.label == label and any at in 0..8 {
+          phrase.is_at(words, at) and not belongs_to_next(phrase, words, at, next_kinds)
+        }
+      }
+    }
+  }
+
   // Words that are too far to reach back only matter for telling how far the next number is.
   max_count = @words_in_view() - if next_kinds.is_empty() { kind_reach_words } else { 0 }
   words = split_words(text, max_count)
@@ -118,9 +270,22 @@ pub fn Vocabulary.labels_after(self, text: [u8], next_kinds: [Size] = []) -> Lis
   })
 }
 
+spec fn belongs_to_next(phrase: Phrase, words: [Word], at: Int, next_kinds: [Size]) -> Bool {
+  phrase.label is :kind(kind) and next_kinds.has(kind) and words_past(phrase, words, at) < 8
+}
+
 // Returns the labels in a column's or a list's heading. Only a short one with no number of its
 // own can be harmless.
 pub fn Vocabulary.heading_labels(self, heading: [u8]) -> List<Label> {
+  // A kind's phrase counts anywhere in the words that are read.
+  claim any split_words(_, _) returned words {
+    every phrase in @phrases {
+      every at in 0..words.size {
+        if @names_kind_at(phrase, words, at) { result.has(phrase.label) }
+      }
+    }
+  }
+
   words = split_words(heading.trim().last_items(reach_bytes))
   is_short = words.size <= other_reach_words and heading.trim().find_in(clause_ends) is none
   @mentions(words).map(mention => mention.label).filter(label => is_short or label is not :other)

@@ -24,6 +24,8 @@ pub fn words_of(bytes: [u8]) -> List<Text> { split_words(bytes).map(word => word
 
 // Digits and punctuation separate words, and so do the capitals in passportNo and IDNumber.
 pub fn split_words(bytes: [u8], max_count: Int = Int.max_value()) -> List<Word> {
+  claim if max_count > 0 { result.size <= max_count }
+
   text = bytes.utf8_lossy()
   var words = List<Word>(), start = 0, at = 0, previous = CharClass.not_letter
   var follows_pause = false
