@@ -1,7 +1,7 @@
 // Finds the stretches of text that have one of the office's shapes.
 import ./checks { CheckResult, check_number }
 import ./rules { Rules }
-import ./shapes { is_symbol, symbols_of }
+import ./shapes { is_symbol, spelled_by, symbols_of }
 
 const digits = ascii_set("0123456789")
 
@@ -19,9 +19,16 @@ pub data Match {
   is_in_code: Bool,  // it's part of something longer, such as a hash or a decimal fraction
 }
 
+// The match's number is the one that its stretch of the text spells.
+pub spec fn Match.is_from(self, text: [u8]) -> Bool {
+  @start <= @end <= text.size and @number == spelled_by(text[@start..@end])
+}
+
 // Returns the first match that begins at or after `from`. Of matches that overlap, the most
 // convincing one wins, so that "100 046 454 286" isn't read as 100046454.
 pub fn next_match(rules: Rules, text: [u8], from: Size) -> Match? {
+  claim if result is some(found) { found.start >= from and found.is_from(text) }
+
   var best = try first_match(rules, text, from)
   for start in best.start + 1..best.end {
     if best.strength() == max_strength { break }
@@ -34,6 +41,8 @@ pub fn next_match(rules: Rules, text: [u8], from: Size) -> Match? {
 }
 
 fn first_match(rules: Rules, text: [u8], from: Size) -> Match? {
+  claim if result is some(found) { found.start >= from and found.is_from(text) }
+
   // Every shape has a digit, so only the text just before a digit has to be tried.
   var start = from
   loop {
@@ -47,6 +56,8 @@ fn first_match(rules: Rules, text: [u8], from: Size) -> Match? {
 }
 
 fn match_at(rules: Rules, text: [u8], start: Size) -> Match? {
+  claim if result is some(found) { found.start == start and found.is_from(text) }
+
   if not is_symbol(text[start]) or not is_edge(text, start) { return none }
 
   var best: Match? = none
@@ -67,6 +78,8 @@ fn match_at(rules: Rules, text: [u8], start: Size) -> Match? {
 }
 
 fn describe(rules: Rules, text: [u8], start: Size, end: Size) -> Match {
+  claim result.start == start and result.is_from(text)
+
   number = symbols_of(text[start..end])
   var fits = List<Fit>()
   for index, kind in rules.kinds {

@@ -13,10 +13,30 @@ pub type Numbers { matched: Set<List<u8>> = Set(), sizes: Set<Size> = Set() }
 
 pub fn Numbers.new() -> Numbers { Numbers {} }
 
+// The id that a number was recorded with, if it has been.
+pub spec fn Numbers.id_for(self, number: [u8]) -> NumberId? {
+  NumberId(try @matched.position(number))
+}
+
+// No two numbers share an id, and each one that has an id is among those that are masked.
+pub proof fn ids_are_distinct(numbers: Numbers, first: [u8], second: [u8]) {
+  require numbers.id_for(first) is not none
+  claim (numbers.id_for(first) == numbers.id_for(second)) == (first == second)
+  claim numbers.matched.has(first)
+}
+
+// Whether each of the earlier numbers is still here, with the same id.
+pub spec fn Numbers.extends(self, earlier: Numbers) -> Bool {
+  every number: List<u8> {
+    if earlier.id_for(number) is some(id) { @id_for(number) == id }
+  }
+}
+
 // `number` is in capitals and has no gaps, so that it has one id however it was written.
 pub fn Numbers.id_of(edit self, number: [u8]) -> NumberId {
   require number.size > 0 and not number.has(mask)
   claim @matched.has(number) and @matched.has_all(old @matched)
+  claim @id_for(number) == result and @extends(old self)
 
   @matched.add(number)
   @sizes.add(number.size)

@@ -18,8 +18,20 @@ pub table ShapeError | message: Str {
 // The characters that numbers are made of, as opposed to the punctuation in and around them.
 pub fn is_symbol(byte: u8) -> Bool { byte is '0'..='9' | 'A'..='Z' | 'a'..='z' }
 
-// Returns the text's digits and letters, in capitals. All spellings of a number give the same.
+// The number that a text spells: its digits and letters, in capitals.
+pub spec fn spelled_by(text: [u8]) -> [u8] {
+  text.filter(byte => byte is '0'..='9' | 'A'..='Z' | 'a'..='z').map(byte => byte.upper_ascii())
+}
+
+// Writing a gap, or one letter in lower case, doesn't make it another number.
+pub proof fn spelling_is_ignored(head: [u8], byte: u8, tail: [u8]) {
+  claim if byte is ' ' | '-' | '.' { spelled_by(head + [byte] + tail) == spelled_by(head + tail) }
+  claim spelled_by(head + [byte.lower_ascii()] + tail) == spelled_by(head + [byte] + tail)
+}
+
 pub fn symbols_of(text: [u8]) -> List<u8> {
+  claim result == spelled_by(text)
+
   var symbols = List<u8>()
   for byte in text {
     if is_symbol(byte) { symbols.push(byte.upper_ascii()) }
