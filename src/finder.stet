@@ -33,9 +33,20 @@ claim every kind: Size, check: CheckResult {
 
 // Calls `note` for each sighting, in order.
 pub fn find_numbers<E>(rules: Rules, text: [u8], note: fn(Sighting) fails E) {
+  // The search goes through the whole text, and each match is weighed as each kind that it fits.
+  claim if succeeds {
+    next_match(text: text, from: 0) called
+      and after next_match(_, _, _) returned some(found) { is_handled(text, found) }
+  }
+
   var columns = Columns.new(), labels = List<Label>(), is_remark = false
   var next = next_match(rules, text, 0), previous_end: Size = 0, previous_kinds = List<Size>()
   while next.take() is some(found) {
+    invariant next_match(text: text, from: 0) called
+    invariant after next_match(_, _, _) returned some(earlier) {
+      next == earlier or is_handled(text, earlier)
+    }
+
     next = next_match(rules, text, found.end)
     columns.move_to(rules.vocabulary, text, found.start)
     cell = columns.cell_at(found.start)
@@ -67,6 +78,11 @@ pub fn find_numbers<E>(rules: Rules, text: [u8], note: fn(Sighting) fails E) {
     // A list doesn't go on from a table's cell.
     if cell is not none { labels.clear() }
   }
+}
+
+spec fn is_handled(text: [u8], found: Match) -> Bool {
+  next_match(text: text, from: found.end) called
+    and every fit in found.fits { weigh_as(fit, found) returned _ }
 }
 
 fn kinds_of(found: Match) -> List<Size> { found.fits.map(fit => fit.kind) }
@@ -152,6 +168,10 @@ fn note_sightings<E>(
   cell: Cell?,
   note: fn(Sighting) fails E,
 ) {
+  claim if succeeds {
+    every fit in found.fits { weigh_as(fit, found) returned _ }
+  }
+
   layout = if cell is some(in_table) and in_table.column_count >= min_layout_columns {
     in_table.layout
   } else {

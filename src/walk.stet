@@ -8,6 +8,7 @@ import ./budget { Budget, Meter }
 import ./decoding { normalize }
 import ./finder { Weight, find_numbers }
 import ./locations { FileDetails, Finding, Gap, Location }
+import ./matches { next_match }
 import ./numbers { Numbers }
 import ./reading { has_changed, read_text }
 import ./rules { Rules }
@@ -152,6 +153,31 @@ fn Walk.visit_entry(
 }
 
 fn Walk.search(edit self, text: [u8], approved: Set<Size>, edit location: Location) {
+  claim next_match(text: text, from: 0) called
+
+  // Each number that's given a weight is recorded for masking, even if the budget runs out on it.
+  claim has_weighed_numbers(@numbers)
+  claim @numbers.extends(old @numbers)
+
+  // Its weight arrives at the location, unless its kind is approved there.
+  claim if succeeds {
+    every finder.weigh_as(fit, found, _, _) returned weight {
+      if weight is some(given) {
+        @numbers.id_for(found.number) is some(id)
+          and location.findings.get(id) is some(kept)
+          and (approved.has(fit.kind) or Int(kept.weight) >= Int(given))
+      }
+    }
+  }
+
+  // Nothing is noted but that weight, or that the number is approved.
+  claim before Location.note(_, id, finding) {
+    last finder.weigh_as(fit, found, _, _) returned some(given)
+      and last Numbers.id_of(_, found.number) returned id
+      and finding.kind == fit.kind
+      and finding.weight == if approved.has(fit.kind) { Weight.approved } else { given }
+  }
+
   find_numbers(@rules, text, sighting => {
     number = @numbers.id_of(sighting.number)
     if not location.findings.has(number) and not @meter.pay_for_number() { fail OutOfNumbers {} }
@@ -159,4 +185,10 @@ fn Walk.search(edit self, text: [u8], approved: Set<Size>, edit location: Locati
     location.note(number, Finding { kind: sighting.kind, weight })
     if location.layout is none and weight is :likely { location.layout = sighting.layout }
   })
+}
+
+spec fn has_weighed_numbers(numbers: Numbers) -> Bool {
+  every finder.weigh_as(_, found, _, _) returned weight {
+    weight is none or numbers.id_for(found.number) is not none
+  }
 }
