@@ -14,7 +14,10 @@ const later_read_bytes = 256 << 10
 pub data Contents { text: List<u8>, gap: Gap? }
 
 pub fn read_text(file: io.File, edit meter: Meter) -> Contents {
-  claim if result.gap is none { read_bytes returned none }
+  // With no gap, the text is that of all the file's bytes.
+  claim if result.gap is none {
+    any read_bytes(_, _, whole) returned none { result.text == decode(whole) }
+  }
 
   var bytes = List<u8>()
   gap = read_bytes(file, edit meter, edit bytes) catch e { Gap.of_failure(e.reason) }

@@ -48,10 +48,41 @@ type Walk {
 
 data OutOfNumbers {}
 
+// Each entry that was visited is among the locations, with the numbers that were found in it, and
+// with a gap if the visit left one or failed.
+spec fn has_each_entry(locations: [Location]) -> Bool {
+  every Walk.visit_entry(location: visited) returned gap {
+    any kept in locations { is_record_of(kept, visited) and kept.gap == gap }
+  }
+    and every Walk.visit_entry(location: visited) failed _ {
+      any kept in locations { is_record_of(kept, visited) and kept.gap is not none }
+    }
+}
+
+spec fn is_record_of(kept: Location, visited: Location) -> Bool {
+  kept.path == visited.path and identical(kept.findings, visited.findings)
+}
+
+spec fn is_accounted_for(root: Path, locations: [Location]) -> Bool {
+  Walk.visit_root(root: root) returned none
+    or any location in locations { location.path == root.display() and location.gap is not none }
+}
+
 pub fn survey_folders(roots: [Path], rules: Rules, budget: Budget) -> Survey {
+  claim if succeeds { has_each_entry(result.locations) }
+
+  // Each folder on the command line is visited in full, or has a gap.
+  claim if succeeds {
+    every root in roots { is_accounted_for(root, result.locations) }
+  }
+
   var walk = Walk { rules, approvals: Approvals.look_up(rules), meter: Meter.start(budget) }
   var folders = List<(Path, Metadata)>()
-  for root in roots {
+  for at, root in roots {
+    invariant every done in roots[..at] {
+      is_accounted_for(done, walk.locations) or any each in folders { each.0 == done }
+    }
+
     metadata = folder_metadata(root) catch e {
       walk.locations.push(Location {
         path: root.display(),
@@ -66,7 +97,11 @@ pub fn survey_folders(roots: [Path], rules: Rules, budget: Budget) -> Survey {
     folders.push((root, metadata))
   }
 
-  for (root, metadata) in folders {
+  for at, (root, metadata) in folders {
+    invariant every given in roots {
+      is_accounted_for(given, walk.locations) or any each in folders[at..] { each.0 == given }
+    }
+
     gap = walk.visit_root(root, metadata) catch e { Gap.of_failure(e.reason) }
     walk.locations.push(Location { path: root.display(), is_folder: true, gap })
   }
@@ -80,6 +115,9 @@ pub fn survey_folders(roots: [Path], rules: Rules, budget: Budget) -> Survey {
 }
 
 fn Walk.visit_root(edit self, root: Path, metadata: Metadata) -> Gap? {
+  claim has_each_entry(@locations) and @keeps(old self)
+  claim if succeeds and result is none { is_done(metadata, root.display()) }
+
   approved = @approvals.kinds_in(metadata, inherited: @approvals.kinds_above(root))
   if not @begin_folder(metadata, approved) { return none }
   @visit_contents(io.Folder.open_to_read(root), root.display(), Level {
@@ -89,8 +127,23 @@ fn Walk.visit_root(edit self, root: Path, metadata: Metadata) -> Gap? {
   })
 }
 
+// Nothing that has been recorded is lost.
+spec fn Walk.keeps(self, earlier: Walk) -> Bool {
+  earlier.locations.size <= @locations.size
+    and identical(@locations[..earlier.locations.size], earlier.locations[..])
+}
+
+// The folder didn't need entering, or all that's in it was visited.
+spec fn is_done(metadata: Metadata, path: Str) -> Bool {
+  Walk.begin_folder(metadata: metadata) returned false
+    or Walk.visit_contents(path: path) returned none
+}
+
 // Returns false if there's no need to enter the folder.
 fn Walk.begin_folder(edit self, metadata: Metadata, approved: Set<Size>) -> Bool {
+  claim result == not ((old @reached).has(id_of(metadata)) or @allows_every_kind(approved))
+  claim every id in @reached { (old @reached).has(id) or id == id_of(metadata) }
+
   if not @reached.add(id_of(metadata)) { return false }
   if not @allows_every_kind(approved) { return true }
   @approved_folder_count += 1
@@ -100,10 +153,22 @@ fn Walk.begin_folder(edit self, metadata: Metadata, approved: Set<Size>) -> Bool
 fn Walk.allows_every_kind(self, approved: Set<Size>) -> Bool { approved.size == @rules.kinds.size }
 
 fn Walk.visit_contents(edit self, folder: io.Folder, path: Str, level: Level) -> Gap? {
+  claim has_each_entry(@locations) and @keeps(old self)
+
+  // A folder has a gap unless each name in it was visited.
+  claim if succeeds and result is none {
+    any io.Folder.list_names(_, _) returned listed {
+      every name in listed { Walk.visit_entry(name: name) called }
+    }
+  }
+
   before = file_details.metadata_of(folder)
   if not before.is_same_file(level.metadata) { return :changed }
 
-  for name in folder.list_names() {
+  names = folder.list_names()
+  for at, name in names {
+    invariant every done in names[..at] { Walk.visit_entry(name: done) called }
+
     if @meter.begin_entry() is some(stop) { return :stopped(stop) }
     var location = Location { path: "{path.trim_suffix("/")}/{name}", is_folder: false, gap: none }
     location.gap = @visit_entry(folder, level, name, edit location) catch e {
@@ -127,6 +192,22 @@ fn Walk.visit_entry(
   name: Str,
   edit location: Location,
 ) -> Gap? {
+  claim has_each_entry(@locations) and @keeps(old self)
+
+  // An entry has a gap unless it's a file that was read and searched in full, or a folder that's
+  // done.
+  claim if succeeds and result is none {
+    any file_details.metadata_in(_, asked) returned some(metadata) {
+      asked == name and match metadata.kind {
+        :file => io.Folder.open(path: name) returned _ and any read_text(_, _) returned contents {
+          contents.gap is none and Walk.search(text: contents.text) returned _
+        }
+        :folder => is_done(metadata, location.path)
+        else => false
+      }
+    }
+  }
+
   metadata = file_details.metadata_in(folder, name) else return :changed
   approved = @approvals.kinds_in(metadata, inherited: parent.approved)
   location.is_folder = metadata.kind is :folder

@@ -78,6 +78,41 @@ test "whichever call fails, a number is found or a gap is recorded" {
   expect outline(["top"]).any(row => row.1 == 1 or row.2 is not none)
 }
 
+const spread: List<Text> = ["top/a", "top/one/a", "top/one/two/a", "top/one/z", "top/z"]
+
+// A gap elsewhere would keep the survey from being clean, but wouldn't say where to look.
+fn expect_found_or_under_gap(rows: [(Text, Int, Gap?)], path: Str) {
+  expect rows.any(((at, count, gap)) => {
+    (at == path and count == 1) or (gap is not none and "{path}/".starts_with("{at}/"))
+  })
+}
+
+test "a failure leaves a gap on each file that it hid, or on a folder above it" {
+  for path in spread { write(path, "P12345671") }
+  passing = each(0..=80)
+  Fs.failing_calls = [passing]
+  rows = outline(["top"])
+  for path in spread { expect_found_or_under_gap(rows, path) }
+
+  // This shows that every call has had its turn.
+  if passing == 80 { expect not Fs.failing_calls.is_empty() }
+}
+
+test "a name that's swapped during the survey doesn't lead it astray" {
+  for path in spread { write(path, "P12345671") }
+  turn = each(0..=120)
+  Fs.simulate_swap_attack("top", turn)
+  expect outline(["top"]).all(row => row.0.starts_with("top"))
+  if turn == 120 { expect not Fs.was_swapped() }
+}
+
+test "a folder that's swapped for another as it's opened has a gap" {
+  for path in ["top/a", "other/a"] { write(path, "P12345671") }
+  rules = office_rules()
+  var walk = Walk { rules, approvals: Approvals.look_up(rules), meter: Meter.start(ample) }
+  expect walk.visit_root("top", folder_metadata("other")) == :changed
+}
+
 // Every kind is approved in top/cases, and national IDs in top/staff too.
 fn rules_with_approvals() -> Rules {
   var rules = office_rules()
