@@ -76,6 +76,16 @@ pub fn survey_folders(roots: [Path], rules: Rules, budget: Budget) -> Survey {
     every root in roots { is_accounted_for(root, result.locations) }
   }
 
+  // A place is searched, entered or passed over by the kinds that were just looked up for it.
+  claim before Walk.search(approved: kinds) { last Approvals.kinds_in returned kinds }
+  claim before Walk.begin_folder(_, folder, kinds) {
+    last Approvals.kinds_in(_, folder) returned kinds
+  }
+
+  claim before Walk.visit_contents(level: level) {
+    last Approvals.kinds_in(_, level.metadata) returned level.approved
+  }
+
   var walk = Walk { rules, approvals: Approvals.look_up(rules), meter: Meter.start(budget) }
   var folders = List<(Path, Metadata)>()
   for at, root in roots {
@@ -118,6 +128,13 @@ fn Walk.visit_root(edit self, root: Path, metadata: Metadata) -> Gap? {
   claim has_each_entry(@locations) and @keeps(old self)
   claim if succeeds and result is none { is_done(metadata, root.display()) }
 
+  // It inherits from the approved folders that it's in.
+  claim if succeeds {
+    any Approvals.kinds_above(_, asked) returned above {
+      asked == root and Approvals.kinds_in(_, metadata, above) called
+    }
+  }
+
   approved = @approvals.kinds_in(metadata, inherited: @approvals.kinds_above(root))
   if not @begin_folder(metadata, approved) { return none }
   @visit_contents(io.Folder.open_to_read(root), root.display(), Level {
@@ -141,8 +158,11 @@ spec fn is_done(metadata: Metadata, path: Str) -> Bool {
 
 // Returns false if there's no need to enter the folder.
 fn Walk.begin_folder(edit self, metadata: Metadata, approved: Set<Size>) -> Bool {
-  claim result == not ((old @reached).has(id_of(metadata)) or @allows_every_kind(approved))
-  claim every id in @reached { (old @reached).has(id) or id == id_of(metadata) }
+  // A folder is only passed over if it was reached before, or is approved for every kind.
+  spec id = FolderId { device: metadata.device, inode: metadata.inode }
+  claim result
+    == (not (old @reached).has(id) and any kind in 0..@rules.kinds.size { not approved.has(kind) })
+  claim @reached.has(id) and every each in @reached { each == id or (old @reached).has(each) }
 
   if not @reached.add(id_of(metadata)) { return false }
   if not @allows_every_kind(approved) { return true }
@@ -150,7 +170,9 @@ fn Walk.begin_folder(edit self, metadata: Metadata, approved: Set<Size>) -> Bool
   false
 }
 
-fn Walk.allows_every_kind(self, approved: Set<Size>) -> Bool { approved.size == @rules.kinds.size }
+fn Walk.allows_every_kind(self, approved: Set<Size>) -> Bool {
+  every kind in 0..@rules.kinds.size { approved.has(kind) }
+}
 
 fn Walk.visit_contents(edit self, folder: io.Folder, path: Str, level: Level) -> Gap? {
   claim has_each_entry(@locations) and @keeps(old self)
@@ -158,7 +180,7 @@ fn Walk.visit_contents(edit self, folder: io.Folder, path: Str, level: Level) ->
   // A folder has a gap unless each name in it was visited.
   claim if succeeds and result is none {
     any io.Folder.list_names(_, _) returned listed {
-      every name in listed { Walk.visit_entry(name: name) called }
+      every name in listed { Walk.visit_entry(parent: level, name: name) called }
     }
   }
 
@@ -167,7 +189,7 @@ fn Walk.visit_contents(edit self, folder: io.Folder, path: Str, level: Level) ->
 
   names = folder.list_names()
   for at, name in names {
-    invariant every done in names[..at] { Walk.visit_entry(name: done) called }
+    invariant every done in names[..at] { Walk.visit_entry(parent: level, name: done) called }
 
     if @meter.begin_entry() is some(stop) { return :stopped(stop) }
     var location = Location { path: "{path.trim_suffix("/")}/{name}", is_folder: false, gap: none }
@@ -205,6 +227,13 @@ fn Walk.visit_entry(
         :folder => is_done(metadata, location.path)
         else => false
       }
+    }
+  }
+
+  // It inherits from its own folder.
+  claim if succeeds and result is not some(:changed) {
+    any file_details.metadata_in(_, asked) returned some(metadata) {
+      asked == name and Approvals.kinds_in(_, metadata, parent.approved) called
     }
   }
 
