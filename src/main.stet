@@ -6,11 +6,12 @@ import sockets
 import system
 import ./budget { Budget, Meter }
 import ./cleanup { Verdict }
+import ./finder
 import ./names { printable_message }
 import ./numbers { Numbers }
 import ./report { Unit, write_report }
 import ./rules { Rules, RulesFile }
-import ./walk { survey_folders }
+import ./walk { has_weighed_numbers, survey_folders }
 
 // The survey changes no file.
 claim never uses files except [files.read]
@@ -18,6 +19,16 @@ claim never uses files except [files.read]
 // All that it prints is the masked report, the help, and errors.
 claim never uses Stdout except [print_report, cli.read, cli.report]
 claim never uses Log except [refuse, report_lost_output, cli.report, load_rules]
+
+// What's printed has none of the survey's numbers, and those are all that were weighed.
+claim before io.write_stdout(bytes) {
+  last survey_folders returned survey
+    and has_weighed_numbers(survey.numbers)
+    and not survey.numbers.appear_in(bytes)
+}
+
+// Nothing is refused once a text has been searched, so no refusal can have a matched number.
+claim before refuse(_) { finder.weigh_as never called }
 
 // Nothing reads a surveyed file behind the budget's back.
 claim never uses Disk.read_at except [Meter.read, load_rules]

@@ -71,6 +71,9 @@ spec fn is_accounted_for(root: Path, locations: [Location]) -> Bool {
 pub fn survey_folders(roots: [Path], rules: Rules, budget: Budget) -> Survey {
   claim if succeeds { has_each_entry(result.locations) }
 
+  // The survey holds each number that was weighed. It can only fail before it has seen any.
+  claim if succeeds { has_weighed_numbers(result.numbers) } else { finder.weigh_as never called }
+
   // Each folder on the command line is visited in full, or has a gap.
   claim if succeeds {
     every root in roots { is_accounted_for(root, result.locations) }
@@ -125,7 +128,7 @@ pub fn survey_folders(roots: [Path], rules: Rules, budget: Budget) -> Survey {
 }
 
 fn Walk.visit_root(edit self, root: Path, metadata: Metadata) -> Gap? {
-  claim has_each_entry(@locations) and @keeps(old self)
+  claim has_each_entry(@locations) and has_weighed_numbers(@numbers) and @keeps(old self)
   claim if succeeds and result is none { is_done(metadata, root.display()) }
 
   // It inherits from the approved folders that it's in.
@@ -148,6 +151,7 @@ fn Walk.visit_root(edit self, root: Path, metadata: Metadata) -> Gap? {
 spec fn Walk.keeps(self, earlier: Walk) -> Bool {
   earlier.locations.size <= @locations.size
     and identical(@locations[..earlier.locations.size], earlier.locations[..])
+    and @numbers.extends(earlier.numbers)
 }
 
 // The folder didn't need entering, or all that's in it was visited.
@@ -175,7 +179,7 @@ fn Walk.allows_every_kind(self, approved: Set<Size>) -> Bool {
 }
 
 fn Walk.visit_contents(edit self, folder: io.Folder, path: Str, level: Level) -> Gap? {
-  claim has_each_entry(@locations) and @keeps(old self)
+  claim has_each_entry(@locations) and has_weighed_numbers(@numbers) and @keeps(old self)
 
   // A folder has a gap unless each name in it was visited.
   claim if succeeds and result is none {
@@ -214,7 +218,7 @@ fn Walk.visit_entry(
   name: Str,
   edit location: Location,
 ) -> Gap? {
-  claim has_each_entry(@locations) and @keeps(old self)
+  claim has_each_entry(@locations) and has_weighed_numbers(@numbers) and @keeps(old self)
 
   // An entry has a gap unless it's a file that was read and searched in full, or a folder that's
   // done.
@@ -297,7 +301,7 @@ fn Walk.search(edit self, text: [u8], approved: Set<Size>, edit location: Locati
   })
 }
 
-spec fn has_weighed_numbers(numbers: Numbers) -> Bool {
+pub spec fn has_weighed_numbers(numbers: Numbers) -> Bool {
   every finder.weigh_as(_, found, _, _) returned weight {
     weight is none or numbers.id_for(found.number) is not none
   }
