@@ -10,7 +10,7 @@ pub type Verdict = clean | numbers_found | incomplete
 
 // A number is confirmed if it's likely anywhere. That catches a column that was copied without its
 // heading, and a passport number that was reused as an invoice number.
-table final_weight(weight: Weight, is_confirmed: Bool) -> Weight {
+table final_weight(weight: Weight, is_likely_anywhere: Bool) -> Weight {
   :possible  | true => :likely
   :set_aside | true => :possible
   _          | _    => weight
@@ -18,7 +18,15 @@ table final_weight(weight: Weight, is_confirmed: Bool) -> Weight {
 
 fn counts(weight: Weight) -> Bool { weight is :possible | :likely }
 
+spec fn is_confirmed(locations: [Location], number: NumberId) -> Bool {
+  any location in locations {
+    location.findings.get(number) is some(finding) and finding.weight is :likely
+  }
+}
+
 fn confirmed_numbers(locations: [Location]) -> Set<NumberId> {
+  claim every number: NumberId { result.has(number) == is_confirmed(locations, number) }
+
   var confirmed = Set<NumberId>()
   for location in locations {
     for number, finding in location.findings {
@@ -30,12 +38,11 @@ fn confirmed_numbers(locations: [Location]) -> Set<NumberId> {
 }
 
 fn stray_numbers(location: Location, confirmed: Set<NumberId>) -> Map<NumberId, Finding> {
-  claim every number, finding in location.findings {
-    if finding.weight is :possible | :likely { result.has(number) }
-  }
-
-  claim every number, _ in result {
-    location.findings.get(number) is some(finding) and finding.weight is not :approved
+  claim every number: NumberId {
+    result.has(number)
+      == (location.findings.get(number) is some(finding)
+        and (finding.weight is :possible | :likely
+          or (finding.weight is :set_aside and confirmed.has(number))))
   }
 
   var stray = Map<NumberId, Finding>()
@@ -49,6 +56,21 @@ fn stray_numbers(location: Location, confirmed: Set<NumberId>) -> Map<NumberId, 
 
 spec fn has_stray_number(location: Location) -> Bool {
   any _, finding in location.findings { finding.weight is :possible | :likely }
+}
+
+// Whether a number belongs in the count of one of the locations.
+spec fn is_stray(locations: [Location], location: Location, number: NumberId) -> Bool {
+  location.findings.get(number) is some(finding) and match finding.weight {
+    :possible | :likely => true
+    :set_aside => is_confirmed(locations, number)
+    :approved => false
+  }
+}
+
+// The verdict that a survey with these locations calls for.
+pub spec fn due_verdict(locations: [Location]) -> Verdict {
+  if any location in locations { has_stray_number(location) } { return :numbers_found }
+  if any location in locations { location.gap is not none } { :incomplete } else { :clean }
 }
 
 // Ties go to the location with more likely numbers, and then to the one that was reached first.
@@ -69,6 +91,21 @@ pub fn cleanup_list(locations: [Location]) -> List<Item> {
       locations[item.location].findings.get(number) is some(finding)
         and finding.weight is not :approved
     }
+  }
+
+  // Each count is of exactly the stray numbers, so an invoice number only gets in if it's
+  // confirmed.
+  claim every item in result {
+    item.location < locations.size and every number: NumberId {
+      item.numbers.has(number) == is_stray(locations, locations[item.location], number)
+    }
+  }
+
+  claim result.is_empty() == (due_verdict(locations) is not :numbers_found)
+
+  // No location is listed twice.
+  claim every later in 0..result.size {
+    every rank in 0..later { result[rank].location != result[later].location }
   }
 
   confirmed = confirmed_numbers(locations)

@@ -5,11 +5,11 @@ import settings
 import sockets
 import system
 import ./budget { Budget, Meter }
-import ./cleanup { Verdict }
+import ./cleanup { Verdict, due_verdict }
 import ./finder
 import ./names { printable_message }
 import ./numbers { Numbers }
-import ./report { Unit, write_report }
+import ./report { Unit, states_verdict, write_report }
 import ./rules { Rules, RulesFile }
 import ./walk { has_weighed_numbers, survey_folders }
 
@@ -93,6 +93,7 @@ fn load_rules() -> Rules {
 
 fn print_report(text: Str, numbers: Numbers) {
   claim before io.write_stdout(bytes) { not numbers.appear_in(bytes) }
+  claim before io.write_stdout(bytes) { numbers.is_masking_of(bytes, text) }
 
   io.write_stdout(numbers.hide_in(text))
 }
@@ -111,6 +112,36 @@ fn report_lost_output(reason: system.FsError) -> u8 {
 }
 
 fn main() -> u8 {
+  // The exit codes in README.md.
+  claim every survey_folders returned survey {
+    if io.write_stdout returned _ {
+      result == match due_verdict(survey.locations) {
+        :clean => 0
+        :numbers_found => 1
+        :incomplete => 3
+      }
+    } else {
+      result == 4
+    }
+  }
+
+  claim after survey_folders returned _ { io.write_stdout called }
+
+  // Without a survey, all that's left is a refusal or the help.
+  claim survey_folders returned _
+    or result == 2
+    or cli.read<Options> failed cli.Error { reason: :help, .. }
+
+  // The report's last line gives the same verdict, and masking can't turn it into "clean".
+  claim before print_report(text, _) {
+    last survey_folders returned survey and states_verdict(text, due_verdict(survey.locations))
+  }
+
+  claim before io.write_stdout(bytes) {
+    last survey_folders returned survey
+      and (due_verdict(survey.locations) is :clean or not bytes.ends_with("clean\n"))
+  }
+
   options = cli.read<Options>("survey") catch e { return refuse_command_line(e) }
   budget = options.budget() catch e { return refuse_command_line(e) }
   rules = load_rules() catch e { return refuse("{e}") }

@@ -69,8 +69,15 @@ spec fn Numbers.any_within(self, symbols: [u8]) -> Bool {
   }
 }
 
+// Each number in the text is masked in full, and nothing else has changed.
+pub spec fn Numbers.is_masking_of(self, masked: [u8], text: [u8]) -> Bool {
+  masked.size == text.size and every at in 0..text.size {
+    masked[at] == if @include_byte(text, at) { mask } else { text[at] }
+  }
+}
+
 // Whether the byte at `at` is a digit or a letter of a matched number.
-pub spec fn Numbers.include_byte(self, text: [u8], at: Int) -> Bool {
+spec fn Numbers.include_byte(self, text: [u8], at: Int) -> Bool {
   0 <= at < text.size and is_read(text[at]) and @cover(as_read(text), as_read(text[..at]).size)
 }
 
@@ -83,11 +90,7 @@ spec fn Numbers.cover(self, symbols: [u8], at: Int) -> Bool {
 // Returns the text with every matched number masked.
 pub fn Numbers.hide_in(self, text: [u8]) -> List<u8> {
   claim not @appear_in(result)
-
-  // Each number is masked in full, and nothing else changes.
-  claim result.size == text.size and every at in 0..text.size {
-    result[at] == if @include_byte(text, at) { mask } else { text[at] }
-  }
+  claim @is_masking_of(result, text)
 
   symbols = legible(text)
   masked = @mask_within(symbols)

@@ -1,6 +1,6 @@
 // Words the report. Paths are masked here, and main then masks every matched number in all of it.
 import time
-import ./cleanup { Item, Verdict, cleanup_list, merge_by_folder, verdict_of }
+import ./cleanup { Item, Verdict, cleanup_list, due_verdict, merge_by_folder, verdict_of }
 import ./exports { group_by_export }
 import ./locations { Gap, Location }
 import ./names { plain_characters, printable_path }
@@ -13,6 +13,15 @@ pub data Report { text: Text, verdict: Verdict }
 // What the cleanup list ranks.
 pub type Unit = file | folder
 
+// Whether the text ends with the words for this verdict. No two verdicts end alike.
+pub spec fn states_verdict(text: [u8], verdict: Verdict) -> Bool {
+  match verdict {
+    :clean => text.ends_with("  Result: clean\n")
+    :incomplete => text.ends_with("but the survey is incomplete\n")
+    :numbers_found => text.ends_with(" out of place\n")
+  }
+}
+
 pub fn write_report(survey: Survey, rules: Rules, unit: Unit) -> Report {
   // A survey is only called clean if all of it was checked, and no stray number was seen.
   claim if result.verdict is :clean {
@@ -21,6 +30,9 @@ pub fn write_report(survey: Survey, rules: Rules, unit: Unit) -> Report {
         and every _, finding in location.findings { finding.weight is :approved | :set_aside }
     }
   }
+
+  claim result.verdict == due_verdict(survey.locations)
+  claim states_verdict(result.text, result.verdict)
 
   items = cleanup_list(survey.locations)
   verdict = verdict_of(survey.locations, items)
@@ -136,6 +148,8 @@ fn explain(gap: Gap) -> Text {
 }
 
 fn summary_section(survey: Survey, items: [Item], verdict: Verdict) -> Text {
+  claim states_verdict(result, verdict)
+
   listed = Set.of(items.map(item => item.location))
   var clean_files = 0, gaps = 0
   for index, location in survey.locations {

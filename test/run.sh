@@ -28,6 +28,12 @@ ln -s share/cases/2026 shortcut
 expect_exit 0 share
 expect_exit 0 shortcut
 
+# A clean survey whose report was lost doesn't exit as clean.
+code=0
+"$PROGRAM" --rules office.json share > /dev/full 2> out || code=$?
+[ "$code" = 4 ] || { echo "lost output: exit code $code, not 4"; exit 1; }
+expect_text 'the report is incomplete'
+
 # None of these may hang the survey, lead it astray or pass for clean.
 mkfifo share/pipe
 ln -s . share/loop
