@@ -129,16 +129,68 @@ pub fn verdict_of(locations: [Location], items: [Item]) -> Verdict {
   if locations.any(location => location.gap is not none) { :incomplete } else { :clean }
 }
 
+// The path of the folder that a location counts for, when folders are ranked.
+fn folder_of(location: Location) -> Str {
+  claim if location.is_folder { result == location.path }
+  claim if not location.is_folder and location.path.has('/') {
+    location.path.starts_with("{result}/") and not location.path.bytes[result.size + 1..].has('/')
+  }
+
+  if location.is_folder { location.path } else { location.path.cut_last('/').0 }
+}
+
 // Gives each folder the findings of its own name and of the files directly in it. The result is
 // only for ranking, since it doesn't carry their gaps.
 pub fn merge_by_folder(locations: [Location]) -> List<Location> {
+  // Each folder comes once, with the strongest finding of each number that's in it, and no other.
+  claim every later in 0..result.size {
+    every at in 0..later { result[at].path != result[later].path }
+  }
+
+  claim every location in locations {
+    location.findings.is_empty() or any folder in result {
+      folder.path == folder_of(location) and folder.keeps_findings(location)
+    }
+  }
+
+  claim every folder in result { has_own_findings(folder, locations) }
+
+  // So a folder's count is of the distinct numbers that its files and its name are listed for.
+  claim every folder in result {
+    every number: NumberId {
+      is_stray(result, folder, number) == any location in locations {
+        folder_of(location) == folder.path and is_stray(locations, location, number)
+      }
+    }
+  }
+
   var folders = Map<Text, Location>()
-  for location in locations {
+  for index, location in locations {
+    invariant every path, folder in folders {
+      folder.path == path and has_own_findings(folder, locations)
+    }
+
+    invariant every done in locations[..index] {
+      done.findings.is_empty() or is_merged(done, folders)
+    }
+
     if location.findings.is_empty() { continue }
-    path = if location.is_folder { location.path } else { location.path.cut_last('/').0 }
+    path = folder_of(location)
     edit folder = folders.get_or_insert(path, Location { path, is_folder: true, gap: none })
-    for number, finding in location.findings { folder.note(number, finding) }
+    folder.note_all(location)
   }
 
   folders.values()
+}
+
+spec fn is_merged(location: Location, folders: Map<Text, Location>) -> Bool {
+  folders.get(folder_of(location)) is some(folder) and folder.keeps_findings(location)
+}
+
+spec fn has_own_findings(folder: Location, locations: [Location]) -> Bool {
+  every number, finding in folder.findings {
+    any location in locations {
+      folder_of(location) == folder.path and location.findings.get(number) == finding
+    }
+  }
 }

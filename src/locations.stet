@@ -46,14 +46,33 @@ pub data Location {
 
 pub data FileDetails { size: Int, modified: FileTime }
 
+// Whether each of the other's numbers is here, with at least the same weight.
+pub spec fn Location.keeps_findings(self, other: Location) -> Bool {
+  every id, finding in other.findings {
+    @findings.get(id) is some(kept) and Int(kept.weight) >= Int(finding.weight)
+  }
+}
+
 pub fn Location.note(edit self, number: NumberId, finding: Finding) {
   // A repeat adds nothing to the count, and never weakens what's known.
   claim @findings.size == (old @findings).size + if (old @findings).has(number) { 0 } else { 1 }
   claim @findings.get(number) is some(kept) and Int(kept.weight) >= Int(finding.weight)
-  claim every id, before in old @findings {
-    @findings.get(id) is some(after) and Int(after.weight) >= Int(before.weight)
+  claim @keeps_findings(old self)
+
+  // No finding is made up.
+  claim every id, after in @findings {
+    (old @findings).get(id) == after or (id == number and after == finding)
   }
 
   edit kept = @findings.get_or_insert(number, finding)
   if Int(finding.weight) > Int(kept.weight) { kept = finding }
+}
+
+pub fn Location.note_all(edit self, other: Location) {
+  claim @keeps_findings(old self) and @keeps_findings(other)
+  claim every id, kept in @findings {
+    (old @findings).get(id) == kept or other.findings.get(id) == kept
+  }
+
+  for number, finding in other.findings { @note(number, finding) }
 }

@@ -34,6 +34,15 @@ pub fn write_report(survey: Survey, rules: Rules, unit: Unit) -> Report {
   claim result.verdict == due_verdict(survey.locations)
   claim states_verdict(result.text, result.verdict)
 
+  // What's printed as the cleanup list is that of the files, or of their folders if that was asked.
+  claim cleanup_section.calls.size == 1
+  claim before cleanup_section(ranked, listed, _) {
+    identical(listed, cleanup_list(ranked)[..]) and match unit {
+      :file => identical(ranked, survey.locations[..])
+      :folder => identical(ranked, merge_by_folder(survey.locations)[..])
+    }
+  }
+
   items = cleanup_list(survey.locations)
   verdict = verdict_of(survey.locations, items)
   ranking = match unit {
