@@ -59,6 +59,17 @@ spec fn has_each_entry(locations: [Location]) -> Bool {
     }
 }
 
+// What each search found is kept, under the path of the location that it was for.
+spec fn has_each_search(locations: [Location]) -> Bool {
+  every Walk.search(location: searched) returned _ {
+    any kept in locations { has_search(kept, searched) }
+  }
+}
+
+spec fn has_search(kept: Location, searched: Location) -> Bool {
+  kept.path == searched.path and kept.keeps_findings(searched)
+}
+
 spec fn is_record_of(kept: Location, visited: Location) -> Bool {
   kept.path == visited.path and identical(kept.findings, visited.findings)
 }
@@ -69,7 +80,9 @@ spec fn is_accounted_for(root: Path, locations: [Location]) -> Bool {
 }
 
 pub fn survey_folders(roots: [Path], rules: Rules, budget: Budget) -> Survey {
-  claim if succeeds { has_each_entry(result.locations) }
+  claim if succeeds {
+    has_each_entry(result.locations) and has_each_search(result.locations)
+  }
 
   // The survey holds each number that was weighed. It can only fail before it has seen any.
   claim if succeeds { has_weighed_numbers(result.numbers) } else { finder.weigh_as never called }
@@ -129,6 +142,7 @@ pub fn survey_folders(roots: [Path], rules: Rules, budget: Budget) -> Survey {
 
 fn Walk.visit_root(edit self, root: Path, metadata: Metadata) -> Gap? {
   claim has_each_entry(@locations) and has_weighed_numbers(@numbers) and @keeps(old self)
+  claim has_each_search(@locations)
   claim if succeeds and result is none { is_done(metadata, root.display()) }
 
   // It inherits from the approved folders that it's in.
@@ -180,6 +194,7 @@ fn Walk.allows_every_kind(self, approved: Set<Size>) -> Bool {
 
 fn Walk.visit_contents(edit self, folder: io.Folder, path: Str, level: Level) -> Gap? {
   claim has_each_entry(@locations) and has_weighed_numbers(@numbers) and @keeps(old self)
+  claim has_each_search(@locations)
 
   // A folder has a gap unless each name in it was visited.
   claim if succeeds and result is none {
@@ -219,6 +234,9 @@ fn Walk.visit_entry(
   edit location: Location,
 ) -> Gap? {
   claim has_each_entry(@locations) and has_weighed_numbers(@numbers) and @keeps(old self)
+  claim every Walk.search(location: searched) returned _ {
+    has_search(location, searched) or any kept in @locations { has_search(kept, searched) }
+  }
 
   // An entry has a gap unless it's a file that was read and searched in full, or a folder that's
   // done.
@@ -272,6 +290,7 @@ fn Walk.search(edit self, text: [u8], approved: Set<Size>, edit location: Locati
   // Each number that's given a weight is recorded for masking, even if the budget runs out on it.
   claim has_weighed_numbers(@numbers)
   claim @numbers.extends(old @numbers)
+  claim has_search(location, old location)
 
   // Its weight arrives at the location, unless its kind is approved there.
   claim if succeeds {
