@@ -34,6 +34,11 @@ claim before refuse(_) { finder.weigh_as never called }
 claim never uses Disk.read_at except [Meter.read, load_rules]
 claim never uses Fs.read except [Meter.read, load_rules]
 
+// There's one meter, and it has the budget that the command line gave.
+claim before Meter.start(budget) {
+  Meter.start never called and last Options.budget returned budget
+}
+
 // After a signal, the search of the text that's already been read has this long to finish.
 const time_to_stop = 1m
 
@@ -72,6 +77,10 @@ Options is cli.Cli {
 }
 
 fn Options.budget(self) -> Budget {
+  claim if succeeds {
+    parse_size(@max_bytes) == result.bytes and parse_size(@max_file_bytes) == result.file_bytes
+  }
+
   Budget {
     bytes: parse_size(@max_bytes)
       else fail cli.invalid("survey", "--max-bytes must be a size, such as 500M"),

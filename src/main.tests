@@ -115,6 +115,22 @@ test "only a complete survey is clean" with scenarios {
   })
 }
 
+test "each limit holds for all the folders together, and the report names it" with scenarios {
+  in_office(() => {
+    for folder in ["one", "two"] { write_file("{folder}/a", "P12345671\nP76543219\n") }
+    (option, bytes_read, reason) = each(
+      ("--max-bytes 30", 30, "two/a: unfinished, the survey reached --max-bytes"),
+      ("--max-file-bytes 15", 30, "two/a: partly read, it's longer than --max-file-bytes"),
+      ("--max-entries 1", 20, "two/: unfinished, the survey reached --max-entries"),
+      ("--max-numbers 3", 40, "two/a: unfinished, the survey reached --max-numbers"),
+      ("--max-time 0s", 0, "two/: unfinished, the survey reached --max-time"),
+    )
+
+    report = run_command("--rules office.json one two {option}").stdout
+    expect report.contains("  {reason}\n") and report.contains("Bytes read: {bytes_read}\n")
+  })
+}
+
 test "an interrupted survey reports what it found, or that it's incomplete" with scenarios {
   in_office(() => {
     write_file("share/z/z", "passport P12345671")
@@ -189,6 +205,7 @@ test "a bad command line is refused without repeating a number" with scenarios {
         "--rules P12345671.json share",
         "--rules office.json --P12345671 share",
         "--rules office.json --max-bytes P12345671 share",
+        "--rules office.json --max-file-bytes P12345671 share",
         "--rules office.json --max-entries 0 share",
       )
     )
