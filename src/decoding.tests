@@ -18,6 +18,17 @@ test "digits, spaces and dashes become ASCII, and invisible characters go" {
   expect decode("\u{feff}Ｐ１２\u{a0}٣٤\u{2011}5\u{200b}6 é") == "P12 34-56 é".bytes
 }
 
+// Each script's digits run from its zero. The last is the mathematical bold, outside the BMP.
+test "the digits of each common script keep their values" {
+  zero: u32 = each(0x660, 0x6f0, 0x966, 0x9e6, 0xbe6, 0xe50, 0x1040, 0x17e0, 0xff10, 0x1d7ce)
+  var digits = ""
+  for value in 0..10 {
+    digits.push_char(Char.of(zero + u32(value)) else panic("not a digit"))
+  }
+
+  expect decode(digits) == "0123456789".bytes
+}
+
 expect decode(['n', 0xba, 0xa0, '1']) == "nº 1".bytes
 expect decode("a\r\nb\rc\n") == "a\nb\nc\n".bytes
 

@@ -173,6 +173,28 @@ test "a file that's moved during the survey doesn't leave it clean" with scenari
   })
 }
 
+test "nor does a file that's rewritten between two reads" with scenarios {
+  in_office(() => {
+    filler = "line\n".repeat(2_000)
+    write_file("share/a", "{filler}P12345671\n")
+    operation = each(1..=50)
+
+    // The number moves to the part that may have been read, and the size stays the same.
+    (result, rewritten) = sim.pause_at_file_operation(
+      operation,
+      1m,
+      () => run_survey(),
+      _ => {
+        scenarios.wait(1s)
+        write_file("share/a", "P12345671\n{filler}")
+      },
+    )
+
+    if operation == 50 { expect rewritten is none }
+    expect result.exit_code == 1 or result.stdout.contains("share/a: changed during the survey")
+  })
+}
+
 table Separator | text: Str {
   nothing       | ""
   underscore    | "_"
