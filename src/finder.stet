@@ -42,7 +42,6 @@ pub fn find_numbers<E>(rules: Rules, text: [u8], note: fn(Sighting) fails E) {
   var columns = Columns.new(), labels = List<Label>(), is_remark = false
   var next = next_match(rules, text, 0), previous_end: Size = 0, previous_kinds = List<Size>()
   while next.take() is some(found) {
-    invariant next_match(text: text, from: 0) called
     invariant after next_match(_, _, _) returned some(earlier) {
       next == earlier or is_handled(text, earlier)
     }

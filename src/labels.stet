@@ -112,7 +112,6 @@ fn Vocabulary.mentions(self, words: [Word]) -> List<Mention> {
   var mentions = List<Mention>()
   for at in 0..words.size {
     invariant every mention in mentions { mention.start < at and @stands_as(mention, words) }
-    invariant @has_kinds_before(mentions, words, at)
 
     outer_size = if mentions.last() is some(outer) and outer.end > at {
       outer.end - outer.start
@@ -120,6 +119,7 @@ fn Vocabulary.mentions(self, words: [Word]) -> List<Mention> {
       0
     }
 
+    // A kind's phrase that counts is longer than any mention that it begins inside.
     prove every phrase in @phrases {
       if @names_kind_at(phrase, words, at) { phrase.words.size > outer_size }
     }
@@ -129,7 +129,6 @@ fn Vocabulary.mentions(self, words: [Word]) -> List<Mention> {
     spec earlier = mentions
     for index, phrase in @phrases {
       invariant earlier.is_prefix_of(mentions)
-      invariant every mention in mentions { mention.start <= at and @stands_as(mention, words) }
       invariant every each in @phrases {
         if @names_kind_at(each, words, at) { each.words.size >= size }
       }

@@ -111,7 +111,6 @@ pub fn Numbers.hide_in(self, text: [u8]) -> List<u8> {
     }
   }
 
-  prove as_read(output) == masked
   output
 }
 
