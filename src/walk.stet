@@ -252,6 +252,9 @@ fn Walk.visit_entry(
     }
   }
 
+  // It also has a gap unless its name was searched.
+  claim if succeeds and result is none { Walk.search(text: normalize(name)) returned _ }
+
   // It inherits from its own folder.
   claim if succeeds and result is not some(:changed) {
     any file_details.metadata_in(_, asked) returned some(metadata) {
