@@ -101,6 +101,15 @@ pub fn cleanup_list(locations: [Location]) -> List<Item> {
     }
   }
 
+  // A location is listed even if all that it has is a confirmed one.
+  claim every index, location in locations {
+    every number, _ in location.findings {
+      if is_stray(locations, location, number) {
+        any item in result { item.location == index }
+      }
+    }
+  }
+
   claim result.is_empty() == (due_verdict(locations) is not :numbers_found)
 
   // No location is listed twice.

@@ -103,6 +103,7 @@ fn load_rules() -> Rules {
 fn print_report(text: Str, numbers: Numbers) {
   claim before io.write_stdout(bytes) { not numbers.appear_in(bytes) }
   claim before io.write_stdout(bytes) { numbers.is_masking_of(bytes, text) }
+  claim never uses Stdout except [io.write_stdout]
 
   io.write_stdout(numbers.hide_in(text))
 }
@@ -134,7 +135,9 @@ fn main() -> u8 {
     }
   }
 
+  // The report is written, and in one piece, so no number can be split between two.
   claim after survey_folders returned _ { io.write_stdout called }
+  claim io.write_stdout.calls.size <= 1
 
   // Without a survey, all that's left is a refusal or the help.
   claim survey_folders returned _
