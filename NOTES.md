@@ -1,6 +1,11 @@
 # Notes
 
 ## Open questions
+- **Is a number "matched" if its check digit is wrong and no word names it?** It isn't: it's ignored
+  and not remembered, or a file of figures would use up `--max-numbers` ten times as fast. A path
+  still hides it by its shape or its run of digits, but not if it's split, as in `P1234/5672`.
+- **Is a number approved if it fits two kinds, and its folder is approved for only one?** Only if a
+  word names it as that kind. Otherwise it's listed as the other.
 - **What is a location?** It's taken to be a file, or a folder with a number in its name.
   `--by folder` ranks whole folders instead.
 - **Do doubtful numbers count in the ranking?** They do: a missed passport number costs more than a
@@ -35,6 +40,8 @@
   command line aren't searched, but are masked like any other.
 - Each hard link is a location of its own, since each has to be removed. Folders are known by device
   and inode, so one that's reached twice is surveyed once.
+- `--by folder` goes by the printed path. So if overlapping folders on the command line are spelled
+  differently, a folder's name and its files can be ranked apart.
 - These are listed as not checked: symbolic links, pipes, sockets, devices, other file systems that
   weren't named, folders over 500 levels deep, and files and folders that change while being read.
 - A file is text unless it's a PDF or has control characters in its first 8 KiB. UTF-16 needs a

@@ -97,24 +97,65 @@ encoded. PDFs, spreadsheets, archives and e-mail attachments aren't opened, and 
 checked.
 
 ## What's proved, and what's tested
-Proved:
-- No number that the survey has recorded appears in the report, in any case or with any punctuation
-  but `?` between its characters. Recording each match, replacing a name's own `?` and its non-ASCII
-  digits, hiding other things that look like numbers, and masking error messages are only tested.
-- Noting a number again doesn't raise a location's count. That each spelling is noted as the same
-  number is only tested.
-- The verdict is "clean" only if no location has a recorded gap or a stray number, and a file that's
-  read is only whole if as many bytes came as it held. That the walk records a gap for everything it
-  skips is only tested, with a failure at each system call in turn.
-- The surveyed files are never read past `--max-bytes` or `--max-file-bytes`. The other limits are
-  only tested.
-- Every location with a likely or possible number is on the cleanup list, the list is in order of
-  distinct numbers, and it has no number that was marked as approved. Telling which folders are
-  approved, and merging files for `--by folder`, are only tested.
-- Where a word for a number's kind was found, on either side, the number isn't set aside. Unless its
-  check digit is wrong, it's weighed as likely or possible, or is also named as another kind. Where
-  only harmless words were found, it's set aside or ignored. Finding the words that reach a number
-  is only tested, against a plain model.
-- The program has no call that changes a file. Its limits allow no network and no other program.
+Each rule is proved up to a point, which is given with it. The proofs take the system's answers
+about files and folders as true.
 
-Shapes, check digits, words, headings, decoding and the grouping by export are only tested.
+**No number is repeated.** Each number that's weighed as likely, possible or set aside is recorded,
+even in an approved folder, and none of those appears in the report, in any case or with any
+punctuation but `?` between its characters. That last pass masks them in full and changes nothing
+else. No refusal is printed once a number has been weighed. An ignored number isn't recorded. Hiding
+whatever else looks like a number in a path or an error message is only tested, and so is replacing
+a name's own `?` and its non-ASCII digits.
+
+**Repeats count once.** Spellings that differ in case, spaces, dashes or dots are the same number,
+different numbers never are, and a repeat doesn't raise a location's count. Turning UTF-16, other
+scripts' digits and invisible characters into plain text is only tested.
+
+**What's skipped isn't clean.** Each folder on the command line, and each name listed below it, is
+either checked or recorded as a gap, its own or that of a folder above it. Checked means that its
+name was searched, unless it's on the command line, and that it's one of these:
+- a file that gave as many bytes as it held, all of whose text was searched
+- a folder whose names were all visited
+- a folder that was reached before, or is approved for every kind
+
+Telling text from other data, noticing that a file or a folder changed meanwhile, and listing the
+gaps in the report are only tested.
+
+**The verdict.** After a survey, the exit code is 1 if a likely or possible number was recorded
+outside its approved folders, or else 3 if there's a gap, or else 0. It's 4 if the report can't be
+written. The report ends with the words for the same verdict, and masking can't turn them into
+"clean". Without a survey the code is 2, unless help was asked for. The summary's figures are only
+tested.
+
+**The cleanup list.** It has each location with a stray number once, and no others, in order of
+distinct numbers. A location's count is exactly its likely and possible numbers, and those set aside
+that are likely somewhere else. With `--by folder`, a folder's count is the distinct numbers that
+its name and the files directly in it count, in the same order. Breaking ties, the split into likely
+and possible, and wording the list are only tested.
+
+**Approved folders.** A folder is approved for a kind exactly if its parent is, or it has the device
+and inode of one that the rules name for that kind. A number is never counted as a kind that's
+approved where it is. For a folder on the command line, the system's resolved paths say which
+approved folders it's below, so a second mount of a subfolder isn't known to be approved.
+
+**Weighing.** Each match is weighed as each kind that it fits, by the table above if no other kind's
+word competes for it. One that's inside a longer code takes the last row unless it's named. Whatever
+else is near, a number that a word for its kind reaches isn't set aside. The weight arrives at the
+number's location and is never lowered there, unless its kind is approved there or `--max-numbers`
+runs out, which leaves a gap.
+
+**Words.** Of the words before or after a number, a kind's phrase counts within eight words, unless
+it's broken by a pause, overlapped by an unbroken phrase at least as long, or belongs to the next
+number. No phrase reaches further, and a harmless one reaches three words at most, and only forward.
+That a harmless phrase does count, or hides a shorter one, is only tested. So are splitting text
+into words, and choosing the line, cell, heading or list that's read for a number, which
+src/reach.tests compares with a plain model.
+
+**The budget.** A survey has one budget, with the command line's sizes, and the surveyed files are
+never read past `--max-bytes` or `--max-file-bytes`. The other limits are only tested.
+
+**It only reads.** The program has no call that changes a file. Its limits allow no network and no
+other program.
+
+Finding what has a number's shape, check digits, reading the rules and the grouping by export are
+only tested. src/main.tests also compares whole surveys with a plain model.
