@@ -356,6 +356,15 @@ test "a word between two numbers goes to the later one if it has the shape" with
   )
 }
 
+test "a form or a list that names a passport isn't clean, whatever is above it" with scenarios {
+  text = each(
+    "Payment:    invoice\nPassport:   P12345671\n",
+    "Phone calls, Monday\nPassports:\nP12345671, Ann\n",
+  )
+
+  expect_report("note.txt", text, one_possible_passport, set_aside: 0)
+}
+
 // What follows is a plain model of a whole survey. It sees what each file was made of, and shares
 // no code with the program.
 table Place    | path: Str           | shown: Str          | has_passports: Bool | has_ids: Bool {
