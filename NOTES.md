@@ -52,6 +52,10 @@
 - Going forward, a kind's word stops at the next number, but outside a table a label carries on down
   a list of numbers. In a column with a label, only the heading and the cell's own words count, and
   there a kind's word also passes other numbers, for up to 128 bytes.
+- A row with just two filled cells may be a form's field, so a kind's word in the first reaches the
+  second under any heading.
+- Once a line that isn't one of a table's rows names a kind, the table's harmless headings stop
+  counting, until its row of headings is repeated.
 - A phrase is in reach if its nearest word is. Where one phrase begins inside another, the earlier
   one counts, and the later one only if it's a kind's and is longer.
 - A number that fits two kinds is taken for the one that's named nearest before it, or else nearest

@@ -9,13 +9,35 @@ const separators: [u8; 5] = ['\t', '|', ';', ',', ' ']
 const max_heading_row_bytes = 1 << 16
 
 // `headings` has the labels of each column, and `layout` the words of the whole heading row.
-data Table { separator: u8, headings: List<List<Label>>, layout: Text }
+// It's in doubt once a line that isn't one of its rows has named a kind, since what follows may be
+// a list of those. That lasts until `heading_row` is repeated, as on a report's next page.
+data Table {
+  separator: u8,
+  heading_row: List<u8>,
+  headings: List<List<Label>>,
+  layout: Text,
+  is_in_doubt: Bool = false,
+}
 
-pub data Cell { start: Size, end: Size, heading: [Label], column_count: Size, layout: Str }
+// `field` has the kinds that the row names, if it's a form's field and its value.
+pub data Cell {
+  start: Size,
+  end: Size,
+  heading: [Label],
+  field: [Label],
+  is_in_doubt: Bool,
+  column_count: Size,
+  layout: Str,
+}
 
 // A table lasts from a row of headings to the next blank line. `line_end` is the end of the last
-// line that had a number, and `cells` are that line's, if it's a row of the table.
-pub type Columns { table: Table? = none, line_end: Size? = none, cells: List<(Size, Size)> = [] }
+// line that had a number, and `cells` and `field` are that line's, if it's a row of the table.
+pub type Columns {
+  table: Table? = none,
+  line_end: Size? = none,
+  cells: List<(Size, Size)> = [],
+  field: List<Label> = [],
+}
 
 pub fn Columns.new() -> Columns { Columns {} }
 
@@ -32,7 +54,28 @@ pub fn Columns.move_to(edit self, vocabulary: Vocabulary, text: [u8], at: Size) 
   line_end = at + text[at..].find_or_end('\n')
   cells = @table.map(table => table.cells_of(text[line_start..line_end])) else []
   @cells = cells.map(((start, end)) => (line_start + start, line_start + end))
+  @field = field_labels(vocabulary, text, @cells, at)
   @line_end = line_end
+}
+
+// A row with just two filled cells may be a form's, as in "Passport: | P12345671", and then the
+// lines above it aren't headings. `at` is the position of the row's first number.
+fn field_labels(
+  vocabulary: Vocabulary,
+  text: [u8],
+  cells: [(Size, Size)],
+  at: Size,
+) -> List<Label> {
+  [(start, end), _] = filled_cells(text, cells) else return []
+  if at < end { [] } else { kinds_named(vocabulary, text[start..end]) }
+}
+
+fn filled_cells(text: [u8], cells: [(Size, Size)]) -> List<(Size, Size)> {
+  cells.filter(((start, end)) => not text[start..end].trim().is_empty())
+}
+
+fn kinds_named(vocabulary: Vocabulary, text: [u8]) -> List<Label> {
+  vocabulary.heading_labels(text).filter(label => label is :kind(_))
 }
 
 // Returns the cell that has the position last passed to `move_to`.
@@ -44,6 +87,8 @@ pub fn Columns.cell_at(self, at: Size) -> Cell? {
     start,
     end,
     heading: table.headings[column],
+    field: @field,
+    is_in_doubt: table.is_in_doubt,
     column_count: @cells.size,
     layout: table.layout,
   }
@@ -52,11 +97,20 @@ pub fn Columns.cell_at(self, at: Size) -> Cell? {
 fn Columns.pass_line(edit self, vocabulary: Vocabulary, line: [u8]) {
   if line.trim().is_empty() {
     @table = none
-  } else if @table is some(table) and table.has_data_row(vocabulary, line) {
     return
-  } else if read_headings(vocabulary, line) is some(table) {
-    @table = table
   }
+
+  if edit @table is some(table) {
+    if line.trim() == table.heading_row[..] {
+      table.is_in_doubt = false
+      return
+    }
+
+    if table.has_data_row(vocabulary, line) { return }
+    if not kinds_named(vocabulary, line).is_empty() { table.is_in_doubt = true }
+  }
+
+  if read_headings(vocabulary, line) is some(table) { @table = table }
 }
 
 // A row that names a kind in a harmless column is the heading row of a second table. Going on with
@@ -65,7 +119,7 @@ fn Table.has_data_row(self, vocabulary: Vocabulary, line: [u8]) -> Bool {
   cells = @cells_of(line)
   for column, (start, end) in cells {
     if not @headings[column].has(:other) { continue }
-    if vocabulary.heading_labels(line[start..end]).any(label => label is :kind(_)) { return false }
+    if not kinds_named(vocabulary, line[start..end]).is_empty() { return false }
   }
 
   not cells.is_empty()
@@ -93,7 +147,7 @@ fn read_headings(vocabulary: Vocabulary, line: [u8]) -> Table? {
 
   if headings.all(labels => labels.is_empty()) { return none }
   layout = cells.map(((start, end)) => words_of(line[start..end]).join(" ")).join(",")
-  Table { separator, headings, layout }
+  Table { separator, heading_row: line.trim(), headings, layout }
 }
 
 fn is_numeric(cell: [u8]) -> Bool {

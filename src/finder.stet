@@ -191,7 +191,8 @@ fn cell_labels(rules: Rules, cell: Cell, gap: [u8], lead: [u8], is_remark: Bool)
     return rules.vocabulary.labels_before(gap[(gap.find_last('\n') else -1) + 1..])
   }
 
-  heading = cell.heading.filter(label => label is not :other or not is_remark)
+  may_be_harmless = not is_remark and not cell.is_in_doubt
+  heading = cell.field + cell.heading.filter(label => label is not :other or may_be_harmless)
   if is_remark { heading + rules.vocabulary.labels_before(lead) } else { heading }
 }
 
