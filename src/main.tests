@@ -365,6 +365,18 @@ test "a form or a list that names a passport isn't clean, whatever is above it" 
   expect_report("note.txt", text, one_possible_passport, set_aside: 0)
 }
 
+test "an export keeps its headings past a title, a comment or a long note" with scenarios {
+  headings = "name,notes,invoice,passport\n"
+  above = each(
+    "Passport applications,,,\n{headings}",
+    "{headings}# page 2, invoice run\n",
+    "{headings}Lee, Ann,will phone,,\n",
+    "{headings}Ann,\"called\n\nno answer\",,\n",
+  )
+
+  expect_report("a.csv", "{above}Bo,,046454286,P12345672\n", one_possible_passport, set_aside: 1)
+}
+
 // What follows is a plain model of a whole survey. It sees what each file was made of, and shares
 // no code with the program.
 table Place    | path: Str           | shown: Str          | has_passports: Bool | has_ids: Bool {
