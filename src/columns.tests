@@ -54,3 +54,51 @@ test "a ledger's invoice numbers stay set aside, on each of its pages" (style: S
   footer = each("", "Page 1\n", "Passport office\n", "Passport office, page 1\n")
   expect weights_in(page + footer + page) == [:set_aside, :set_aside]
 }
+
+// An export's rows, each with an invoice number and a passport number that only its heading names.
+fn Style.export_row(self, notes: Str) -> Text { @row(["Bo", notes, "046454286", "P12345672"]) }
+
+fn Style.export_headings(self) -> Text { @row(["name", "notes", "invoice", "passport"]) }
+
+test "a title doesn't take the place of the headings" (style: Style, title: Filler) {
+  text = style.row([title.text, "", "", ""]) + style.export_headings() + style.export_row("none")
+  expect weights_in(text) == [:set_aside, :possible]
+}
+
+test "nor do stray lines among the rows" (style: Style, strays: Rows) {
+  var text = style.export_headings(), is_named = false
+  for index, stray in strays {
+    // A blank line would end the table.
+    text.add(style.row(["see"] + stray.first_items(2).map(filler => filler.text)))
+    text.add(style.export_row("none"))
+
+    // The invoice column is in doubt once a stray line has named a kind.
+    if stray.first_items(2).has(:kind) { is_named = true }
+    expect weights_in(text)[2 * index..]
+      == [if is_named { :possible } else { :set_aside }, :possible]
+  }
+}
+
+test "nor does anything in a quoted cell" (style: Style, note: Rows) {
+  quoted = "\"{style.rows(note)}\""
+  first = each(style.export_row(quoted), style.row(["Ann", quoted, "none", "none"]))
+  weights = weights_in(style.export_headings() + first + style.export_row("none"))
+  expect weights.size == 2 + 2 * first.count("P12345672")
+  expect weights.chunks(2).all(row => row == [:set_aside, :possible])
+}
+
+test "a second table takes over, even with no blank line before it" (style: Style) {
+  first = style.row(["invoice", "name"]) + style.row(["130692544", "Ann"])
+  export = style.export_headings() + style.export_row("none")
+  expect weights_in(first + export + style.row(["130692544", "Ann"]))
+    == [:set_aside, :set_aside, :possible, :possible]
+}
+
+test "a quoted cell's own lines are read as ordinary text" {
+  expect weights_in("name,notes,invoice\nAnn,\"passports:\nP12345672\n\",046454286")
+    == [:possible, :set_aside]
+}
+
+test "a mark for inches doesn't join two rows" {
+  expect weights_in("height,passport\n6\",\n,P12345672\n5\",\n") == [:possible]
+}
