@@ -61,7 +61,10 @@
 - A number that fits two kinds is taken for the one that's named nearest before it, or else nearest
   after it. If a word after it names the other, it's also a possible number of that kind.
 - A table has cells separated by commas, semicolons, tabs, bars or runs of spaces, and ends at a
-  blank line. A row with another count of cells is read as ordinary text.
+  blank line. A row with another count of cells is read as ordinary text. If it reads as headings,
+  it only begins a new table once a row lines up with it, before any does with the old one.
+- A cell that begins with a quote may run over several lines, which are read as ordinary text.
+- A line with only one cell filled may be a title, so headings below it take its place.
 - A file is taken to be from the same export as a larger one if they share at least three numbers,
   and at least half of its own. So is one with the same three or more column headings.
 - In a printed path, whatever has a number's shape is masked, and so are six or more digits that

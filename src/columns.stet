@@ -11,11 +11,13 @@ const max_heading_row_bytes = 1 << 16
 // `headings` has the labels of each column, and `layout` the words of the whole heading row.
 // It's in doubt once a line that isn't one of its rows has named a kind, since what follows may be
 // a list of those. That lasts until `heading_row` is repeated, as on a report's next page.
+// Headings with only one cell filled may be a title, and give way to any others.
 data Table {
   separator: u8,
   heading_row: List<u8>,
   headings: List<List<Label>>,
   layout: Text,
+  is_title: Bool,
   is_in_doubt: Bool = false,
 }
 
@@ -30,32 +32,81 @@ pub data Cell {
   layout: Str,
 }
 
-// A table lasts from a row of headings to the next blank line. `line_end` is the end of the last
-// line that had a number, and `cells` and `field` are that line's, if it's a row of the table.
+// A table lasts from a row of headings to the next blank line. Headings that don't line up with it
+// may be just a stray line, so they wait in `next_table` for a row of their own.
+//
+// A row is a line, or more if a quoted cell goes on. `row_end` is the end of the last one that had
+// a number. If that's a row of the table, `cells` and `field` are its own, and `multiline` has the
+// columns in which it has a line break.
 pub type Columns {
   table: Table? = none,
-  line_end: Size? = none,
+  next_table: Table? = none,
+  row_end: Size? = none,
   cells: List<(Size, Size)> = [],
   field: List<Label> = [],
+  multiline: Set<Size> = Set(),
 }
 
 pub fn Columns.new() -> Columns { Columns {} }
 
-// Call this with the position of each number in turn. Lines that it passes over have no number, so
+// Call this with the position of each number in turn. Rows that it passes over have no number, so
 // they may be headings.
 pub fn Columns.move_to(edit self, vocabulary: Vocabulary, text: [u8], at: Size) {
-  if @line_end is some(end) and at < end { return }
-  unread = if @line_end is some(end) { end + 1 } else { 0 }
-  line_start = unread + (text[unread..at].find_last('\n') else -1) + 1
-  if line_start > unread {
-    for line in text[unread..line_start - 1].split('\n') { @pass_line(vocabulary, line) }
+  if @row_end is some(end) and at < end { return }
+  var start = if @row_end is some(end) { end + 1 } else { 0 }
+  var size = @begin_row(text[start..])
+  while start + size <= at {
+    @pass_row(vocabulary, text[start..start + size])
+    start += size + 1
+    size = @begin_row(text[start..])
   }
 
-  line_end = at + text[at..].find_or_end('\n')
-  cells = @table.map(table => table.cells_of(text[line_start..line_end])) else []
-  @cells = cells.map(((start, end)) => (line_start + start, line_start + end))
+  row = text[start..start + size]
+  cells = @table.map(table => table.cells_of(row)) else []
+  @cells = cells.map(((from, to)) => (start + from, start + to))
   @field = field_labels(vocabulary, text, @cells, at)
-  @line_end = line_end
+  @multiline = multiline_columns(row, cells)
+  @row_end = start + size
+}
+
+// Returns the size of the row that the text begins with, and settles which table that's in.
+fn Columns.begin_row(edit self, text: [u8]) -> Size {
+  if @next_table is some(next) and next.has_row(next.first_row(text)) {
+    @table = @next_table.take()
+  }
+
+  table = @table else return text.find_or_end('\n')
+  row = table.first_row(text)
+  if @next_table is not none and table.has_row(row) { @next_table = none }
+  row.size
+}
+
+// Lines are only joined if their quotes begin a cell, and together they line up with the table.
+fn Table.first_row(self, text: [u8]) -> [u8] {
+  line = text[..text.find_or_end('\n')]
+  var end = line.size, is_quoted = has_open_quote(line)
+  while is_quoted and end < text.size {
+    next = text[end + 1..].cut('\n').0
+    if has_open_quote(next) { is_quoted = false }
+    end += 1 + next.size
+  }
+
+  if end == line.size { return line }
+  cells = @cells_of(text[..end]).map(((from, to)) => text[from..to])
+  is_row = not cells.is_empty()
+    and cells.all(cell => not cell.has('\n') or cell.trim_start().starts_with("\""))
+  if is_row { text[..end] } else { line }
+}
+
+fn has_open_quote(line: [u8]) -> Bool { line.count(byte => byte == '"') % 2 == 1 }
+
+fn multiline_columns(row: [u8], cells: [(Size, Size)]) -> Set<Size> {
+  var columns = Set<Size>()
+  for column, (start, end) in cells {
+    if row[start..end].has('\n') { columns.add(column) }
+  }
+
+  columns
 }
 
 // A row with just two filled cells may be a form's, as in "Passport: | P12345671", and then the
@@ -78,11 +129,13 @@ fn kinds_named(vocabulary: Vocabulary, text: [u8]) -> List<Label> {
   vocabulary.heading_labels(text).filter(label => label is :kind(_))
 }
 
-// Returns the cell that has the position last passed to `move_to`.
+// Returns the cell that has the position last passed to `move_to`. There's none in a cell of
+// several lines, which may have lists and headings of its own.
 pub fn Columns.cell_at(self, at: Size) -> Cell? {
   table = try @table
   column = @cells.partition_point(((_, end)) => end <= at)
   (start, end) = try @cells.get(column)
+  if @multiline.has(column) { return none }
   Cell {
     start,
     end,
@@ -94,23 +147,31 @@ pub fn Columns.cell_at(self, at: Size) -> Cell? {
   }
 }
 
-fn Columns.pass_line(edit self, vocabulary: Vocabulary, line: [u8]) {
-  if line.trim().is_empty() {
-    @table = none
+fn Columns.pass_row(edit self, vocabulary: Vocabulary, row: [u8]) {
+  if row.trim().is_empty() {
+    (@table, @next_table) = (none, none)
     return
   }
 
   if edit @table is some(table) {
-    if line.trim() == table.heading_row[..] {
+    if row.trim() == table.heading_row[..] {
       table.is_in_doubt = false
       return
     }
 
-    if table.has_data_row(vocabulary, line) { return }
-    if not kinds_named(vocabulary, line).is_empty() { table.is_in_doubt = true }
+    if not table.is_title and table.has_data_row(vocabulary, row) { return }
+    if not kinds_named(vocabulary, row).is_empty() {
+      table.is_in_doubt = true
+      if edit @next_table is some(next) { next.is_in_doubt = true }
+    }
   }
 
-  if read_headings(vocabulary, line) is some(table) { @table = table }
+  found = read_headings(vocabulary, row) else return
+  if @table is some(table) and not table.has_row(row) {
+    @next_table = found
+  } else {
+    @table = found
+  }
 }
 
 // A row that names a kind in a harmless column is the heading row of a second table. Going on with
@@ -124,6 +185,8 @@ fn Table.has_data_row(self, vocabulary: Vocabulary, line: [u8]) -> Bool {
 
   not cells.is_empty()
 }
+
+fn Table.has_row(self, line: [u8]) -> Bool { not @cells_of(line).is_empty() }
 
 // Returns no cells unless the line has one for each column.
 fn Table.cells_of(self, line: [u8]) -> List<(Size, Size)> {
@@ -147,7 +210,8 @@ fn read_headings(vocabulary: Vocabulary, line: [u8]) -> Table? {
 
   if headings.all(labels => labels.is_empty()) { return none }
   layout = cells.map(((start, end)) => words_of(line[start..end]).join(" ")).join(",")
-  Table { separator, heading_row: line.trim(), headings, layout }
+  is_title = filled_cells(line, cells).size == 1
+  Table { separator, heading_row: line.trim(), headings, layout, is_title }
 }
 
 fn is_numeric(cell: [u8]) -> Bool {
