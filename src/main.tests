@@ -377,6 +377,15 @@ test "an export keeps its headings past a title, a comment or a long note" with 
   expect_report("a.csv", "{above}Bo,,046454286,P12345672\n", one_possible_passport, set_aside: 1)
 }
 
+test "a remark in one row doesn't hide the numbers below it" with scenarios {
+  text = each(
+    "name,document\nAnn,will phone\nBo,P12345671\n",
+    "\{\n  \"phone\": null,\n  \"documents\": [\n    \"P12345671\",\n    null\n  ]\n}\n",
+  )
+
+  expect_report("export.txt", text, one_possible_passport, set_aside: 0)
+}
+
 // What follows is a plain model of a whole survey. It sees what each file was made of, and shares
 // no code with the program.
 table Place    | path: Str           | shown: Str          | has_passports: Bool | has_ids: Bool {
