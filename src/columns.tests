@@ -102,3 +102,28 @@ test "a quoted cell's own lines are read as ordinary text" {
 test "a mark for inches doesn't join two rows" {
   expect weights_in("height,passport\n6\",\n,P12345672\n5\",\n") == [:possible]
 }
+
+data Remarks { first: Filler, second: Filler }
+type RemarkRows = List<Remarks> where it.size <= 4
+
+// The top row is either headings that don't call the last column harmless, or already data.
+test "no row makes a column harmless for the rows below" (style: Style, rows: RemarkRows) {
+  var text = style.row(["name", each("notes", "invoice", "ID"), each("document", "P76543219")])
+  for row in rows {
+    text.add(style.row(["Ann", row.first.text, row.second.text]))
+  }
+
+  text.add(style.row(["Bo", "none", "P12345671"]))
+  expect weights_in(text).last() is some(:possible | :likely)
+}
+
+test "nor does a line of JSON" (names: Fillers) {
+  members = names.map(name => "  \"{name.text}\": {each("null", "\"\"", "true")},\n").join("")
+  expect_counted("\{\n{members}  \"refs\": [\n    \"P12345671\",\n    \"P76543219\"\n  ]\n}", 2)
+}
+
+test "real headings still do, below a spreadsheet's own top lines" (style: Style) {
+  top = style.row(["Fees", "", "", ""]) + style.row(["Printed:", "Monday", "", ""])
+  expect weights_in(top + style.export_headings() + style.export_row("none"))
+    == [:set_aside, :possible]
+}
