@@ -64,6 +64,8 @@
   blank line. A row with another count of cells is read as ordinary text. If it reads as headings,
   it only begins a new table once a row lines up with it, before any does with the old one.
 - A cell that begins with a quote may run over several lines, which are read as ordinary text.
+- A row can't make a column harmless if it has a date or an amount, has only one cell filled, or
+  lines up with a row above that has a number or as many cells filled.
 - A line with only one cell filled may be a title, so headings below it take its place.
 - A file is taken to be from the same export as a larger one if they share at least three numbers,
   and at least half of its own. So is one with the same three or more column headings.

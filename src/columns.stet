@@ -34,14 +34,17 @@ pub data Cell {
 
 // A table lasts from a row of headings to the next blank line. Headings that don't line up with it
 // may be just a stray line, so they wait in `next_table` for a row of their own.
+// `most_filled` has the most cells that a row has filled since the last blank line, for each
+// separator and count of cells.
 //
-// A row is a line, or more if a quoted cell goes on. `row_end` is the end of the last one that had
-// a number. If that's a row of the table, `cells` and `field` are its own, and `multiline` has the
-// columns in which it has a line break.
+// A row is a line, or more if a quoted cell goes on. `row` is where the last one with a number is.
+// If that's a row of the table, `cells` and `field` are its own, and `multiline` has the columns in
+// which it has a line break.
 pub type Columns {
   table: Table? = none,
   next_table: Table? = none,
-  row_end: Size? = none,
+  most_filled: Map<(u8, Size), Size> = Map(),
+  row: (Size, Size)? = none,
   cells: List<(Size, Size)> = [],
   field: List<Label> = [],
   multiline: Set<Size> = Set(),
@@ -52,9 +55,16 @@ pub fn Columns.new() -> Columns { Columns {} }
 // Call this with the position of each number in turn. Rows that it passes over have no number, so
 // they may be headings.
 pub fn Columns.move_to(edit self, vocabulary: Vocabulary, text: [u8], at: Size) {
-  if @row_end is some(end) and at < end { return }
-  var start = if @row_end is some(end) { end + 1 } else { 0 }
+  if @row is some((_, end)) and at < end { return }
+  var start = if @row is some((_, end)) { end + 1 } else { 0 }
   var size = @begin_row(text[start..])
+
+  // A row with a number is data, so it counts as full. To save time, it's only split if the next
+  // row has none.
+  if start + size <= at and @row is some((from, to)) and split_row(text[from..to]) is some(data) {
+    @most_filled[data.shape()] = data.cells.size
+  }
+
   while start + size <= at {
     @pass_row(vocabulary, text[start..start + size])
     start += size + 1
@@ -66,7 +76,7 @@ pub fn Columns.move_to(edit self, vocabulary: Vocabulary, text: [u8], at: Size) 
   @cells = cells.map(((from, to)) => (start + from, start + to))
   @field = field_labels(vocabulary, text, @cells, at)
   @multiline = multiline_columns(row, cells)
-  @row_end = start + size
+  @row = (start, start + size)
 }
 
 // Returns the size of the row that the text begins with, and settles which table that's in.
@@ -150,6 +160,7 @@ pub fn Columns.cell_at(self, at: Size) -> Cell? {
 fn Columns.pass_row(edit self, vocabulary: Vocabulary, row: [u8]) {
   if row.trim().is_empty() {
     (@table, @next_table) = (none, none)
+    @most_filled.clear()
     return
   }
 
@@ -166,7 +177,13 @@ fn Columns.pass_row(edit self, vocabulary: Vocabulary, row: [u8]) {
     }
   }
 
-  found = read_headings(vocabulary, row) else return
+  split = split_row(row) else return
+  filled = filled_cells(row, split.cells).size
+  edit most = @most_filled.get_or_insert(split.shape(), 0)
+  is_fullest = filled > most
+  most = max(most, filled)
+
+  found = read_headings(vocabulary, row, split, is_fullest) else return
   if @table is some(table) and not table.has_row(row) {
     @next_table = found
   } else {
@@ -194,15 +211,28 @@ fn Table.cells_of(self, line: [u8]) -> List<(Size, Size)> {
   if cells.size == @headings.size { cells } else { [] }
 }
 
-// A row of headings has two or more cells, and a label in one of them.
-fn read_headings(vocabulary: Vocabulary, line: [u8]) -> Table? {
+// A line's cells, by whichever separator gives it the most.
+data Split { separator: u8, cells: List<(Size, Size)> }
+
+fn Split.shape(self) -> (u8, Size) { (@separator, @cells.size) }
+
+// A row has two or more cells.
+fn split_row(line: [u8]) -> Split? {
   if line.size > max_heading_row_bytes { return none }
   separator = try separators.max_by(candidate => split_cells(line, candidate).size)
   cells = split_cells(line, separator)
-  if cells.size < 2 { return none }
+  if cells.size < 2 { none } else { Split { separator, cells } }
+}
 
-  // A row with a date or an amount may be data, so it's not trusted to make a column harmless.
-  may_be_data = cells.any(((start, end)) => is_numeric(line[start..end]))
+// A row of headings has a label in one of its cells. It `is_fullest` if it has more of them filled
+// than each row above that it lines up with.
+fn read_headings(vocabulary: Vocabulary, line: [u8], split: Split, is_fullest: Bool) -> Table? {
+  Split { separator, cells } = split
+  is_title = filled_cells(line, cells).size == 1
+
+  // A row that may be data isn't trusted to make a column harmless.
+  may_be_data =
+    is_title or not is_fullest or cells.any(((start, end)) => is_numeric(line[start..end]))
   headings = cells.map(((start, end)) => {
     vocabulary.heading_labels(line[start..end])
       .filter(label => label is not :other or not may_be_data)
@@ -210,7 +240,6 @@ fn read_headings(vocabulary: Vocabulary, line: [u8]) -> Table? {
 
   if headings.all(labels => labels.is_empty()) { return none }
   layout = cells.map(((start, end)) => words_of(line[start..end]).join(" ")).join(",")
-  is_title = filled_cells(line, cells).size == 1
   Table { separator, heading_row: line.trim(), headings, layout, is_title }
 }
 
