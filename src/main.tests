@@ -244,6 +244,7 @@ test "a mistake in the rules is refused" with scenarios {
       ("icao", "iaco", "check"),
       ("###-###-###", "###--###", "kinds[1].shapes[0]"),
       ("share/staff", "share/stuff", "kinds[1].approved[1]"),
+      ("invoice", "I-797", "harmless_words[0]"),
     )
 
     write_file("office.json", office.replace(right, wrong))
