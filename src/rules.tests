@@ -1,3 +1,4 @@
+import ./decoding { normalize }
 import ./samples { office_rules }
 
 fn with_one_kind(shapes: Patterns, words: List<Text>) -> Rules {
@@ -17,4 +18,25 @@ test "a mistake is located but not quoted" {
   expect with_one_kind(["##"], ["123"]) fails InvalidRules {
     message: "kinds[0].words[0] has no letters",
   }
+}
+
+table Piece | text: Str {
+  letter    | "i"
+  digit     | "7"
+  arabic    | "\u{667}"
+  dash      | "-"
+  space     | " "
+}
+
+fn spelled(pieces: [Piece]) -> Text { pieces.map(piece => "{piece.text}").join("") }
+
+test "a harmless phrase is refused, or works as it's written" (pieces: List<Piece>) {
+  phrase = spelled(pieces.first_items(8))
+  kinds: KindEntries = [KindEntry { name: "passport", shapes: ["#"] }]
+  rules = Rules.from_file(RulesFile { kinds, harmless_words: [phrase] }) catch _ {
+    expect not phrase.contains("i") or phrase.contains("7") or phrase.contains("\u{667}")
+    return
+  }
+
+  expect rules.vocabulary.labels_before(normalize("{phrase} ")) == [:other]
 }
