@@ -57,7 +57,8 @@ A million small files took 8 seconds and 450 MB, and an export of 1.7 million nu
 
 ## The rules file
 See [example/office.json](example/office.json). `harmless_words` mark numbers that aren't
-identifiers, such as invoice numbers. Each of the `kinds` has a `name`, and these:
+identifiers, such as invoice numbers, and can't have digits. Each of the `kinds` has a `name`, and
+these:
 
 - `shapes`: `#` is a digit, `@` a letter and `*` either. Capitals and digits stand for themselves.
   A space, a dash or a dot marks where people may write any one of those three. Case is ignored.
@@ -65,6 +66,7 @@ identifiers, such as invoice numbers. Each of the `kinds` has a `name`, and thes
   rule such as `{"weighted": {"weights": [7, 3, 1], "characters": "0123456789"}}`. The weights repeat
   from the left, and A is worth 10. The sum, modulo the count of `characters`, picks one of them.
 - `words` (optional): words and phrases that name this kind, in text or in a column's heading.
+  Only their letters count, so "I-94" is taken for the word "I".
 - `approved` (optional): folders that may hold this kind. A relative path starts at the working
   folder, so absolute ones are safer. A folder that's approved for every kind isn't read.
 

@@ -1,6 +1,7 @@
 // The office's rules: which numbers to look for, and where they may be kept.
 import json { Json }
 import ./checks { Check }
+import ./decoding { normalize }
 import ./labels { Label, Vocabulary }
 import ./shapes { Shape }
 
@@ -54,6 +55,11 @@ pub fn Rules.from_file(file: RulesFile) -> Rules {
 
 fn add_phrases(edit vocabulary: Vocabulary, phrases: [Text], label: Label, field: Str) {
   for at, phrase in phrases {
+    // Words are compared by their letters, so "I-797" would make every "I" and "is" harmless.
+    if label is :other and normalize(phrase).any(byte => byte.is_digit()) {
+      fail InvalidRules { message: "{field}[{at}] can't have a digit" }
+    }
+
     if not vocabulary.add(phrase, label) {
       fail InvalidRules { message: "{field}[{at}] has no letters" }
     }
