@@ -387,6 +387,24 @@ test "a remark in one row doesn't hide the numbers below it" with scenarios {
   expect_report("export.txt", text, one_possible_passport, set_aside: 0)
 }
 
+test "a file with a part that wasn't decoded isn't clean" with scenarios {
+  in_office(() => {
+    utf16: List<u8> = [0xff, 0xfe, 'h', 0, 'i', 0, '\n', 0]
+    write_file(
+      "share/a",
+      each(
+        concat(["Content-Transfer-Encoding: quoted-printable\n\nher passport is P1234=\n5671\n"]),
+        concat(["Content-Transfer-Encoding:\n base64\n\nUDEyMzQ1Njcx\n"]),
+        concat([utf16, "passport P12345671\r\n"]),
+      ),
+    )
+
+    result = run_survey()
+    expect result.exit_code == 3
+    expect result.stdout.contains("share/a: partly read, it has binary or encoded parts")
+  })
+}
+
 // What follows is a plain model of a whole survey. It sees what each file was made of, and shares
 // no code with the program.
 table Place    | path: Str           | shown: Str          | has_passports: Bool | has_ids: Bool {
