@@ -42,3 +42,40 @@ test "reading stops when the time is up" {
     Meter.start(Budget { bytes: 1 << 20, file_bytes: 1 << 20, entries: 1, numbers: 1, time: 0s })
   expect read_with(edit meter, "line\n".repeat(10_000)).gap == :stopped(:time)
 }
+
+fn read_whole(contents: [u8]) -> Contents {
+  var meter = meter_for(1 << 20, 1 << 20)
+  read_with(edit meter, contents)
+}
+
+test "a mail's part is only whole if its encoding leaves text as it is" (name: Text) {
+  encoding = each(name, "7bit", " 8BIT ", "binary", "Quoted-Printable", "x-uuencode")
+  is_plain = ["7bit", "8bit", "binary"].has(encoding.trim().lower_ascii())
+  gap = read_whole("To: Ann\r\nContent-Transfer-Encoding: {encoding}\r\n\r\nHello").gap
+  expect (gap is none) == is_plain
+}
+
+table Script | text: Str {
+  latin      | "Ann, née Lee, 2027-01-09\r\n"
+  arabic     | "جواز السفر ٢٠٢٧"
+  chinese    | "申请人的护照号码"
+  japanese   | "ありがとう、㈱ビザ。"
+  korean     | "여권 번호"
+  russian    | "паспорт"
+}
+
+test "a UTF-16 file is whole, until a number is added to it in plain text" (
+  lines: List<Script>,
+  added: Text,
+  is_big_endian: Bool,
+) {
+  var units = List<u16>(), bytes = List<u8>()
+  units.extend_utf16("\u{feff}" + lines.map(line => line.text).join(""))
+  for unit in units {
+    if is_big_endian { bytes.put_be16(unit) } else { bytes.put_le16(unit) }
+  }
+
+  expect read_whole(bytes).gap is none
+  bytes.extend("{added}{each("P12345671", "046 454 286", "12.34.56.78")}")
+  expect read_whole(bytes).gap is not none
+}
