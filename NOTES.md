@@ -46,6 +46,8 @@
   weren't named, folders over 500 levels deep, and files and folders that change while being read.
 - A file is text unless it's a PDF or has control characters in its first 8 KiB. UTF-16 needs a
   byte-order mark, and bytes that aren't UTF-8 are read as Latin-1. Digits of any script count.
+- Saved mail is searched as it stands, and is listed as partly read if a part's encoding is anything
+  but 7bit, 8bit or binary. So is a UTF-16 file with a run of four digits in plain text.
 - A number can't begin or end inside a run of digits or a word. One that's inside a longer code or a
   decimal fraction is set aside, unless a word names its kind.
 - A harmless word doesn't reach past a comma, a digit or 128 bytes.

@@ -7,6 +7,12 @@ const binary_bytes = ascii_set_where(byte => byte is 0..=6 | 14..=25)
 
 const unchanged_bytes = ascii_set_where(byte => byte != '\r')
 
+// The encodings of a mail's part that leave its text as it is.
+const plain_encodings: List<Text> = ["7bit", "8bit", "binary"]
+
+// In UTF-16, only rare characters give a run of this many bytes that are ASCII digits.
+const min_plain_digits = 4
+
 // Says whether a file that begins with these bytes is worth reading on. A PDF may have no control
 // characters at all, but its pages are encoded.
 pub fn looks_like_text(head: [u8]) -> Bool {
@@ -21,9 +27,22 @@ pub fn has_encoded_parts(text: [u8]) -> Bool {
     (header, value) = line.cut(':')
     if header.equals_no_case_ascii("content-transfer-encoding")
         and value is some(encoding)
-        and encoding.trim().equals_no_case_ascii("base64") {
+        and not plain_encodings.any(plain => encoding.trim().equals_no_case_ascii(plain)) {
       return true
     }
+  }
+
+  false
+}
+
+// Says whether a UTF-16 file has a number in plain text too, which decoding would garble. That
+// happens when one program adds to a file that another began.
+pub fn has_mixed_encodings(bytes: [u8]) -> Bool {
+  if bytes is not [0xff, 0xfe, ..] | [0xfe, 0xff, ..] { return false }
+  var digits = 0
+  for byte in bytes {
+    if byte.is_digit() { digits += 1 } else if byte is not ' ' | '-' | '.' { digits = 0 }
+    if digits == min_plain_digits { return true }
   }
 
   false

@@ -3,7 +3,7 @@ import file_details
 import io
 import unix { Metadata }
 import ./budget { Meter }
-import ./decoding { decode, has_encoded_parts, looks_like_text }
+import ./decoding { decode, has_encoded_parts, has_mixed_encodings, looks_like_text }
 import ./locations { Gap }
 import ./shapes { is_symbol }
 
@@ -25,7 +25,8 @@ pub fn read_text(file: io.File, edit meter: Meter) -> Contents {
 
   var text = decode(bytes)
   if gap is none {
-    return Contents { gap: if has_encoded_parts(text) { :encoded_parts } else { none }, text }
+    is_partly_hidden = has_encoded_parts(text) or has_mixed_encodings(bytes)
+    return Contents { gap: if is_partly_hidden { :encoded_parts } else { none }, text }
   }
 
   // What's at the cut may be only the beginning of a longer number.

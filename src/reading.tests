@@ -49,7 +49,8 @@ fn read_whole(contents: [u8]) -> Contents {
 }
 
 test "a mail's part is only whole if its encoding leaves text as it is" (name: Text) {
-  encoding = each(name, "7bit", " 8BIT ", "binary", "Quoted-Printable", "x-uuencode")
+  first_line = decode(name).cut('\n').0.utf8_lossy()
+  encoding = each(first_line, "7bit", " 8BIT ", "binary", "Quoted-Printable", "x-uuencode")
   is_plain = ["7bit", "8bit", "binary"].has(encoding.trim().lower_ascii())
   gap = read_whole("To: Ann\r\nContent-Transfer-Encoding: {encoding}\r\n\r\nHello").gap
   expect (gap is none) == is_plain
