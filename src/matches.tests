@@ -24,6 +24,10 @@ test "part of a longer number or of a word isn't a match" {
   expect found_in(each("P1234567123", "1046454286", "export 20261103", "XYP12345671")) == ""
 }
 
+test "nor is the end or the start of a word with an accent" {
+  expect found_in(each("Büro 555 1230", "numéro 1234567", "nume\u{301}ro 1234567")) == ""
+}
+
 test "a hash and a fraction are codes, but a passport's machine-readable line isn't" {
   expect found_in(each("3f046454286e", "3.046454286")) == "(046454286)"
   expect found_in(each("ID046454286", "046454286.0")) == "046454286"
