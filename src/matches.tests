@@ -1,3 +1,5 @@
+import unicode
+import ./decoding { normalize }
 import ./rules { KindEntry, Rules, RulesFile }
 import ./samples { office_rules }
 
@@ -54,4 +56,20 @@ test "a match lists each kind that it fits" {
 
 test "a number that stands alone is found, whatever is around it" (before: Text, after: Text) {
   expect found_in("{before}(AB 123 4564){after}").contains("AB1234564")
+}
+
+type Letters = Int where 1 <= it <= 3
+
+test "no number takes letters from a word with an accent inside" (head: Letters, tail: Letters) {
+  accent = each("é", "ß", "ł", "ệ", "e\u{301}")
+  mixed = "{"b".repeat(head)}{accent}{"r".repeat(tail)}"
+  word = each(mixed, unicode.upper(mixed))
+  kind = KindEntry { name: "a", shapes: ["@ ###", "@@ ###", "### @", "### @@"] }
+  expect found_by(Rules.from_file(RulesFile { kinds: [kind] }), "{word} 123 {word}") == ""
+}
+
+test "other letters don't hide a number that they touch, even in an older encoding" {
+  gbk = normalize([0xbb, 0xa4, 0xd5, 0xd5]).utf8_lossy()
+  text = each("ПАСПОРТP12345671", "nºp12345671", "RenéP12345671", "{gbk}P12345671")
+  expect found_in(text) == "P12345671"
 }
