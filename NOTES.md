@@ -48,8 +48,10 @@
   byte-order mark, and bytes that aren't UTF-8 are read as Latin-1. Digits of any script count.
 - Saved mail is searched as it stands, and is listed as partly read if a part's encoding is anything
   but 7bit, 8bit or binary. So is a UTF-16 file with a run of four digits in plain text.
-- A number can't begin or end inside a run of digits or a word. One that's inside a longer code or a
-  decimal fraction is set aside, unless a word names its kind.
+- A number can't begin or end inside a run of digits or a word. A letter outside ASCII ends a word
+  here, unless it's an accented one between two plain letters.
+- A number that's inside a longer code or a decimal fraction is set aside, unless a word names its
+  kind.
 - A harmless word doesn't reach past a comma, a digit or 128 bytes.
 - Going forward, a kind's word stops at the next number, but outside a table a label carries on down
   a list of numbers. In a column with a label, only the heading and the cell's own words count, and

@@ -101,11 +101,29 @@ fn Match.strength(self) -> Int {
 // of case, as in scanP12345671, and after an escape such as \n.
 fn is_edge(text: [u8], at: Size) -> Bool {
   if at == 0 or at == text.size { return true }
-  match (text[at - 1], text[at]) {
+  match around_accent(text, at) else (text[at - 1], text[at]) {
     ('0'..='9', '0'..='9') => false
     ('a'..='z', 'A'..='Z') => true
     (before, after) => not (before.is_letter() and after.is_letter()) or text.get(at - 2) == '\\'
   }
+}
+
+// If one accented letter or accent begins or ends at `at`, returns the plain letters on each side
+// of it, as in Büro. Longer runs don't count, since any script in an older encoding reads as those.
+fn around_accent(text: [u8], at: Size) -> (u8, u8)? {
+  if text[at - 1] < 0x80 and text[at] < 0x80 { return none }
+  for start in max(at - 3, 1)..=at {
+    (char, size) = text.decode_char(start) else continue
+    if start != at and start + size != at { continue }
+    if Int(char) is not 0xc0..=0xd6 | 0xd8..=0xf6 | 0xf8..=0x24f | 0x300..=0x36f | 0x1e00..=0x1eff {
+      continue
+    }
+
+    (before, after) = (text[start - 1], try text.get(start + size))
+    if before.is_letter() and after.is_letter() { return (before, after) }
+  }
+
+  none
 }
 
 // Letters around a number, as in ID046454286, leave it a number. More digits make it a code, unless
