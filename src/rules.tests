@@ -40,3 +40,9 @@ test "a harmless phrase is refused, or works as it's written" (pieces: List<Piec
 
   expect rules.vocabulary.labels_before(normalize("{phrase} ")) == [:other]
 }
+
+test "a phrase with an invisible character matches itself in a file" {
+  phrase = each("کد\u{200c}ملی", "Reise\u{ad}pass")
+  vocabulary = with_one_kind(["##"], [phrase]).vocabulary
+  expect vocabulary.labels_before(normalize("{phrase} ")) == [:kind(0)]
+}
