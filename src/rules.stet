@@ -54,9 +54,11 @@ pub fn Rules.from_file(file: RulesFile) -> Rules {
 }
 
 fn add_phrases(edit vocabulary: Vocabulary, phrases: [Text], label: Label, field: Str) {
-  for at, phrase in phrases {
+  for at, written in phrases {
+    phrase = normalize(written)
+
     // Words are compared by their letters, so "I-797" would make every "I" and "is" harmless.
-    if label is :other and normalize(phrase).any(byte => byte.is_digit()) {
+    if label is :other and phrase.any(byte => byte.is_digit()) {
       fail InvalidRules { message: "{field}[{at}] can't have a digit" }
     }
 
