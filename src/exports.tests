@@ -24,6 +24,18 @@ test "extracts of one export are grouped, even if they share nothing with each o
   ]
 }
 
+test "so is an extract of the rows that a later export added" {
+  expect exports_of([file([1, 2, 3, 4, 5, 6, 7]), file([5, 6, 7, 8, 9, 10]), file([8, 9, 10])]) == [
+    Export {
+      first: 0,
+      links: [
+        Link { item: 1, source: 0, evidence: :shared_numbers(3) },
+        Link { item: 2, source: 1, evidence: :shared_numbers(3) },
+      ],
+    },
+  ]
+}
+
 test "a small overlap is no evidence" {
   expect exports_of([file([1, 2]), file([1, 2])]).is_empty()
   expect exports_of([file([1, 2, 3, 4, 5, 6, 7]), file([1, 2, 3, 11, 12, 13, 14])]).is_empty()
