@@ -76,3 +76,19 @@ test "a file is in at most one group, and the evidence is true" (
     }
   }
 }
+
+// A run of a register's rows.
+data Extract { first: SmallNumber, count: SmallNumber }
+type Extracts = List<Extract> where it.size <= 6
+
+test "a file is linked exactly if it shares enough with one above it" (extracts: Extracts) {
+  files = extracts.map(extract => file(List.filled_by(extract.count, row => extract.first + row)))
+  items = cleanup_list(files)
+  linked = exports_of(files).flat_map(export => export.links.map(link => link.item))
+  for index, item in items {
+    expect linked.has(index) == items[..index].any(above => {
+      shared = item.numbers.count((number, _) => above.numbers.has(number))
+      shared >= 3 and 2 * shared >= item.numbers.size
+    })
+  }
+}
