@@ -72,7 +72,8 @@
   lines up with a row above that has a number or as many cells filled.
 - A line with only one cell filled may be a title, so headings below it take its place.
 - A file is taken to be from the same export as a larger one if they share at least three numbers,
-  and at least half of its own. So is one with the same three or more column headings.
+  and at least half of its own. So is one with the same three or more column headings, if both
+  tables have a likely number. A number that's in a hundred larger files may not count as shared.
 - In a printed path, whatever has a number's shape is masked, and so are six or more digits that
   aren't a date. A count or a date in the report is masked if it happens to spell a matched number.
 - Reading a file may update its access time.

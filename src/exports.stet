@@ -20,11 +20,18 @@ pub data Export { first: Size, links: List<Link> }
 
 // `items` is the cleanup list, so a file comes after any that it could be an extract of.
 pub fn group_by_export(locations: [Location], items: [Item]) -> List<Export> {
-  var sources_of = Map<NumberId, List<Size>>(), first_with_layout = Map<Text, Size>()
+  // Derived files are kept apart, so that many versions of one export don't pass for unrelated
+  // ones.
+  var originals_with = Map<NumberId, List<Size>>(), derived_with = Map<NumberId, List<Size>>()
+  var first_with_layout = Map<Text, Size>()
   var first_of = List<Size>(), links_of = Map<Size, List<Link>>()
   for index, item in items {
-    var link = link_by_numbers(index, item, sources_of)
-    if link is none {
+    var link =
+      link_by_numbers(index, item, originals_with) else link_by_numbers(index, item, derived_with)
+
+    // A file that adds no number to its source is never a better source than that one.
+    if link?.evidence != :shared_numbers(item.numbers.size) {
+      edit sources_of = if link is none { originals_with } else { derived_with }
       for number, _ in item.numbers { sources_of.get_or_insert(number, []).push(index) }
     }
 
