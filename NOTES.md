@@ -57,7 +57,7 @@
   a list of numbers. In a column with a label, only the heading and the cell's own words count, and
   there a kind's word also passes other numbers, for up to 128 bytes.
 - A row with just two filled cells may be a form's field, so a kind's word in the first reaches the
-  second under any heading.
+  second even under a harmless heading.
 - Once a line that isn't one of a table's rows names a kind, the table's harmless headings stop
   counting, until its row of headings is repeated.
 - A phrase is in reach if its nearest word is. Where one phrase begins inside another, the earlier

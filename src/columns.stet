@@ -21,7 +21,7 @@ data Table {
   is_in_doubt: Bool = false,
 }
 
-// `field` has the kinds that the row names, if it's a form's field and its value.
+// `field` has the kinds that the row names, if it may be a form's field under a harmless heading.
 pub data Cell {
   start: Size,
   end: Size,
@@ -74,8 +74,9 @@ pub fn Columns.move_to(edit self, vocabulary: Vocabulary, text: [u8], at: Size) 
   row = text[start..start + size]
   cells = @table.map(table => table.cells_of(row)) else []
   @cells = cells.map(((from, to)) => (start + from, start + to))
-  @field = field_labels(vocabulary, text, @cells, at)
   @multiline = multiline_columns(row, cells)
+  is_harmless = @cell_at(at) is some(cell) and cell.heading.has(:other)
+  @field = if is_harmless { field_labels(vocabulary, text, @cells, at) } else { [] }
   @row = (start, start + size)
 }
 
@@ -108,10 +109,11 @@ fn Table.first_row(self, text: [u8]) -> [u8] {
   if is_row { text[..end] } else { line }
 }
 
-fn has_open_quote(line: [u8]) -> Bool { line.count(byte => byte == '"') % 2 == 1 }
+fn has_open_quote(line: [u8]) -> Bool { line.has('"') and line.count(byte => byte == '"') % 2 == 1 }
 
 fn multiline_columns(row: [u8], cells: [(Size, Size)]) -> Set<Size> {
   var columns = Set<Size>()
+  if not row.has('\n') { return columns }
   for column, (start, end) in cells {
     if row[start..end].has('\n') { columns.add(column) }
   }

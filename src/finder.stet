@@ -192,7 +192,8 @@ fn cell_labels(rules: Rules, cell: Cell, gap: [u8], lead: [u8], is_remark: Bool)
   }
 
   may_be_harmless = not is_remark and not cell.is_in_doubt
-  heading = cell.field + cell.heading.filter(label => label is not :other or may_be_harmless)
+  var heading = cell.heading.filter(label => label is not :other or may_be_harmless)
+  if not cell.field.is_empty() { heading = cell.field + heading }
   if is_remark { heading + rules.vocabulary.labels_before(lead) } else { heading }
 }
 
