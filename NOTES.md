@@ -1,11 +1,28 @@
 # Notes
 
 ## Open questions
+- **Is a number harmless if more digits and letters are joined to it?** It's set aside unless a word
+  names it, so that hashes stay off the list. But then `P12345671v2.txt`, `20261103P12345671.txt`,
+  a number just after a terminal's color code and the list item `1.046454286` all count as clean.
+  The alternative is to list these as possible, along with some hashes and fractions.
+- **Is a first line that looks like headings always taken for them?** It is. So if "Dear Bob,
+  invoice attached" is followed at once by "Ann Lee, P12345671", the number is set aside. The
+  alternative is to trust only a heading that's nothing but a harmless phrase, which would list the
+  numbers under "Invoice ref".
+- **Does a harmless word reach into the next sentence, or the next XML element?** It does, so that
+  "inv. no. 046454286" is set aside. So are the numbers in "Paid the invoice. P12345671 is next" and
+  `<phone>555</phone><number>P12345671</number>`.
+- **Should the names of the folders on the command line be searched?** They aren't. So `share/*`
+  is clean with a folder named `share/P12345671`, though `share` isn't.
+- **Should a kind's word be refused if it has a digit, as a harmless one is?** It isn't, since
+  "DS-160" works well enough as "DS". But "I-94" makes every "I" and "is" name that kind.
 - **Is a number "matched" if its check digit is wrong and no word names it?** It isn't: it's ignored
   and not remembered, or a file of figures would use up `--max-numbers` ten times as fast. A path
   still hides it by its shape or its run of digits, but not if it's split, as in `P1234/5672`.
 - **Is a number approved if it fits two kinds, and its folder is approved for only one?** Only if a
-  word names it as that kind. Otherwise it's listed as the other.
+  word names it as that kind. Otherwise it's listed as the other. So staff can be sent to a number
+  that's where it belongs, and a passing word, as in "staff meeting about 130692544", can approve
+  one that isn't.
 - **What is a location?** It's taken to be a file, or a folder with a number in its name.
   `--by folder` ranks whole folders instead.
 - **Do doubtful numbers count in the ranking?** They do: a missed passport number costs more than a
@@ -76,4 +93,7 @@
   tables have a likely number. A number that's in a hundred larger files may not count as shared.
 - In a printed path, whatever has a number's shape is masked, and so are six or more digits that
   aren't a date. A count or a date in the report is masked if it happens to spell a matched number.
+- A second Ctrl-C ends the survey with no report, and so does a search that's still going a minute
+  after the first.
+- A folder that's too deep stays listed as not checked, even if it's named and surveyed as well.
 - Reading a file may update its access time.

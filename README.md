@@ -32,7 +32,8 @@ Build it with `stet build`, which writes tmp/main. Then try the made-up office i
       Locations not checked in full: 1
       Result: 5 distinct numbers out of place
 
-A `?` stands for a hidden digit or letter, so a masked name also works as a shell pattern.
+A `?` stands for a hidden digit or letter, so a masked name usually works as a shell pattern. It can
+match other files too, so check the size and the date before you remove one.
 
 | Exit code | Meaning |
 |-|-|
@@ -82,7 +83,9 @@ A kind's word reaches eight words either way on its line, and says nothing about
 the kind's shape. A harmless word reaches three words, and only forward. So in `Phone call:
 P12345671 is her passport` the words disagree, and the number is possible. The longest phrase wins,
 so "passport fee" can be harmless, though "passport, fee" still names a passport. All this holds in
-sentences, in a table's remarks, and in the names of files and folders.
+sentences, in a table's remarks, and in the names of files and folders. Under a heading that has one
+of the rules' words, the words in a row's other cells don't count, unless the row is a form's field
+and its value. So a ledger's invoice number stays set aside beside "passport renewal".
 
 Looking after a number stops at the end of its line or table cell, or at the next number. A kind's
 word between two numbers belongs to the later one alone if that one is in reach and has the kind's
@@ -90,13 +93,13 @@ shape, even with a wrong check digit. Otherwise it reaches back to the earlier o
 is her passport, fee on invoice 046454286` the passport is likely and the invoice number is set
 aside, but in `invoice P12345671, passport P76543219` the first number is set aside.
 
-Likely and possible numbers are counted. A number that's likely in one file moves up a row in the
-others. One in ten random numbers passes a check digit, so a long file of figures can rank high with
-only possible ones.
+Likely and possible numbers are counted. A number that's likely in one stray file moves up a row in
+the others. One in ten random numbers passes a check digit, so a long file of figures can rank high
+with only possible ones.
 
 Numbers are only seen as their shapes describe them, so not when they're split across lines or
-encoded. PDFs, spreadsheets, archives and e-mail attachments aren't opened, and are listed as not
-checked.
+encoded. PDFs, spreadsheets, archives and the encoded parts of e-mails aren't opened, and are listed
+as not checked.
 
 ## What's proved, and what's tested
 Each rule is proved up to a point, which is given with it. The proofs take the system's answers
@@ -120,14 +123,14 @@ name was searched, unless it's on the command line, and that it's one of these:
 - a folder whose names were all visited
 - a folder that was reached before, or is approved for every kind
 
-Telling text from other data, noticing that a file or a folder changed meanwhile, and listing the
-gaps in the report are only tested.
+Telling text from other data, noticing a part that's encoded, noticing that a file or a folder
+changed meanwhile, and listing the gaps in the report are only tested.
 
 **The verdict.** After a survey, the exit code is 1 if a likely or possible number was recorded
 outside its approved folders, or else 3 if there's a gap, or else 0. It's 4 if the report can't be
 written. The report ends with the words for the same verdict, and masking can't turn them into
-"clean". Without a survey the code is 2, unless help was asked for. The summary's figures are only
-tested.
+"clean". Without a survey the code is 2, unless help was asked for. That a correct command line
+starts a survey is only tested, and so are the summary's figures.
 
 **The cleanup list.** It has each location with a stray number once, and no others, in order of
 distinct numbers. A location's count is exactly its likely and possible numbers, and those set aside
@@ -141,17 +144,19 @@ approved where it is. For a folder on the command line, the system's resolved pa
 approved folders it's below, so a second mount of a subfolder isn't known to be approved.
 
 **Weighing.** Each match is weighed as each kind that it fits, by the table above if no other kind's
-word competes for it. One that's inside a longer code takes the last row unless it's named. Whatever
-else is near, a number that a word for its kind reaches isn't set aside. The weight arrives at the
-number's location and is never lowered there, unless its kind is approved there or `--max-numbers`
-runs out, which leaves a gap.
+word competes for it. One that's inside a longer code takes the last row unless it's named. A number
+isn't set aside if a word for its kind is among those that were read for it. The weight arrives at
+the number's location and is never lowered there, unless its kind is approved there or
+`--max-numbers` runs out, which leaves a gap.
+
+Choosing the line, cell, heading or list that's read for a number is only tested, and so is all that
+tells a table from other text. A mistake there can set a real number aside, and leave a file clean.
 
 **Words.** Of the words before or after a number, a kind's phrase counts within eight words, unless
 it's broken by a pause, overlapped by an unbroken phrase at least as long, or belongs to the next
-number. No phrase reaches further, and a harmless one reaches three words at most, and only forward.
-That a harmless phrase does count, or hides a shorter one, is only tested. So are splitting text
-into words, and choosing the line, cell, heading or list that's read for a number, which
-src/reach.tests compares with a plain model.
+number. Except as a heading or down a list, no phrase reaches further, and a harmless one reaches
+three words at most, and only forward. That a harmless phrase does count, or hides a shorter one, is
+only tested, and so is splitting text into words.
 
 **The budget.** A survey has one budget, with the command line's sizes, and the surveyed files are
 never read past `--max-bytes` or `--max-file-bytes`. The other limits are only tested.
@@ -160,4 +165,5 @@ never read past `--max-bytes` or `--max-file-bytes`. The other limits are only t
 other program.
 
 Finding what has a number's shape, check digits, reading the rules and the grouping by export are
-only tested. src/main.tests also compares whole surveys with a plain model.
+only tested. src/main.tests compares whole surveys with a plain model, src/reach.tests does the same
+for the words on a number's line, and src/columns.tests draws tables, forms and lists.
