@@ -264,8 +264,8 @@ const notes_office = """
   }
   """
 
-// Surveys a folder with this one file, and expects the whole report. With no `listed`, it's clean.
-fn expect_report(name: Str, text: Str, listed: Str?, set_aside: Int) {
+// Surveys a folder with these files, and expects the whole report. With no `listed`, it's clean.
+fn expect_folder_report(files: [(Str, Str)], listed: Str?, set_aside: Int) {
   var report = "", result = "clean"
   if listed is some(numbers) {
     report = "Cleanup list\n  1. share/\n     {numbers}\n\n"
@@ -274,8 +274,8 @@ fn expect_report(name: Str, text: Str, listed: Str?, set_aside: Int) {
 
   report.add("""
     Summary
-      Bytes read: {text.size}
-      Files read in full with nothing to remove: {Int(listed is none)}
+      Bytes read: {files.sum(((_, text)) => text.size)}
+      Files read in full with nothing to remove: {if listed is none { files.size } else { 0 }}
       Numbers set aside as harmless: {set_aside}
       Approved folders left unread: 0
       Locations not checked in full: 0
@@ -284,10 +284,14 @@ fn expect_report(name: Str, text: Str, listed: Str?, set_aside: Int) {
     """)
 
   scenarios.run(main, autostart: false, files: [("office.json", notes_office)], () => {
-    write_file("share/{name}", text)
+    for (name, text) in files { write_file("share/{name}", text) }
     expect run_survey("--by folder")
       == CommandResult { exit_code: if listed is none { 0 } else { 1 }, stdout: report }
   })
+}
+
+fn expect_report(name: Str, text: Str, listed: Str?, set_aside: Int) {
+  expect_folder_report([(name, text)], listed, set_aside)
 }
 
 const one_possible_passport = "1 number (1 possible): passport"
@@ -403,6 +407,18 @@ test "a file with a part that wasn't decoded isn't clean" with scenarios {
     expect result.exit_code == 3
     expect result.stdout.contains("share/a: partly read, it has binary or encoded parts")
   })
+}
+
+test "a number that's joined to more digits is listed, unless it's all hexadecimal" with scenarios {
+  names = ["P12345671v2.txt", "20261103P76543219.txt", "case114P11111110.txt"]
+  expect_folder_report(names.map(name => (name, "x\n")), "3 numbers (3 possible): passport", 0)
+  expect_report(
+    "note.txt",
+    "q=%22P12345671%22\nsaved 046454286v2\nsum a3F130692544bc91e2d4a3f09c1b7e55\n"
+      + "rate 0.271828188\n",
+    "2 numbers (2 possible): passport, national ID",
+    set_aside: 2,
+  )
 }
 
 // What follows is a plain model of a whole survey. It sees what each file was made of, and shares
