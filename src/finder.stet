@@ -99,7 +99,10 @@ fn weigh_as(fit: Fit, found: Match, before: [Label], after: [Label]) -> Weight? 
   // A number is never set aside while a word for its kind reaches it, from either side.
   claim if (before + after).has(:kind(fit.kind)) { result is not some(:set_aside) }
 
-  // Nor is it ignored, unless its check digit is wrong or it's named as another kind too.
+  // It's only set aside by a harmless word or heading, or by the code that it's in.
+  claim if result is some(:set_aside) { (before + after).has(:other) or found.is_in_code }
+
+  // A named one isn't ignored, unless its check digit is wrong or it's named as another kind too.
   claim if before.has(:kind(fit.kind)) and fit.check is not :invalid and result is none {
     any rival in found.fits {
       rival.kind != fit.kind and (before + after).has(:kind(rival.kind))

@@ -87,6 +87,28 @@ test "a number inside a code needs a label" {
   expect weights_in(each("ID on invoice 046454286e3", "invoice 046454286e3 ID")) == "possible"
 }
 
+table Joined | letters: Str | repeats: Size | is_hex: Bool {
+  small      | "f"          | 1             | true
+  capital    | "Ae"         | 1             | true
+  long       | "c"          | 200           | true
+  other      | "g"          | 1             | false
+  last       | "Za"         | 1             | false
+}
+
+type Run = List<Joined> where it.size <= 4
+
+test "joined text sets a number aside exactly if it's all hexadecimal" (head: Run, tail: Run) {
+  (number, is_hex) = each(("P12345671", false), ("C12345670", true), ("046-454-286", true))
+  before = head.map(each => "7{each.letters}".repeat(each.repeats)).join("")
+  after = tail.map(each => "{each.letters}7".repeat(each.repeats)).join("")
+  joined = head + tail
+  is_code = is_hex and not joined.is_empty() and joined.all(each => each.is_hex)
+  weight = if is_code { "set_aside" } else { "possible" }
+
+  // The second number shows that one run says nothing about the next.
+  expect weights_in("x_{before}{number}{after} x 3f130692544") == "{weight} set_aside"
+}
+
 test "a heading labels its column, whatever separates the cells" {
   separator = each(",", ";", "\t", " | ", "   ")
   table = "Export of 3 May\nname,invoice,ID\nAnn,046454286,130692544\nBo,130692544,046454286\n"

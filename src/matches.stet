@@ -24,10 +24,33 @@ pub spec fn Match.is_from(self, text: [u8]) -> Bool {
   @start <= @end <= text.size and @number == spelled_by(text[@start..@end])
 }
 
+// A match only counts as part of a code if that's a decimal fraction, or is all hexadecimal.
+pub spec fn Match.has_true_code(self, text: [u8]) -> Bool {
+  if @is_in_code {
+    is_in_fraction(text, @start) or is_in_hex(text, @start, @end)
+  }
+}
+
+spec fn is_in_fraction(text: [u8], start: Int) -> Bool {
+  2 <= start < text.size and text[start - 2..=start] is ['0'..='9', '.', '0'..='9']
+}
+
+// There's no letter after F in the number, or joined to it by other letters and digits.
+spec fn is_in_hex(text: [u8], start: Int, end: Int) -> Bool {
+  every at in 0..text.size {
+    if text[at] is 'g'..='z' | 'G'..='Z' {
+      any gap in 0..text.size {
+        (at < gap < start or end <= gap < at) and text[gap] is not '0'..='9' | 'a'..='z' | 'A'..='Z'
+      }
+    }
+  }
+}
+
 // Returns the first match that begins at or after `from`. Of matches that overlap, the most
 // convincing one wins, so that "100 046 454 286" isn't read as 100046454.
 pub fn next_match(rules: Rules, text: [u8], from: Size) -> Match? {
   claim if result is some(found) { found.start >= from and found.is_from(text) }
+  claim if result is some(found) { found.has_true_code(text) }
 
   var best = try first_match(rules, text, from)
   for start in best.start + 1..best.end {
@@ -78,7 +101,7 @@ fn match_at(rules: Rules, text: [u8], start: Size) -> Match? {
 }
 
 fn describe(rules: Rules, text: [u8], start: Size, end: Size) -> Match {
-  claim result.start == start and result.is_from(text)
+  claim result.start == start and result.is_from(text) and result.has_true_code(text)
 
   number = symbols_of(text[start..end])
   var fits = List<Fit>()
