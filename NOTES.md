@@ -1,10 +1,6 @@
 # Notes
 
 ## Open questions
-- **Is a number harmless if more digits and letters are joined to it?** It's set aside unless a word
-  names it, so that hashes stay off the list. But then `P12345671v2.txt`, `20261103P12345671.txt`,
-  a number just after a terminal's color code and the list item `1.046454286` all count as clean.
-  The alternative is to list these as possible, along with some hashes and fractions.
 - **Is a first line that looks like headings always taken for them?** It is. So if "Dear Bob,
   invoice attached" is followed at once by "Ann Lee, P12345671", the number is set aside. The
   alternative is to trust only a heading that's nothing but a harmless phrase, which would list the
@@ -51,6 +47,8 @@
    either side.
 9. An invoice number that no word for its kind reaches stays off the cleanup list, unless the same
    number is likely somewhere else.
+10. A number with a right check digit is only set aside if a harmless word or heading reaches it, or
+    it's inside a hexadecimal code or a decimal fraction.
 
 ## Other rules
 - A number in a file's or a folder's name counts for that location. The names of the folders on the
@@ -67,8 +65,8 @@
   but 7bit, 8bit or binary. So is a UTF-16 file with a run of four digits in plain text.
 - A number can't begin or end inside a run of digits or a word. A letter outside ASCII ends a word
   here, unless it's an accented one between two plain letters.
-- A number that's inside a longer code or a decimal fraction is set aside, unless a word names its
-  kind.
+- A number is in a code only if more digits are joined to it, so abc046454286 isn't. Its own gaps
+  don't end the code, and a run that's padded with `<<`, as on a passport, isn't one.
 - A harmless word doesn't reach past a comma, a digit or 128 bytes.
 - Going forward, a kind's word stops at the next number, but outside a table a label carries on down
   a list of numbers. In a column with a label, only the heading and the cell's own words count, and

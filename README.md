@@ -93,6 +93,10 @@ shape, even with a wrong check digit. Otherwise it reaches back to the earlier o
 is her passport, fee on invoice 046454286` the passport is likely and the invoice number is set
 aside, but in `invoice P12345671, passport P76543219` the first number is set aside.
 
+A number inside a decimal fraction or a hexadecimal code, such as a hash, is set aside unless a word
+names its kind. A code's whole run of letters and digits, the number included, has no letter after
+F. So the number in `P12345671v2.txt` is possible.
+
 Likely and possible numbers are counted. A number that's likely in one stray file moves up a row in
 the others. One in ten random numbers passes a check digit, so a long file of figures can rank high
 with only possible ones.

@@ -1,5 +1,6 @@
 // Goes through a text, and weighs each match by its check digit and its context.
 import ./checks { CheckResult }
+import ./codes { HexRun }
 import ./columns { Cell, Columns }
 import ./labels { Context, Label, context_of, reach_bytes }
 import ./matches { Fit, Match, next_match }
@@ -36,17 +37,18 @@ pub fn find_numbers<E>(rules: Rules, text: [u8], note: fn(Sighting) fails E) {
   // The search goes through the whole text, and each match is weighed as each kind that it fits.
   claim if succeeds {
     next_match(text: text, from: 0) called
-      and after next_match(_, _, _) returned some(found) { is_handled(text, found) }
+      and after next_match(_, _, _, _) returned some(found) { is_handled(text, found) }
   }
 
-  var columns = Columns.new(), labels = List<Label>(), is_remark = false
-  var next = next_match(rules, text, 0), previous_end: Size = 0, previous_kinds = List<Size>()
+  var columns = Columns.new(), labels = List<Label>(), is_remark = false, run = HexRun.new()
+  var next = next_match(rules, text, 0, edit run)
+  var previous_end: Size = 0, previous_kinds = List<Size>()
   while next.take() is some(found) {
-    invariant after next_match(_, _, _) returned some(earlier) {
+    invariant after next_match(_, _, _, _) returned some(earlier) {
       next == earlier or is_handled(text, earlier)
     }
 
-    next = next_match(rules, text, found.end)
+    next = next_match(rules, text, found.end, edit run)
     columns.move_to(rules.vocabulary, text, found.start)
     cell = columns.cell_at(found.start)
 

@@ -1,12 +1,10 @@
 // Finds the stretches of text that have one of the office's shapes.
 import ./checks { CheckResult, check_number }
+import ./codes { HexRun, begins_fraction, is_in_fraction, is_in_hex, is_joined }
 import ./rules { Rules }
 import ./shapes { is_symbol, spelled_by, symbols_of }
 
 const digits = ascii_set("0123456789")
-
-// How far to look each way for the ends of a longer code around a match.
-const code_reach_bytes = 64
 
 // A kind whose shape a match has, and what that kind's check digit says.
 pub data Fit { kind: Size, check: CheckResult }
@@ -16,7 +14,8 @@ pub data Match {
   end: Size,
   number: List<u8>,  // in capitals, without its gaps
   fits: List<Fit>,
-  is_in_code: Bool,  // it's part of something longer, such as a hash or a decimal fraction
+  is_alone: Bool,    // no more digits are joined to it
+  is_in_code: Bool,  // it's part of a hexadecimal code, such as a hash, or of a decimal fraction
 }
 
 // The match's number is the one that its stretch of the text spells.
@@ -31,31 +30,20 @@ pub spec fn Match.has_true_code(self, text: [u8]) -> Bool {
   }
 }
 
-spec fn is_in_fraction(text: [u8], start: Int) -> Bool {
-  2 <= start < text.size and text[start - 2..=start] is ['0'..='9', '.', '0'..='9']
-}
-
-// There's no letter after F in the number, or joined to it by other letters and digits.
-spec fn is_in_hex(text: [u8], start: Int, end: Int) -> Bool {
-  every at in 0..text.size {
-    if text[at] is 'g'..='z' | 'G'..='Z' {
-      any gap in 0..text.size {
-        (at < gap < start or end <= gap < at) and text[gap] is not '0'..='9' | 'a'..='z' | 'A'..='Z'
-      }
-    }
-  }
-}
-
 // Returns the first match that begins at or after `from`. Of matches that overlap, the most
-// convincing one wins, so that "100 046 454 286" isn't read as 100046454.
-pub fn next_match(rules: Rules, text: [u8], from: Size) -> Match? {
+// convincing one wins, so that "100 046 454 286" isn't read as 100046454. Pass the same `run` to
+// each call for one text.
+pub fn next_match(rules: Rules, text: [u8], from: Size, edit run: HexRun) -> Match? {
+  proved require run.is_from(text)
+  claim run.is_from(text)
   claim if result is some(found) { found.start >= from and found.is_from(text) }
   claim if result is some(found) { found.has_true_code(text) }
 
-  var best = try first_match(rules, text, from)
+  var best = try first_match(rules, text, from, edit run)
   for start in best.start + 1..best.end {
     if best.strength() == max_strength { break }
-    if match_at(rules, text, start) is some(rival) and rival.strength() > best.strength() {
+    if match_at(rules, text, start, edit run) is some(rival)
+        and rival.strength() > best.strength() {
       best = rival
     }
   }
@@ -63,7 +51,9 @@ pub fn next_match(rules: Rules, text: [u8], from: Size) -> Match? {
   best
 }
 
-fn first_match(rules: Rules, text: [u8], from: Size) -> Match? {
+fn first_match(rules: Rules, text: [u8], from: Size, edit run: HexRun) -> Match? {
+  proved require run.is_from(text)
+  claim run.is_from(text)
   claim if result is some(found) { found.start >= from and found.is_from(text) }
 
   // Every shape has a digit, so only the text just before a digit has to be tried.
@@ -71,14 +61,16 @@ fn first_match(rules: Rules, text: [u8], from: Size) -> Match? {
   loop {
     digit = start + try text[start..].find_in(digits)
     for at in max(start, digit - rules.widest_shape)..=digit {
-      if match_at(rules, text, at) is some(found) { return found }
+      if match_at(rules, text, at, edit run) is some(found) { return found }
     }
 
     start = text.skip(digit, digits)
   }
 }
 
-fn match_at(rules: Rules, text: [u8], start: Size) -> Match? {
+fn match_at(rules: Rules, text: [u8], start: Size, edit run: HexRun) -> Match? {
+  proved require run.is_from(text)
+  claim run.is_from(text)
   claim if result is some(found) { found.start == start and found.is_from(text) }
 
   if not is_symbol(text[start]) or not is_edge(text, start) { return none }
@@ -88,7 +80,7 @@ fn match_at(rules: Rules, text: [u8], start: Size) -> Match? {
     for shape in kind.shapes {
       end = shape.end_of_match(text, start) else continue
       if not is_edge(text, end) or best?.end == end { continue }
-      found = describe(rules, text, start, end)
+      found = describe(rules, text, start, end, edit run)
       if best is some(rival) and (rival.strength(), rival.end) > (found.strength(), end) {
         continue
       }
@@ -100,7 +92,9 @@ fn match_at(rules: Rules, text: [u8], start: Size) -> Match? {
   best
 }
 
-fn describe(rules: Rules, text: [u8], start: Size, end: Size) -> Match {
+fn describe(rules: Rules, text: [u8], start: Size, end: Size, edit run: HexRun) -> Match {
+  proved require run.is_from(text)
+  claim run.is_from(text)
   claim result.start == start and result.is_from(text) and result.has_true_code(text)
 
   number = symbols_of(text[start..end])
@@ -111,13 +105,16 @@ fn describe(rules: Rules, text: [u8], start: Size, end: Size) -> Match {
     }
   }
 
-  Match { start, end, number, fits, is_in_code: is_in_code(text, start, end) }
+  in_fraction = begins_fraction(text, start)
+  is_alone = not in_fraction and not is_joined(text, start, end)
+  is_in_code = in_fraction or (not is_alone and run.covers(text, start, end))
+  Match { start, end, number, fits, is_alone, is_in_code }
 }
 
-const max_strength = 3
+const max_strength = 7
 
 fn Match.strength(self) -> Int {
-  2 * Int(not @is_in_code) + Int(@fits.any(fit => fit.check is not :invalid))
+  4 * Int(not @is_in_code) + 2 * Int(@fits.any(fit => fit.check is not :invalid)) + Int(@is_alone)
 }
 
 // A number can't begin or end in the middle of a run of digits, or of a word. It can after a change
@@ -147,17 +144,4 @@ fn around_accent(text: [u8], at: Size) -> (u8, u8)? {
   }
 
   none
-}
-
-// Letters around a number, as in ID046454286, leave it a number. More digits make it a code, unless
-// that's the machine-readable line of a passport, which is padded with <<.
-fn is_in_code(text: [u8], start: Size, end: Size) -> Bool {
-  before = text[..start].last_items(code_reach_bytes)
-  after = text[end..].first_items(code_reach_bytes)
-  if before is [.., '0'..='9', '.'] and text[start].is_digit() { return true }
-
-  head = before[(before.find_last_where(byte => not is_symbol(byte)) else -1) + 1..]
-  tail = after[..after.find_where(byte => not is_symbol(byte)) else after.size]
-  has_more_digits = head.find_in(digits) is not none or tail.find_in(digits) is not none
-  has_more_digits and not after[tail.size..].starts_with("<<")
 }

@@ -5,8 +5,8 @@ import ./samples { office_rules }
 
 // Lists the numbers found, with those that are inside a code in parentheses.
 fn found_by(rules: Rules, text: Str) -> Text {
-  var numbers = List<Text>(), from: Size = 0
-  while next_match(rules, text, from) is some(found) {
+  var numbers = List<Text>(), from: Size = 0, run = HexRun.new()
+  while next_match(rules, text, from, edit run) is some(found) {
     number = found.number.utf8_lossy()
     numbers.push(if found.is_in_code { "({number})" } else { number })
     from = found.end
@@ -41,6 +41,11 @@ test "of matches that overlap, one with a valid check digit wins" {
   expect found_in("046 454 286 130 692 544") == "046454286 130692544"
 }
 
+test "a valid one wins even if it's joined to more digits, but not over a valid one that isn't" {
+  expect found_in("v2x046 454 286 123") == "046454286"
+  expect found_in("v2x103 046 454 286") == "046454286"
+}
+
 test "a match lists each kind that it fits" {
   rules = Rules.from_file(RulesFile {
     kinds: [
@@ -50,7 +55,8 @@ test "a match lists each kind that it fits" {
     ],
   })
 
-  expect next_match(rules, "046454286", 0)?.fits
+  var run = HexRun.new()
+  expect next_match(rules, "046454286", 0, edit run)?.fits
     == [Fit { kind: 0, check: :invalid }, Fit { kind: 2, check: :valid }]
 }
 

@@ -2,6 +2,7 @@
 // because it's mistyped, lacks its letter or was never reached, so this hides whatever might be
 // one.
 import unicode
+import ./codes { HexRun }
 import ./decoding { ascii_lookalike }
 import ./matches { next_match }
 import ./numbers { mask }
@@ -13,8 +14,8 @@ const min_hidden_digits = 6
 
 pub fn printable_path(rules: Rules, path: Str) -> List<u8> {
   plain = plain_characters(path)
-  var shown = hide_long_digits(plain), from: Size = 0
-  while next_match(rules, plain, from) is some(found) {
+  var shown = hide_long_digits(plain), from: Size = 0, run = HexRun.new()
+  while next_match(rules, plain, from, edit run) is some(found) {
     for edit byte in shown[found.start..found.end] {
       if is_symbol(byte) { byte = mask }
     }

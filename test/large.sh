@@ -33,6 +33,15 @@ expect_text '1. long/line'
 expect_text 'Numbers set aside as harmless: 1'
 expect_text 'Result: 1 distinct number out of place'
 
+# Only the last letter of this run shows that it isn't a hexadecimal code. Looking that far for each
+# of its numbers would take hours.
+mkdir hex
+{ yes 333333333f | head -n 3000000 | tr -d '\n'; echo g; } > hex/almost
+{ yes 444444444f | head -n 3000000 | tr -d '\n'; echo; } > hex/dump
+"$PROGRAM" --rules ids.json hex > out || [ $? = 1 ]
+expect_text '1. hex/almost'
+expect_text 'Numbers set aside as harmless: 1'
+
 # Each link is searched as a file of its own, so this survey would take minutes.
 mkdir copies
 head -n 500000 share/export.csv | sed 's/P[0-9]*/P00000001/' > copies/0
