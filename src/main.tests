@@ -421,6 +421,24 @@ test "a number that's joined to more digits is listed, unless it's all hexadecim
   )
 }
 
+test "a harmless word doesn't reach past its sentence or its element" with scenarios {
+  expect_report(
+    "note.txt",
+    "Paid the invoice. P12345671 is next\n\nDid she phone? P76543219\n\n"
+      + "Paid the invoice.\nP11111110\n\nInvoice no. 046454286\n\nsee invoice?id=130692544\n",
+    "3 numbers (3 possible): passport",
+    set_aside: 2,
+  )
+
+  expect_report(
+    "people.xml",
+    "<phone>555</phone><number>P12345671</number>\n<phone/><number>P76543219</number>\n"
+      + "<invoice>046454286</invoice>\n<td>Invoice</td><td>130692544</td>\n",
+    "2 numbers (2 possible): passport",
+    set_aside: 2,
+  )
+}
+
 // What follows is a plain model of a whole survey. It sees what each file was made of, and shares
 // no code with the program.
 table Place    | path: Str           | shown: Str          | has_passports: Bool | has_ids: Bool {
