@@ -26,6 +26,20 @@ table Phrase      | text: Str                     | word_count: Int | names: Kin
   seven_words     | "as we were told to do today" | 7               | none         | false
   long_words      | "подтверждение "              | 6               | none         | false
   ruled_line      | "_"                           | 0               | none         | false
+  exclamation     | "!"                           | 0               | none         | false
+  question        | "so?"                         | 1               | none         | false
+  sentence_end    | "paid."                       | 1               | none         | false
+  abbreviation    | "réf."                        | 1               | none         | false
+  query           | "?q="                         | 1               | none         | false
+  opening_tag     | "<inv>"                       | 1               | none         | true
+  closing_tag     | "</inv>"                      | 1               | none         | true
+  empty_tag       | "<myInv />"                   | 2               | none         | true
+  other_tag       | "</td>"                       | 1               | none         | false
+}
+
+// A harmless word doesn't reach past the end of one of these, even if it's inside it.
+fn Phrase.is_stop(self) -> Bool {
+  self is :exclamation | :question | :sentence_end | :closing_tag | :empty_tag
 }
 
 type Phrases = List<Phrase> where it.size <= 5
@@ -66,7 +80,8 @@ fn Note.leading(self, index: Int, has_lists: Bool) -> List<Phrase> {
   gap: List<Phrase> = if index == 0 { copy @opening } else { @entries[index - 1].gap() }
   if has_lists and index > 0 and word_count(gap) == 0 {
     is_same_shape = @entries[index].number.kind == @entries[index - 1].number.kind
-    return @leading(index - 1, has_lists).filter(phrase => is_same_shape or not phrase.is_harmless)
+    goes_on = is_same_shape and not gap.any(phrase => phrase.is_stop())
+    return @leading(index - 1, has_lists).filter(phrase => goes_on or not phrase.is_harmless)
   }
 
   var reaching = List<Phrase>()
@@ -75,7 +90,8 @@ fn Note.leading(self, index: Int, has_lists: Bool) -> List<Phrase> {
     if phrase.names is not none and word_count(between) < 8 { reaching.push(phrase) }
     if phrase.is_harmless
         and word_count(between) < 3
-        and not between.any(each => each is :comma | :comma_fee | :ruled_line) {
+        and not between.any(each => each is :comma | :comma_fee | :ruled_line)
+        and not gap[at..].any(each => each.is_stop()) {
       reaching.push(phrase)
     }
   }
@@ -176,4 +192,53 @@ test "a valid number with its kind's word nearby is counted, under any heading" 
     if is_named_before or note.is_named_after(index) { expect rest[0] is :possible | :likely }
     rest = rest[1..]
   }
+}
+
+// A harmless word with the text that follows it, and whether that stops it.
+table Ending    | text: Str                       | is_stop: Bool {
+  nothing       | "invoice"                       | false
+  full_stop     | "invoice."                      | true
+  next_word     | "invoice paid."                 | true
+  other_script  | "invoice счёт."                 | true
+  abbreviation  | "invoice no."                   | false
+  short_word    | "inv."                          | false
+  accented      | "invoice re\u{301}f."           | false
+  question      | "inv?"                          | true
+  exclamation   | "inv!"                          | true
+  dotted_name   | "invoice.total"                 | false
+  earlier       | "Paid. Invoice"                 | false
+  opening_tag   | "<invoice>"                     | false
+  closing_tag   | "</invoice>"                    | true
+  prefixed_tag  | "</a:invoiceNo >"               | true
+  phrase_tag    | "</passport-fee>"               | true
+  empty_tag     | "<invoice/>"                    | true
+  attribute     | "<invoice a='b'/>"              | true
+  long_tag      | "<inv a='b c 1' of='invoice'/>" | true
+  other_closing | "invoice</td>"                  | false
+  other_empty   | "<a of='invoice'/>"             | false
+  reopened      | "</inv><inv>"                   | false
+}
+
+test "a stop holds on a number's line, on the line above it, and in a table's row" {
+  ending = each(Ending.all)
+  (above, joint) = each(("", " "), ("", "\n"), ("", " \n- "), ("ID;a\n1;", " "))
+
+  weight: Weight = if ending.is_stop { :possible } else { :set_aside }
+  expect found_weights("{above}{ending.text}{joint}046454286") == [weight]
+}
+
+test "a stop ends a harmless list, but a kind's word and a column's heading pass it" {
+  expect found_weights(each("invoice 046454286? 130692544", "<inv n='046454286'/>130692544"))
+    == [:set_aside, :possible]
+  expect found_weights("<inv n='046454286' of='invoice'/>130692544") == [:set_aside, :possible]
+  expect found_weights("Invoices:\n1. 046454286.\n2. 130692544.") == [:set_aside, :set_aside]
+
+  ending = each("invoice.", "invoice?", "</invoice>")
+  expect found_weights("passport {ending}{each(" ", "\n")}P12345671! P76543219")
+    == [:likely, :likely]
+  expect found_weights("name,{ending}\nAnn,046454286") == [:set_aside]
+}
+
+test "a sentence only ends where a space or the line's end follows" {
+  expect found_weights("invoice{each(".", "?", "!")}046454286") == [:set_aside]
 }
