@@ -5,9 +5,6 @@
   invoice attached" is followed at once by "Ann Lee, P12345671", the number is set aside. The
   alternative is to trust only a heading that's nothing but a harmless phrase, which would list the
   numbers under "Invoice ref".
-- **Does a harmless word reach into the next sentence, or the next XML element?** It does, so that
-  "inv. no. 046454286" is set aside. So are the numbers in "Paid the invoice. P12345671 is next" and
-  `<phone>555</phone><number>P12345671</number>`.
 - **Should the names of the folders on the command line be searched?** They aren't. So `share/*`
   is clean with a folder named `share/P12345671`, though `share` isn't.
 - **Should a kind's word be refused if it has a digit, as a harmless one is?** It isn't, since
@@ -67,7 +64,8 @@
   here, unless it's an accented one between two plain letters.
 - A number is in a code only if more digits are joined to it, so abc046454286 isn't. Its own gaps
   don't end the code, and a run that's padded with `<<`, as on a passport, isn't one.
-- A harmless word doesn't reach past a comma, a digit or 128 bytes.
+- A harmless word doesn't reach past a comma, a digit or 128 bytes. A full stop only ends a sentence
+  directly after its word, and the last word of "InvoiceNo." is "No".
 - Going forward, a kind's word stops at the next number, but outside a table a label carries on down
   a list of numbers. In a column with a label, only the heading and the cell's own words count, and
   there a kind's word also passes other numbers, for up to 128 bytes.

@@ -87,6 +87,11 @@ sentences, in a table's remarks, and in the names of files and folders. Under a 
 of the rules' words, the words in a row's other cells don't count, unless the row is a form's field
 and its value. So a ledger's invoice number stays set aside beside "passport renewal".
 
+A harmless word doesn't reach past the end of a sentence: `!`, `?`, or a full stop after a word of
+four or more letters, where a space or the line's end follows. Nor does it reach past a closing or
+empty tag whose name has a harmless word, as `</phone>` or `<phone/>`. That holds for the line above
+a list too, but not for a column's heading.
+
 Looking after a number stops at the end of its line or table cell, or at the next number. A kind's
 word between two numbers belongs to the later one alone if that one is in reach and has the kind's
 shape, even with a wrong check digit. Otherwise it reaches back to the earlier one. So in `P12345671

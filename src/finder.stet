@@ -52,20 +52,20 @@ pub fn find_numbers<E>(rules: Rules, text: [u8], note: fn(Sighting) fails E) {
     columns.move_to(rules.vocabulary, text, found.start)
     cell = columns.cell_at(found.start)
 
-    gap = text[previous_end..found.start]
-    is_first = previous_end == 0
+    before = text[..found.start]
     kinds = kinds_of(found)
     if cell is some(in_table) {
       // Looking back past another number is limited, so that a cell full of them stays quick.
-      lead = text[max(in_table.start, min(previous_end, found.start - reach_bytes))..found.start]
+      lead_start = max(in_table.start, min(previous_end, found.start - reach_bytes))
       is_remark = (is_remark and previous_end > in_table.start)
-        or has_words(lead)
+        or has_words(before[lead_start..])
         or has_words(text[found.end..in_table.end].first_items(reach_bytes))
-      labels = cell_labels(rules, in_table, gap, lead, is_remark)
-    } else if is_first or not continues_list(gap) {
-      labels = leading_labels(rules, gap, is_first)
-    } else if kinds != previous_kinds {
-      // A list of invoice numbers ends at a number of another shape.
+      labels = cell_labels(rules, in_table, before, previous_end, lead_start, is_remark)
+    } else if previous_end == 0 or not continues_list(before[previous_end..]) {
+      labels = leading_labels(rules, before, previous_end)
+    } else if kinds != previous_kinds
+        or rules.vocabulary.last_stop(before, previous_end) is not none {
+      // A list of invoice numbers ends at a number of another shape, or with its sentence.
       labels.retain(label => label is not :other)
     }
 
@@ -189,17 +189,24 @@ fn note_sightings<E>(
 }
 
 // A harmless heading only covers a cell without words, since remarks can go in any column. Where
-// the heading says nothing, the row is read as a sentence, which it may well be. `gap` is the text
-// since the previous number, and `lead` is the cell's text before this one.
-fn cell_labels(rules: Rules, cell: Cell, gap: [u8], lead: [u8], is_remark: Bool) -> List<Label> {
+// the heading says nothing, the row is read as a sentence, which it may well be. `before` is all
+// the text up to the number, and the cell's own is read from `lead_start`.
+fn cell_labels(
+  rules: Rules,
+  cell: Cell,
+  before: [u8],
+  previous_end: Size,
+  lead_start: Size,
+  is_remark: Bool,
+) -> List<Label> {
   if cell.heading.is_empty() {
-    return rules.vocabulary.labels_before(gap[(gap.find_last('\n') else -1) + 1..])
+    return rules.vocabulary.labels_before(before, line_start(before, previous_end))
   }
 
   may_be_harmless = not is_remark and not cell.is_in_doubt
   var heading = cell.heading.filter(label => label is not :other or may_be_harmless)
   if not cell.field.is_empty() { heading = cell.field + heading }
-  if is_remark { heading + rules.vocabulary.labels_before(lead) } else { heading }
+  if is_remark { heading + rules.vocabulary.labels_before(before, lead_start) } else { heading }
 }
 
 // Numbers share a label while there's neither a word nor a blank line between them.
@@ -209,15 +216,20 @@ fn has_words(text: [u8]) -> Bool {
   text.any(byte => byte.is_letter()) or (not text.is_ascii() and not last_words(text, 1).is_empty())
 }
 
-// `gap` is the text since the previous number. With no words on its line, a number takes the line
+// Returns where the text's last line begins, or `from` if that's later.
+fn line_start(text: [u8], from: Size) -> Size { from + (text[from..].find_last('\n') else -1) + 1 }
+
+// `before` is all the text up to the number. With no words on its line, a number takes the line
 // above as its heading, unless that line has a number of its own.
-fn leading_labels(rules: Rules, gap: [u8], is_first: Bool) -> List<Label> {
-  (above, some(same_line)) = gap.cut_last('\n') else return rules.vocabulary.labels_before(gap)
-  if has_words(same_line) { return rules.vocabulary.labels_before(same_line) }
-  match above.cut_last('\n') {
-    (_, some(heading)) => rules.vocabulary.heading_labels(heading)
-    (_, none) => if is_first { rules.vocabulary.heading_labels(above) } else { [] }
+fn leading_labels(rules: Rules, before: [u8], previous_end: Size) -> List<Label> {
+  start = line_start(before, previous_end)
+  if start == previous_end or has_words(before[start..]) {
+    return rules.vocabulary.labels_before(before, start)
   }
+
+  above = line_start(before[..start - 1], previous_end)
+  has_number = previous_end > 0 and above == previous_end
+  if has_number { [] } else { rules.vocabulary.labels_above(before, above) }
 }
 
 // `text` ends where the number's cell does, if it's in one. Looking stops there, at the end of the

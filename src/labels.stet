@@ -1,5 +1,5 @@
 // Reads the words around a number, to tell what its writer took it for.
-import ./words { Word, last_words, split_words }
+import ./words { Word, closed_tag_name, ends_sentence, last_words, split_words }
 
 // What a phrase says a number is: a kind, by its place in the rules, or something harmless such as
 // an invoice number.
@@ -195,11 +195,34 @@ spec fn words_past(phrase: Phrase, words: [Word], at: Int) -> Int {
   words.size - (at + phrase.words.size)
 }
 
-// Returns the labels in the text that leads up to a number, with the nearest last.
-pub fn Vocabulary.labels_before(self, text: [u8]) -> List<Label> {
+// A harmless word doesn't reach past the end of a sentence, or of a closing or empty tag whose name
+// has a harmless word. Returns where the last of those in `text[start..]` ends. The text has to end
+// at a number, and what's before `start` may show where a tag began.
+pub fn Vocabulary.last_stop(self, text: [u8], start: Size) -> Size? {
+  for at in reverse start..text.size {
+    if ends_sentence(text, at) { return at + 1 }
+    name = closed_tag_name(text, at) else continue
+    words = split_words(name.first_items(reach_bytes))
+    if @mentions(words).any(mention => mention.label is :other) { return at + 1 }
+  }
+
+  none
+}
+
+// How many of the words in `text[start..]` a harmless one may be among, counting from the end.
+fn Vocabulary.other_reach(self, text: [u8], start: Size) -> Size {
+  claim result <= other_reach_words
+
+  split_words(text[@last_stop(text, start) else start..], max_count: other_reach_words).size
+}
+
+// Returns the labels in `text[start..]`, which leads up to a number, with the nearest last.
+pub fn Vocabulary.labels_before(self, text: [u8], start: Size = 0) -> List<Label> {
+  require start <= text.size
+
   // A kind's phrase reaches eight words.
   claim any last_words(from, count) returned words {
-    from == text and every phrase in @phrases {
+    from == text[start..] and every phrase in @phrases {
       count >= phrase.words.size + 8 and every at in 0..words.size {
         if @names_kind_at(phrase, words, at) and words_past(phrase, words, at) < 8 {
           result.has(phrase.label)
@@ -210,7 +233,7 @@ pub fn Vocabulary.labels_before(self, text: [u8]) -> List<Label> {
 
   // No phrase reaches further, and a harmless one only reaches three.
   claim any last_words(from, _) returned words {
-    from == text and every label in result {
+    from == text[start..] and every label in result {
       any phrase in @phrases {
         phrase.label == label and any at in 0..words.size {
           phrase.is_at(words, at)
@@ -220,11 +243,13 @@ pub fn Vocabulary.labels_before(self, text: [u8]) -> List<Label> {
     }
   }
 
-  near = text.last_items(reach_bytes)
-  clause_start = (near.find_last_where(byte => clause_ends.has(byte)) else -1) + 1
-  other_reach = split_words(near[clause_start..], max_count: other_reach_words).size
-  words = last_words(text, @words_in_view())
-  @mentions(words).filter_map(mention => {
+  near = text[start..].last_items(reach_bytes)
+  clause = near[(near.find_last_where(byte => clause_ends.has(byte)) else -1) + 1..]
+  words = last_words(text[start..], @words_in_view())
+  mentions = @mentions(words)
+  has_other = mentions.any(mention => mention.label is :other)
+  other_reach = if has_other { @other_reach(text, text.size - clause.size) } else { 0 }
+  mentions.filter_map(mention => {
     reach = if mention.label is :other { other_reach } else { kind_reach_words }
     if words.size - mention.end < reach { mention.label } else { none }
   })
@@ -274,8 +299,12 @@ spec fn belongs_to_next(phrase: Phrase, words: [Word], at: Int, next_kinds: [Siz
 }
 
 // Returns the labels in a column's or a list's heading. Only a short one with no number of its
-// own can be harmless.
-pub fn Vocabulary.heading_labels(self, heading: [u8]) -> List<Label> {
+// own can be harmless, and only by a phrase that ends in its last `other_reach` words.
+pub fn Vocabulary.heading_labels(
+  self,
+  heading: [u8],
+  other_reach: Size = other_reach_words,
+) -> List<Label> {
   // A kind's phrase counts anywhere in the words that are read.
   claim any split_words(_, _) returned words {
     every phrase in @phrases {
@@ -287,7 +316,18 @@ pub fn Vocabulary.heading_labels(self, heading: [u8]) -> List<Label> {
 
   words = split_words(heading.trim().last_items(reach_bytes))
   is_short = words.size <= other_reach_words and heading.trim().find_in(clause_ends) is none
-  @mentions(words).map(mention => mention.label).filter(label => is_short or label is not :other)
+  @mentions(words).filter_map(mention => {
+    is_in_reach = is_short and words.size - mention.end < other_reach
+    if mention.label is not :other or is_in_reach { mention.label } else { none }
+  })
+}
+
+// Returns the labels in the line above a list, which begins at `start`. The text ends at the list's
+// first number, and has no words on that line.
+pub fn Vocabulary.labels_above(self, text: [u8], start: Size) -> List<Label> {
+  heading = text[start..].cut('\n').0
+  labels = @heading_labels(heading)
+  if labels.has(:other) { @heading_labels(heading, @other_reach(text, start)) } else { labels }
 }
 
 // `kinds` are those whose shape the number has. Labels of other kinds say nothing about it.

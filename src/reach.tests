@@ -216,6 +216,7 @@ table Ending    | text: Str                       | is_stop: Bool {
   long_tag      | "<inv a='b c 1' of='invoice'/>" | true
   other_closing | "invoice</td>"                  | false
   other_empty   | "<a of='invoice'/>"             | false
+  web_address   | "<a://invoice/>"                | false
   reopened      | "</inv><inv>"                   | false
 }
 

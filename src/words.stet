@@ -2,6 +2,9 @@
 import text_search
 import unicode
 
+// A full stop after a shorter word is taken for an abbreviation's, as in "Invoice no."
+const min_letters_before_stop = 4
+
 // `alone` is a letter of a script that's written without spaces, which counts as a word.
 type CharClass = lower | upper | alone | not_letter
 
@@ -83,6 +86,39 @@ fn continues_word(previous: CharClass, class: CharClass, rest: [u8]) -> Bool {
 // A dot with no space after it joins words, as in a file's name.
 fn begins_with_pause(text: [u8]) -> Bool {
   text is [',' | ';' | '|' | '\t' | '!' | '?', ..] | ['.', ' ', ..]
+}
+
+// Whether the byte at `at` ends a sentence. A space or a line break has to follow it in the text.
+pub fn ends_sentence(text: [u8], at: Size) -> Bool {
+  match text[at..] {
+    ['!' | '?', next, ..] => next.is_space()
+    ['.', next, ..] => next.is_space() and ends_with_long_word(text[..at])
+    else => false
+  }
+}
+
+fn ends_with_long_word(bytes: [u8]) -> Bool {
+  // `class` and `end` are as in `last_words`.
+  var class = CharClass.lower, end = bytes.size, letters = 0
+  for at in reverse 0..bytes.size {
+    (char, size) = bytes.decode_char(at) else continue
+    previous = classify(char)
+    if not continues_word(previous, class, bytes[end..]) { return false }
+    if unicode.category(char) is not :nonspacing_mark { letters += 1 }
+    if letters == min_letters_before_stop { return true }
+    (class, end) = (previous, at + size)
+  }
+
+  false
+}
+
+// If the byte at `at` ends a closing or an empty tag, returns the tag's name.
+pub fn closed_tag_name(text: [u8], at: Size) -> [u8]? {
+  if text[at] != '>' { return none }
+  start = try text[..at].find_last_where(byte => byte is '<' | '>')
+  tag = try text[start..at].strip_prefix("<")
+  inside = try (tag.strip_prefix("/") else tag.strip_suffix("/"))
+  inside[..inside.find_where(byte => byte.is_space() or byte == '/') else inside.size]
 }
 
 // Whether the rest of a word follows its capital. One small letter is a plural, as in IDs.
