@@ -439,6 +439,16 @@ test "a harmless word doesn't reach past its sentence or its element" with scena
   )
 }
 
+test "a harmless phrase doesn't run across a bracket, a colon or a dash" with scenarios {
+  expect_report(
+    "note.txt",
+    "Phone call: P12345671 is her passport (fee paid)\nPassport: fee paid P76543219\n"
+      + "Passport - fee paid P11111110\nPassport-fee 046454286\nInvoice: 130692544\n",
+    "3 numbers (2 likely, 1 possible): passport",
+    set_aside: 2,
+  )
+}
+
 // What follows is a plain model of a whole survey. It sees what each file was made of, and shares
 // no code with the program.
 table Place    | path: Str           | shown: Str          | has_passports: Bool | has_ids: Bool {
