@@ -1,3 +1,5 @@
+import ./decoding { normalize }
+
 fn vocabulary() -> Vocabulary {
   var vocabulary = Vocabulary.new()
   for phrase in ["passport", "travel document", "护照"] { _ = vocabulary.add(phrase, :kind(0)) }
@@ -61,7 +63,7 @@ test "nor by a longer harmless one that begins inside it" {
 }
 
 test "otherwise, punctuation doesn't break a phrase" {
-  for joint in [" ", "-", "_", ".", " - ", " 2027 "] {
+  for joint in [" ", "-", "_", ".", " -", "- ", " 2027 "] {
     expect before("passport{joint}fee ") == :other
     expect vocabulary().labels_after(" passport{joint}fee").is_empty()
   }
@@ -70,6 +72,41 @@ test "otherwise, punctuation doesn't break a phrase" {
   for phrase in ["ref no", "passport, postage"] { _ = words.add(phrase, :other) }
   expect words.labels_before(each("ref. no. ", "passport, postage ")) == [:other]
   expect before("travel, document ") == :named(0)
+}
+
+table Mark     | text: Str | splits: Bool | is_dash: Bool {
+  space        | " "       | false        | false
+  hyphen       | "-"       | false        | true
+  en_dash      | "–"       | false        | true
+  em_dash      | "—"       | false        | true
+  underscore   | "_"       | false        | false
+  slash        | "/"       | false        | false
+  quote        | "\""      | false        | false
+  colon        | ":"       | true         | false
+  open_round   | "("       | true         | false
+  close_round  | ")"       | true         | false
+  open_square  | "["       | true         | false
+  close_square | "]"       | true         | false
+}
+
+type Marks = List<Mark> where 1 <= it.size <= 4
+
+test "a phrase is split as by a comma, or not at all, and no reach is shortened" (marks: Marks) {
+  is_split = marks.any(mark => mark.splits) or any at in 1..marks.size - 1 {
+    marks[at].is_dash and marks[at - 1] is :space and marks[at + 1] is :space
+  }
+
+  joint = normalize(marks.map(mark => mark.text).join("")).utf8_lossy()
+  like = if is_split { "," } else { " " }
+  words = vocabulary()
+  for (first, second) in [("passport", "fee"), ("travel", "document")] {
+    (text, model) = ("{first}{joint}{second} ", "{first}{like}{second} ")
+    expect words.labels_before(text) == words.labels_before(model)
+    expect words.labels_after(text) == words.labels_after(model)
+  }
+
+  expect words.labels_before("passport a b c d e{joint}invoice{joint}no{joint}")
+    == [:kind(0), :other]
 }
 
 test "a kind reaches eight words" {
