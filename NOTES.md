@@ -23,9 +23,6 @@
 - **Should approved folders be read, to find the export that stray files came from?** They aren't,
   so that the budget goes to the places where numbers shouldn't be. Stray files are only compared
   with each other.
-- **Is "her passport (fee paid)" about a passport fee?** If that's a harmless phrase, it is. A
-  comma, a semicolon, a bar, a tab or a sentence's end splits the phrase, but brackets, a colon or a
-  dash don't.
 - **Do the words in "invoice for passport P12345671" disagree?** They don't: a kind's word between a
   harmless word and the number makes it likely, and a second one after the number doesn't undo that.
 - **Does a word at the end of a cell belong to the next cell's number alone?** It doesn't. It always
@@ -73,6 +70,8 @@
   second even under a harmless heading.
 - Once a line that isn't one of a table's rows names a kind, the table's harmless headings stop
   counting, until its row of headings is repeated.
+- A semicolon, a bar, a tab, `!`, `?` or a dot before a space splits a phrase as a comma does. A
+  phrase that's split still counts if that hides no kind's word, as in "ref. no.".
 - A phrase is in reach if its nearest word is. Where one phrase begins inside another, the earlier
   one counts, and the later one only if it's a kind's and is longer.
 - A number that fits two kinds is taken for the one that's named nearest before it, or else nearest

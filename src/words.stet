@@ -83,9 +83,11 @@ fn continues_word(previous: CharClass, class: CharClass, rest: [u8]) -> Bool {
   }
 }
 
-// A dot with no space after it joins words, as in a file's name.
+// A dot with no space after it joins words, as in a file's name, and so does a dash without one on
+// each side. Decoding has already turned every kind of dash into a hyphen.
 fn begins_with_pause(text: [u8]) -> Bool {
-  text is [',' | ';' | '|' | '\t' | '!' | '?', ..] | ['.', ' ', ..]
+  text is [',' | ';' | ':' | '|' | '\t' | '!' | '?' | '(' | ')' | '[' | ']', ..]
+    or text is ['.', ' ', ..] | [' ', '-', ' ', ..]
 }
 
 // Whether the byte at `at` ends a sentence. A space or a line break has to follow it in the text.
