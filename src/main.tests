@@ -449,6 +449,38 @@ test "a harmless phrase doesn't run across a bracket, a colon or a dash" with sc
   )
 }
 
+test "the last name of a folder on the command line is searched, and it's listed once"
+    with scenarios {
+  rules = notes_office.replace(`"words"`, `"approved": ["cases"], "words"`)
+  scenarios.run(main, autostart: false, files: [("office.json", rules)], () => {
+    write_file("share/P12345671/a.txt", "P76543219\n")
+    for path in ["other/P11111110/b.txt", "old/046454286/notes/c.txt", "cases/130692544/d.txt"] {
+      write_file(path, "x\n")
+    }
+
+    folders = "./share/P12345671 share other/P11111110 old/046454286/notes cases/130692544"
+    expect run_command("--rules office.json --by folder {folders}") == CommandResult {
+      exit_code: 1,
+      stdout: """
+        Cleanup list
+          1. ./share/?????????/
+             2 numbers (2 possible): passport
+          2. other/?????????/
+             1 number (1 possible): passport
+
+        Summary
+          Bytes read: 14
+          Files read in full with nothing to remove: 2
+          Numbers set aside as harmless: 0
+          Approved folders left unread: 1
+          Locations not checked in full: 0
+          Result: 3 distinct numbers out of place
+
+        """,
+    }
+  })
+}
+
 // What follows is a plain model of a whole survey. It sees what each file was made of, and shares
 // no code with the program.
 table Place    | path: Str           | shown: Str          | has_passports: Bool | has_ids: Bool {
