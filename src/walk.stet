@@ -145,6 +145,11 @@ fn Walk.visit_root(edit self, root: Path, metadata: Metadata) -> Gap? {
   claim has_each_search(@locations)
   claim if succeeds and result is none { is_done(metadata, root.display()) }
 
+  // It has a gap unless the last name in its path was searched.
+  claim if succeeds and result is none and root.name() is some(name) {
+    Walk.search(text: normalize(name.text())) returned _
+  }
+
   // It inherits from the approved folders that it's in.
   claim if succeeds {
     any Approvals.kinds_above(_, asked) returned above {
