@@ -5,8 +5,10 @@
   invoice attached" is followed at once by "Ann Lee, P12345671", the number is set aside. The
   alternative is to trust only a heading that's nothing but a harmless phrase, which would list the
   numbers under "Invoice ref".
-- **Should the names of the folders on the command line be searched?** They aren't. So `share/*`
-  is clean with a folder named `share/P12345671`, though `share` isn't.
+- **Whose approvals count for the name of a link on the command line?** Those of the folder that it
+  leads to, since the program may not look at the link's parent. So if `share/P12345671` is a link
+  into an approved folder, `share/*` is clean, though `share` isn't. The alternative is never to
+  approve a link's name, which would list the links inside an approved folder, against rule 6.
 - **Should a kind's word be refused if it has a digit, as a harmless one is?** It isn't, since
   "DS-160" works well enough as "DS". But "I-94" makes every "I" and "is" name that kind.
 - **Is a number "matched" if its check digit is wrong and no word names it?** It isn't: it's ignored
@@ -43,14 +45,15 @@
    number is likely somewhere else.
 10. A number with a right check digit is only set aside if a harmless word or heading reaches it, or
     it's inside a hexadecimal code or a decimal fraction.
+11. No folder is on the cleanup list twice.
 
 ## Other rules
-- A number in a file's or a folder's name counts for that location. The names of the folders on the
-  command line aren't searched, but are masked like any other.
+- A number in a file's or a folder's name counts for that location. A folder's location has the
+  numbers of all the names that it's reached by, including a link's on the command line.
+- A path on the command line is read without any `/./` in it, so the last name of `a/./` is `a`. One
+  that isn't a folder is listed as not checked, and its name isn't searched.
 - Each hard link is a location of its own, since each has to be removed. Folders are known by device
   and inode, so one that's reached twice is surveyed once.
-- `--by folder` goes by the printed path. So if overlapping folders on the command line are spelled
-  differently, a folder's name and its files can be ranked apart.
 - These are listed as not checked: symbolic links, pipes, sockets, devices, other file systems that
   weren't named, folders over 500 levels deep, and files and folders that change while being read.
 - A file is text unless it's a PDF or has control characters in its first 8 KiB. UTF-16 needs a

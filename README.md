@@ -43,8 +43,12 @@ match other files too, so check the size and the date before you remove one.
 | 3 | No numbers were found, but something wasn't checked in full |
 | 4 | The report couldn't be written |
 
-Name one or more folders. `--by folder` ranks folders instead of files. These options set the budget.
-When it runs out, or at Ctrl-C, the report has what was found and says what wasn't finished.
+Name one or more folders. The last name in each one's path is searched too, unless it's `.` or `..`,
+but the names above it aren't. A folder is one location, spelled as it was first reached, taking the
+command line from the left. `--by folder` ranks folders instead of files.
+
+These options set the budget. When it runs out, or at Ctrl-C, the report has what was found and says
+what wasn't finished.
 
 | Option | Default | Limits |
 |-|-|-|
@@ -131,7 +135,7 @@ scripts' digits and invisible characters into plain text is only tested.
 
 **What's skipped isn't clean.** Each folder on the command line, and each name listed below it, is
 either checked or recorded as a gap, its own or that of a folder above it. Checked means that its
-name was searched, unless it's on the command line, and that it's one of these:
+name was searched, if its path ends in one, and that it's one of these:
 - a file that gave as many bytes as it held, all of whose text was searched
 - a folder whose names were all visited
 - a folder that was reached before, or is approved for every kind
@@ -148,8 +152,10 @@ starts a survey is only tested, and so are the summary's figures.
 **The cleanup list.** It has each location with a stray number once, and no others, in order of
 distinct numbers. A location's count is exactly its likely and possible numbers, and those set aside
 that are likely somewhere else. With `--by folder`, a folder's count is the distinct numbers that
-its name and the files directly in it count, in the same order. Breaking ties, the split into likely
-and possible, and wording the list are only tested.
+its name and the files directly in it count, in the same order. Visits to a folder under one
+path are merged, with no number lost or made up, so no folder's path is listed twice. Giving a folder
+the same path however it's reached is only tested, and so are breaking ties, the split into likely
+and possible, and wording the list.
 
 **Approved folders.** A folder is approved for a kind exactly if its parent is, or it has the device
 and inode of one that the rules name for that kind. A number is never counted as a kind that's

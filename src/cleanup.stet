@@ -138,14 +138,15 @@ pub fn verdict_of(locations: [Location], items: [Item]) -> Verdict {
   if locations.any(location => location.gap is not none) { :incomplete } else { :clean }
 }
 
-// The path of the folder that a location counts for, when folders are ranked.
+// The path of the folder that a location counts for, when folders are ranked. One on the command
+// line may end in a slash, which its files' paths don't repeat.
 fn folder_of(location: Location) -> Str {
-  claim if location.is_folder { result == location.path }
+  claim if location.is_folder { location.path == result or location.path == "{result}/" }
   claim if not location.is_folder and location.path.has('/') {
     location.path.starts_with("{result}/") and not location.path.bytes[result.size + 1..].has('/')
   }
 
-  if location.is_folder { location.path } else { location.path.cut_last('/').0 }
+  if location.is_folder { location.path.trim_suffix("/") } else { location.path.cut_last('/').0 }
 }
 
 // Gives each folder the findings of its own name and of the files directly in it. The result is

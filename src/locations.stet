@@ -76,3 +76,77 @@ pub fn Location.note_all(edit self, other: Location) {
 
   for number, finding in other.findings { @note(number, finding) }
 }
+
+// Whether this has all that the other has: its path, its numbers, and a gap if it has one.
+spec fn Location.includes(self, other: Location) -> Bool {
+  @path == other.path
+    and @is_folder == other.is_folder
+    and @keeps_findings(other)
+    and (other.gap is none or @gap is not none)
+}
+
+spec fn is_kept(visit: Location, locations: [Location]) -> Bool {
+  any kept in locations {
+    if visit.is_folder { kept.includes(visit) } else { identical(kept, visit) }
+  }
+}
+
+// Whether each of its findings, and its gap, is that of a visit to its path.
+spec fn Location.is_made_of(self, visits: [Location]) -> Bool {
+  (any visit in visits { visit.path == @path and visit.gap == @gap })
+    and every number, finding in @findings {
+      any visit in visits {
+        visit.path == @path and visit.findings.get(number) == finding
+      }
+    }
+}
+
+// Makes one location of all the visits to a folder, in the place of the first.
+pub fn merge_repeats(take visits: List<Location>) -> List<Location> {
+  claim every later in 0..result.size {
+    every at in 0..later {
+      if result[at].is_folder and result[later].is_folder { result[at].path != result[later].path }
+    }
+  }
+
+  // Nothing is lost or made up, and files are left as they are.
+  claim every visit in visits { is_kept(visit, result) }
+  claim every kept in result { kept.is_made_of(visits) }
+
+  spec given = visits
+
+  // There may be a million, so they're moved down within their own list.
+  var merged = visits, count: Size = 0, index_of = Map<Text, Size>()
+  for at in 0..merged.size {
+    invariant count <= at and merged.size == given.size
+    invariant every later in at..given.size { identical(merged[later], given[later]) }
+    invariant every path, index in index_of {
+      index < count and merged[index].is_folder and merged[index].path == path
+    }
+
+    invariant every index in 0..count {
+      if merged[index].is_folder { index_of.get(merged[index].path) == index }
+    }
+
+    invariant every done in given[..at] { is_kept(done, merged[..count]) }
+    invariant every kept in merged[..count] { kept.is_made_of(given) }
+
+    index = if merged[at].is_folder {
+      index_of.get_or_insert(merged[at].path, count)
+    } else {
+      count
+    }
+
+    if index == count {
+      merged.swap(count, at)
+      count += 1
+    } else {
+      repeat = copy merged[at]
+      merged[index].note_all(repeat)
+      merged[index].gap = merged[index].gap else repeat.gap
+    }
+  }
+
+  merged.truncate(count)
+  merged
+}

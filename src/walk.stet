@@ -7,7 +7,7 @@ import ./approvals { Approvals, folder_metadata }
 import ./budget { Budget, Meter }
 import ./decoding { normalize }
 import ./finder { Weight, find_numbers }
-import ./locations { FileDetails, Finding, Gap, Location }
+import ./locations { FileDetails, Finding, Gap, Location, merge_repeats }
 import ./matches { next_match }
 import ./numbers { Numbers }
 import ./reading { has_changed, read_text }
@@ -35,12 +35,15 @@ fn id_of(metadata: Metadata) -> FolderId {
 // that it may hold.
 data Level { metadata: Metadata, approved: Set<Size>, depth: Int }
 
+// `named` has each folder's path as it was first reached, with the numbers in its names so far.
+// `locations` has a folder once for each time that it was reached.
 type Walk {
   rules: read Rules,
   approvals: Approvals,
   meter: Meter,
   roots: Set<FolderId> = Set(),
   reached: Set<FolderId> = Set(),
+  named: Map<FolderId, Location> = Map(),
   approved_folder_count: Int = 0,
   locations: List<Location> = [],
   numbers: Numbers = Numbers.new(),
@@ -74,15 +77,30 @@ spec fn is_record_of(kept: Location, visited: Location) -> Bool {
   kept.path == visited.path and identical(kept.findings, visited.findings)
 }
 
+// The same for the folders on the command line.
+spec fn has_each_root(locations: [Location]) -> Bool {
+  every Walk.visit_root(location: visited) returned gap {
+    any kept in locations { is_record_of(kept, visited) and kept.gap == gap }
+  }
+    and every Walk.visit_root(location: visited) failed _ {
+      any kept in locations { is_record_of(kept, visited) and kept.gap is not none }
+    }
+}
+
 spec fn is_accounted_for(root: Path, locations: [Location]) -> Bool {
-  Walk.visit_root(root: root) returned none
+  Walk.visit_root(root: root) called
     or any location in locations { location.path == root.display() and location.gap is not none }
 }
 
 pub fn survey_folders(roots: [Path], rules: Rules, budget: Budget) -> Survey {
+  // The locations are those of all the visits, with each folder's merged into one.
   claim if succeeds {
-    has_each_entry(result.locations) and has_each_search(result.locations)
+    any merge_repeats(visits) returned merged {
+      has_each_entry(visits) and has_each_root(visits) and identical(result.locations, merged)
+    }
   }
+
+  claim if succeeds { has_each_search(result.locations) }
 
   // The survey holds each number that was weighed. It can only fail before it has seen any.
   claim if succeeds { has_weighed_numbers(result.numbers) } else { finder.weigh_as never called }
@@ -91,6 +109,8 @@ pub fn survey_folders(roots: [Path], rules: Rules, budget: Budget) -> Survey {
   claim if succeeds {
     every root in roots { is_accounted_for(root, result.locations) }
   }
+
+  claim before Walk.visit_root(root: root, location: location) { location.path == root.display() }
 
   // A place is searched, entered or passed over by the kinds that were just looked up for it.
   claim before Walk.search(approved: kinds) { last Approvals.kinds_in returned kinds }
@@ -128,22 +148,39 @@ pub fn survey_folders(roots: [Path], rules: Rules, budget: Budget) -> Survey {
       is_accounted_for(given, walk.locations) or any each in folders[at..] { each.0 == given }
     }
 
-    gap = walk.visit_root(root, metadata) catch e { Gap.of_failure(e.reason) }
-    walk.locations.push(Location { path: root.display(), is_folder: true, gap })
+    invariant has_each_entry(walk.locations) and has_each_root(walk.locations)
+    invariant has_each_search(walk.locations)
+
+    var location = Location { path: root.display(), is_folder: true, gap: none }
+    location.gap = walk.visit_root(root, metadata, edit location) catch e {
+      match e {
+        io.Error(failure) => Gap.of_failure(failure.reason)
+        OutOfNumbers(_) => Gap.stopped(:numbers)
+      }
+    }
+
+    walk.locations.push(location)
   }
 
   Survey {
-    locations: walk.locations,
+    locations: merge_repeats(take walk.locations),
     numbers: walk.numbers,
     bytes_read: walk.meter.bytes_read,
     approved_folder_count: walk.approved_folder_count,
   }
 }
 
-fn Walk.visit_root(edit self, root: Path, metadata: Metadata) -> Gap? {
+fn Walk.visit_root(edit self, root: Path, metadata: Metadata, edit location: Location) -> Gap? {
   claim has_each_entry(@locations) and has_weighed_numbers(@numbers) and @keeps(old self)
-  claim has_each_search(@locations)
-  claim if succeeds and result is none { is_done(metadata, root.display()) }
+  claim every Walk.search(location: searched) returned _ {
+    has_search(location, searched) or any kept in @locations { has_search(kept, searched) }
+  }
+
+  claim if succeeds and result is none { is_done(metadata, location.path) }
+
+  // It only takes another path if it was reached by that one before.
+  claim location.path == (old location).path
+    or ((old @named).get(id_of(metadata)) is some(first) and first.path == location.path)
 
   // It has a gap unless the last name in its path was searched.
   claim if succeeds and result is none and root.name() is some(name) {
@@ -158,8 +195,9 @@ fn Walk.visit_root(edit self, root: Path, metadata: Metadata) -> Gap? {
   }
 
   approved = @approvals.kinds_in(metadata, inherited: @approvals.kinds_above(root))
+  @search_name(root.name()?.text() else "", metadata, approved, edit location)
   if not @begin_folder(metadata, approved) { return none }
-  @visit_contents(io.Folder.open_to_read(root), root.display(), Level {
+  @visit_contents(io.Folder.open_to_read(root), location.path, Level {
     metadata,
     approved,
     depth: 0,
@@ -269,8 +307,7 @@ fn Walk.visit_entry(
 
   metadata = file_details.metadata_in(folder, name) else return :changed
   approved = @approvals.kinds_in(metadata, inherited: parent.approved)
-  location.is_folder = metadata.kind is :folder
-  @search(normalize(name), approved, edit location)
+  @search_name(name, metadata, approved, edit location)
 
   match metadata.kind {
     :file => {
@@ -290,6 +327,23 @@ fn Walk.visit_entry(
     :link => :link
     :pipe | :socket | :char_device | :block_device | :unknown => :special_file
   }
+}
+
+// A folder that's reached again carries on with the path and the numbers that it had before.
+fn Walk.search_name(
+  edit self,
+  name: Str,
+  metadata: Metadata,
+  approved: Set<Size>,
+  edit location: Location,
+) {
+  location.is_folder = metadata.kind is :folder
+  if location.is_folder {
+    location = copy @named.get_or_insert(id_of(metadata), location)
+  }
+
+  @search(normalize(name), approved, edit location)
+  if location.is_folder { @named[id_of(metadata)] = location }
 }
 
 fn Walk.search(edit self, text: [u8], approved: Set<Size>, edit location: Location) {

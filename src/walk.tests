@@ -29,6 +29,22 @@ test "a file that several roots lead to is read once" {
   expect outline(roots).sum(row => row.1) == 1
 }
 
+test "a folder that's reached again is one location, with the numbers of all its names" {
+  write("top/P12345671/a", "")
+  file_details.make_symlink("top/P12345671", "P76543219")
+  expect outline(["P76543219", "top", "./top/"])
+    == [("P76543219/a", 0, none), ("P76543219", 2, none), ("top", 0, none)]
+  expect outline(["top", "P76543219"])
+    == [("top/P12345671/a", 0, none), ("top/P12345671", 2, none), ("top", 0, none)]
+}
+
+test "the number in a folder's name is paid for once, and leaves a gap if it can't be" {
+  for path in ["top/P12345671/a", "top/z", "P76543219/a"] { write(path, "") }
+  expect outline(["top/P12345671", "top"], Budget { ..ample, numbers: 2 }).all(row => row.2 is none)
+  expect outline(["top/P12345671", "P76543219"], Budget { ..ample, numbers: 1 }).last()
+    == ("P76543219", 0, :stopped(:numbers))
+}
+
 test "what isn't read is recorded with its reason" {
   write("outside", "P12345671")
   write("top/denied", "")
@@ -110,7 +126,8 @@ test "a folder that's swapped for another as it's opened has a gap" {
   for path in ["top/a", "other/a"] { write(path, "P12345671") }
   rules = office_rules()
   var walk = Walk { rules, approvals: Approvals.look_up(rules), meter: Meter.start(ample) }
-  expect walk.visit_root("top", folder_metadata("other")) == :changed
+  var location = Location { path: "top", is_folder: true, gap: none }
+  expect walk.visit_root("top", folder_metadata("other"), edit location) == :changed
 }
 
 // Every kind is approved in top/cases, and national IDs in top/staff too.

@@ -34,6 +34,13 @@ code=0
 [ "$code" = 4 ] || { echo "lost output: exit code $code, not 4"; exit 1; }
 expect_text 'the report is incomplete'
 
+# A folder on the command line has its name searched, and takes one row however it's spelled.
+mkdir -p named/P12345671
+echo P76543219 > named/P12345671/a
+expect_exit 1 --by folder ./named/P12345671// named "$PWD/named/P12345671"
+expect_text '2 numbers (2 possible)'
+if grep -q '  2\. ' out; then echo 'a folder was listed twice'; exit 1; fi
+
 # None of these may hang the survey, lead it astray or pass for clean.
 mkfifo share/pipe
 ln -s . share/loop
