@@ -481,6 +481,13 @@ test "the last name of a folder on the command line is searched, and it's listed
   })
 }
 
+test "a ledger's subtitle only lists numbers with the shape of the kind it names" with scenarios {
+  above = "date,invoice,amount\nPassport renewals\n"
+  rows = "2026-11-03,046454286,80.00\n2026-11-04,P12345671,80.00\n2026-11-05,130692544,80.00\n"
+  expect_report("ledger.csv", above + rows, one_possible_passport, set_aside: 2)
+  expect_report("ledger.csv", above + "2026-11-03,046454286,80.00\n".repeat(2_000), none, 1)
+}
+
 // What follows is a plain model of a whole survey. It sees what each file was made of, and shares
 // no code with the program.
 table Place    | path: Str           | shown: Str          | has_passports: Bool | has_ids: Bool {
