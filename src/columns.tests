@@ -127,3 +127,41 @@ test "real headings still do, below a spreadsheet's own top lines" (style: Style
   expect weights_in(top + style.export_headings() + style.export_row("none"))
     == [:set_aside, :possible]
 }
+
+table Subtitle | text: Str                     | names_passport: Bool | names_id: Bool {
+  plain        | "Renewals"                    | false                | false
+  passport     | "Passport renewals"           | true                 | false
+  with_comma   | "Passport renewals, November" | true                 | false
+  id           | "ID cards"                    | false                | true
+  file         | "On file"                     | false                | false
+}
+
+// A spreadsheet pads a subtitle to the table's width.
+data Section { subtitle: Subtitle, is_padded: Bool, has_total: Bool }
+type Sections = List<Section> where 1 <= it.size <= 3
+
+test "a subtitle never lists a number without its kind's shape" (style: Style, sections: Sections) {
+  amount = if style is :commas { "80.00" } else { each("80.00", "80,00") }
+  var text = style.row(["invoice", "service", "amount"]), expected = List<Bool>()
+  var names_passport = false, names_id = false
+  for section in sections {
+    subtitle = section.subtitle
+    is_padded = section.is_padded and not subtitle.text.has(',')
+    text.add(if is_padded { style.row([subtitle.text, "", ""]) } else { "{subtitle.text}\n" })
+    if section.has_total { text.add(style.row(["total", "passports", amount])) }
+    for number in ["046454286", "P12345671"] { text.add(style.row([number, "new", amount])) }
+
+    if subtitle.names_passport { names_passport = true }
+    if subtitle.names_id { names_id = true }
+    expected.extend([names_id, names_passport])
+  }
+
+  expect weights_in(text).map(weight => weight is not :set_aside) == expected
+}
+
+test "a padded subtitle still names its column, and a second table may follow it" {
+  above = "invoice,name,fee\n130692544,Ann,1\nPassports,,\n"
+  expect weights_in("{above}P12345671,Bo,1\nP12345672,Cy,1") == [:set_aside, :likely, :possible]
+  expect weights_in("{above}ref,passport,fee\n046454286,P12345672,1")
+    == [:set_aside, :possible, :possible]
+}
