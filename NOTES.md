@@ -5,6 +5,11 @@
   invoice attached" is followed at once by "Ann Lee, P12345671", the number is set aside. The
   alternative is to trust only a heading that's nothing but a harmless phrase, which would list the
   numbers under "Invoice ref".
+- **Is a subtitle still one if it has as many cells as its ledger?** Not if it names a kind in a
+  harmless column. "Passport renewals, November" below `invoice,amount` can't be told from a second
+  table's headings, so it's taken for them, and the invoice numbers are listed despite rule 12. So
+  is a subtitle of two lines that line up with each other. The alternative would set aside the
+  national IDs in a real second table, against rule 10.
 - **Whose approvals count for the name of a link on the command line?** Those of the folder that it
   leads to, since the program may not look at the link's parent. So if `share/P12345671` is a link
   into an approved folder, `share/*` is clean, though `share` isn't. The alternative is never to
@@ -46,6 +51,7 @@
 10. A number with a right check digit is only set aside if a harmless word or heading reaches it, or
     it's inside a hexadecimal code or a decimal fraction.
 11. No folder is on the cleanup list twice.
+12. A ledger's subtitle that names one kind never lists a number without that kind's shape.
 
 ## Other rules
 - A number in a file's or a folder's name counts for that location. A folder's location has the
@@ -72,7 +78,7 @@
 - A row with just two filled cells may be a form's field, so a kind's word in the first reaches the
   second even under a harmless heading.
 - Once a line that isn't one of a table's rows names a kind, the table's harmless headings stop
-  counting, until its row of headings is repeated.
+  counting for numbers with that kind's shape, until its row of headings is repeated.
 - A semicolon, a bar, a tab, `!`, `?` or a dot before a space splits a phrase as a comma does. A
   phrase that's split still counts if that hides no kind's word, as in "ref. no.".
 - A phrase is in reach if its nearest word is. Where one phrase begins inside another, the earlier
@@ -81,11 +87,13 @@
   after it. If a word after it names the other, it's also a possible number of that kind.
 - A table has cells separated by commas, semicolons, tabs, bars or runs of spaces, and ends at a
   blank line. A row with another count of cells is read as ordinary text. If it reads as headings,
-  it only begins a new table once a row lines up with it, before any does with the old one.
+  it only begins a new table once a row lines up with it, before any does with the old one. A row
+  that lines up with both goes by the separator that gives it the most cells.
 - A cell that begins with a quote may run over several lines, which are read as ordinary text.
 - A row can't make a column harmless if it has a date or an amount, has only one cell filled, or
   lines up with a row above that has a number or as many cells filled.
-- A line with only one cell filled may be a title, so headings below it take its place.
+- A line with only one cell filled may be a title, so headings below it take its place. Inside a
+  table, one that names a kind in a harmless column adds that kind to the column's heading.
 - A file is taken to be from the same export as a larger one if they share at least three numbers,
   and at least half of its own. So is one with the same three or more column headings, if both
   tables have a likely number. A number that's in a hundred larger files may not count as shared.

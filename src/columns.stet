@@ -9,16 +9,18 @@ const separators: [u8; 5] = ['\t', '|', ';', ',', ' ']
 const max_heading_row_bytes = 1 << 16
 
 // `headings` has the labels of each column, and `layout` the words of the whole heading row.
-// It's in doubt once a line that isn't one of its rows has named a kind, since what follows may be
+// A kind is in doubt once a line that isn't one of its rows has named it, since what follows may be
 // a list of those. That lasts until `heading_row` is repeated, as on a report's next page.
-// Headings with only one cell filled may be a title, and give way to any others.
+// Headings with only one cell filled may be a title, and give way to any others. Such a row
+// inside a table is a subtitle, and the table `is_at_subtitle` from there until its next number.
 data Table {
   separator: u8,
   heading_row: List<u8>,
   headings: List<List<Label>>,
   layout: Text,
   is_title: Bool,
-  is_in_doubt: Bool = false,
+  is_at_subtitle: Bool = false,
+  kinds_in_doubt: List<Label> = [],
 }
 
 // `field` has the kinds that the row names, if it may be a form's field under a harmless heading.
@@ -27,7 +29,7 @@ pub data Cell {
   end: Size,
   heading: [Label],
   field: [Label],
-  is_in_doubt: Bool,
+  kinds_in_doubt: [Label],
   column_count: Size,
   layout: Str,
 }
@@ -71,6 +73,7 @@ pub fn Columns.move_to(edit self, vocabulary: Vocabulary, text: [u8], at: Size) 
     size = @begin_row(text[start..])
   }
 
+  if edit @table is some(table) { table.is_at_subtitle = false }
   row = text[start..start + size]
   cells = @table.map(table => table.cells_of(row)) else []
   @cells = cells.map(((from, to)) => (start + from, start + to))
@@ -82,7 +85,7 @@ pub fn Columns.move_to(edit self, vocabulary: Vocabulary, text: [u8], at: Size) 
 
 // Returns the size of the row that the text begins with, and settles which table that's in.
 fn Columns.begin_row(edit self, text: [u8]) -> Size {
-  if @next_table is some(next) and next.has_row(next.first_row(text)) {
+  if @next_table is some(next) and next.takes_row(next.first_row(text), from: @table) {
     @table = @next_table.take()
   }
 
@@ -90,6 +93,15 @@ fn Columns.begin_row(edit self, text: [u8]) -> Size {
   row = table.first_row(text)
   if @next_table is not none and table.has_row(row) { @next_table = none }
   row.size
+}
+
+// A row may line up with both tables, as one with decimal commas does with a subtitle that has a
+// comma. Then it stays in the old one, if that has the separator that gives it the most cells.
+fn Table.takes_row(self, row: [u8], from: Table?) -> Bool {
+  if not @has_row(row) { return false }
+  not (from is some(earlier)
+    and earlier.has_row(row)
+    and split_row(row)?.separator == earlier.separator)
 }
 
 // Lines are only joined if their quotes begin a cell, and together they line up with the table.
@@ -153,7 +165,7 @@ pub fn Columns.cell_at(self, at: Size) -> Cell? {
     end,
     heading: table.headings[column],
     field: @field,
-    is_in_doubt: table.is_in_doubt,
+    kinds_in_doubt: table.kinds_in_doubt,
     column_count: @cells.size,
     layout: table.layout,
   }
@@ -168,14 +180,22 @@ fn Columns.pass_row(edit self, vocabulary: Vocabulary, row: [u8]) {
 
   if edit @table is some(table) {
     if row.trim() == table.heading_row[..] {
-      table.is_in_doubt = false
+      table.kinds_in_doubt.clear()
       return
     }
 
-    if not table.is_title and table.has_data_row(vocabulary, row) { return }
-    if not kinds_named(vocabulary, row).is_empty() {
-      table.is_in_doubt = true
-      if edit @next_table is some(next) { next.is_in_doubt = true }
+    if not table.gives_way_to(row) and table.has_data_row(vocabulary, row) { return }
+    kinds = kinds_named(vocabulary, row)
+    for kind in kinds {
+      table.kinds_in_doubt.push_unique(kind)
+      if edit @next_table is some(next) { next.kinds_in_doubt.push_unique(kind) }
+    }
+
+    // A spreadsheet pads a subtitle so that it lines up. It adds to its column's heading.
+    if not table.is_title and table.only_filled_column(row) is some(column) {
+      for kind in kinds { table.headings[column].push_unique(kind) }
+      table.is_at_subtitle = true
+      return
     }
   }
 
@@ -191,6 +211,18 @@ fn Columns.pass_row(edit self, vocabulary: Vocabulary, row: [u8]) {
   } else {
     @table = found
   }
+}
+
+// Whether the row may be new headings, even if it lines up. A subtitle may be another table's
+// title.
+fn Table.gives_way_to(self, row: [u8]) -> Bool {
+  @is_title or (@is_at_subtitle and not has_numeric_cell(row, @cells_of(row)))
+}
+
+fn Table.only_filled_column(self, row: [u8]) -> Size? {
+  cells = @cells_of(row)
+  [only] = filled_cells(row, cells) else return none
+  cells.find(only)
 }
 
 // A row that names a kind in a harmless column is the heading row of a second table. Going on with
@@ -233,8 +265,7 @@ fn read_headings(vocabulary: Vocabulary, line: [u8], split: Split, is_fullest: B
   is_title = filled_cells(line, cells).size == 1
 
   // A row that may be data isn't trusted to make a column harmless.
-  may_be_data =
-    is_title or not is_fullest or cells.any(((start, end)) => is_numeric(line[start..end]))
+  may_be_data = is_title or not is_fullest or has_numeric_cell(line, cells)
   headings = cells.map(((start, end)) => {
     vocabulary.heading_labels(line[start..end])
       .filter(label => label is not :other or not may_be_data)
@@ -243,6 +274,10 @@ fn read_headings(vocabulary: Vocabulary, line: [u8], split: Split, is_fullest: B
   if headings.all(labels => labels.is_empty()) { return none }
   layout = cells.map(((start, end)) => words_of(line[start..end]).join(" ")).join(",")
   Table { separator, heading_row: line.trim(), headings, layout, is_title }
+}
+
+fn has_numeric_cell(line: [u8], cells: [(Size, Size)]) -> Bool {
+  cells.any(((start, end)) => is_numeric(line[start..end]))
 }
 
 fn is_numeric(cell: [u8]) -> Bool {

@@ -60,7 +60,7 @@ pub fn find_numbers<E>(rules: Rules, text: [u8], note: fn(Sighting) fails E) {
       is_remark = (is_remark and previous_end > in_table.start)
         or has_words(before[lead_start..])
         or has_words(text[found.end..in_table.end].first_items(reach_bytes))
-      labels = cell_labels(rules, in_table, before, previous_end, lead_start, is_remark)
+      labels = cell_labels(rules, in_table, kinds, before, previous_end, lead_start, is_remark)
     } else if previous_end == 0 or not continues_list(before[previous_end..]) {
       labels = leading_labels(rules, before, previous_end)
     } else if kinds != previous_kinds
@@ -194,6 +194,7 @@ fn note_sightings<E>(
 fn cell_labels(
   rules: Rules,
   cell: Cell,
+  kinds: [Size],
   before: [u8],
   previous_end: Size,
   lead_start: Size,
@@ -203,7 +204,7 @@ fn cell_labels(
     return rules.vocabulary.labels_before(before, line_start(before, previous_end))
   }
 
-  may_be_harmless = not is_remark and not cell.is_in_doubt
+  may_be_harmless = not is_remark and not kinds.any(kind => cell.kinds_in_doubt.has(:kind(kind)))
   var heading = cell.heading.filter(label => label is not :other or may_be_harmless)
   if not cell.field.is_empty() { heading = cell.field + heading }
   if is_remark { heading + rules.vocabulary.labels_before(before, lead_start) } else { heading }

@@ -274,7 +274,7 @@ fn expect_folder_report(files: [(Str, Str)], listed: Str?, set_aside: Int) {
 
   report.add("""
     Summary
-      Bytes read: {files.sum(((_, text)) => text.size)}
+      Bytes read: {files.sum(((_, text)) => text.size).with_commas()}
       Files read in full with nothing to remove: {if listed is none { files.size } else { 0 }}
       Numbers set aside as harmless: {set_aside}
       Approved folders left unread: 0
