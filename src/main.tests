@@ -488,6 +488,17 @@ test "a ledger's subtitle only lists numbers with the shape of the kind it names
   expect_report("ledger.csv", above + "2026-11-03,046454286,80.00\n".repeat(2_000), none, 1)
 }
 
+test "a kind's word with a digit is refused" with scenarios {
+  rules = notes_office.replace(`["national ID"]`, `["national ID", "I-94"]`)
+  scenarios.run(main, autostart: false, files: [("office.json", rules)], () => {
+    write_file("share/note.txt", "The invoice is 046454286\n")
+    expect run_survey("--by folder") == CommandResult {
+      exit_code: 2,
+      stderr: "survey: in the rules, kinds[1].words[1] can't have a digit\n",
+    }
+  })
+}
+
 // What follows is a plain model of a whole survey. It sees what each file was made of, and shares
 // no code with the program.
 table Place    | path: Str           | shown: Str          | has_passports: Bool | has_ids: Bool {
