@@ -30,15 +30,21 @@ table Piece | text: Str {
 
 fn spelled(pieces: [Piece]) -> Text { pieces.map(piece => "{piece.text}").join("") }
 
-test "a harmless phrase is refused, or works as it's written" (pieces: List<Piece>) {
+test "a phrase is refused, or works as it's written" (pieces: List<Piece>, is_harmless: Bool) {
   phrase = spelled(pieces.first_items(8))
-  kinds: KindEntries = [KindEntry { name: "passport", shapes: ["#"] }]
-  rules = Rules.from_file(RulesFile { kinds, harmless_words: [phrase] }) catch _ {
-    expect not phrase.contains("i") or phrase.contains("7") or phrase.contains("\u{667}")
+  has_digit = phrase.contains("7") or phrase.contains("\u{667}")
+  var file = RulesFile { kinds: [KindEntry { name: "passport", shapes: ["#"] }] }
+  if is_harmless { file.harmless_words.push(phrase) } else { file.kinds[0].words.push(phrase) }
+  rules = Rules.from_file(file) catch _ {
+    expect not phrase.contains("i") or has_digit
     return
   }
 
-  expect rules.vocabulary.labels_before(normalize("{phrase} ")) == [:other]
+  label: Label = if is_harmless { :other } else { :kind(0) }
+  expect rules.vocabulary.labels_before(normalize("{phrase} ")) == [label]
+
+  // Only its letters are compared, so a digit would let it match what it doesn't say.
+  expect not has_digit
 }
 
 test "a phrase with an invisible character matches itself in a file" {
