@@ -14,8 +14,6 @@
   leads to, since the program may not look at the link's parent. So if `share/P12345671` is a link
   into an approved folder, `share/*` is clean, though `share` isn't. The alternative is never to
   approve a link's name, which would list the links inside an approved folder, against rule 6.
-- **Should a kind's word be refused if it has a digit, as a harmless one is?** It isn't, since
-  "DS-160" works well enough as "DS". But "I-94" makes every "I" and "is" name that kind.
 - **Is a number "matched" if its check digit is wrong and no word names it?** It isn't: it's ignored
   and not remembered, or a file of figures would use up `--max-numbers` ten times as fast. A path
   still hides it by its shape or its run of digits, but not if it's split, as in `P1234/5672`.

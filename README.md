@@ -71,7 +71,7 @@ these:
   rule such as `{"weighted": {"weights": [7, 3, 1], "characters": "0123456789"}}`. The weights repeat
   from the left, and A is worth 10. The sum, modulo the count of `characters`, picks one of them.
 - `words` (optional): words and phrases that name this kind, in text or in a column's heading.
-  Only their letters count, so "I-94" is taken for the word "I".
+  Only their letters count, so one with a digit, such as "I-94", is refused.
 - `approved` (optional): folders that may hold this kind. A relative path starts at the working
   folder, so absolute ones are safer. A folder that's approved for every kind isn't read.
 

@@ -57,8 +57,8 @@ fn add_phrases(edit vocabulary: Vocabulary, phrases: [Text], label: Label, field
   for at, written in phrases {
     phrase = normalize(written)
 
-    // Words are compared by their letters, so "I-797" would make every "I" and "is" harmless.
-    if label is :other and phrase.any(byte => byte.is_digit()) {
+    // Words are compared by their letters, so "I-94" would match every "I" and "is".
+    if phrase.any(byte => byte.is_digit()) {
       fail InvalidRules { message: "{field}[{at}] can't have a digit" }
     }
 

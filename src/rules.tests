@@ -15,7 +15,7 @@ test "a mistake is located but not quoted" {
     message: "kinds[0].shapes[1] may only have #, @, *, capital letters, digits, spaces, dashes and dots",
   }
 
-  expect with_one_kind(["##"], ["123"]) fails InvalidRules {
+  expect with_one_kind(["##"], ["#"]) fails InvalidRules {
     message: "kinds[0].words[0] has no letters",
   }
 }
