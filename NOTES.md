@@ -1,10 +1,6 @@
 # Notes
 
 ## Open questions
-- **Is a first line that looks like headings always taken for them?** It is. So if "Dear Bob,
-  invoice attached" is followed at once by "Ann Lee, P12345671", the number is set aside. The
-  alternative is to trust only a heading that's nothing but a harmless phrase, which would list the
-  numbers under "Invoice ref".
 - **Is a subtitle still one if it has as many cells as its ledger?** Not if it names a kind in a
   harmless column. "Passport renewals, November" below `invoice,amount` can't be told from a second
   table's headings, so it's taken for them, and the invoice numbers are listed despite rule 12. So
@@ -14,24 +10,6 @@
   leads to, since the program may not look at the link's parent. So if `share/P12345671` is a link
   into an approved folder, `share/*` is clean, though `share` isn't. The alternative is never to
   approve a link's name, which would list the links inside an approved folder, against rule 6.
-- **Is a number "matched" if its check digit is wrong and no word names it?** It isn't: it's ignored
-  and not remembered, or a file of figures would use up `--max-numbers` ten times as fast. A path
-  still hides it by its shape or its run of digits, but not if it's split, as in `P1234/5672`.
-- **Is a number approved if it fits two kinds, and its folder is approved for only one?** Only if a
-  word names it as that kind. Otherwise it's listed as the other. So staff can be sent to a number
-  that's where it belongs, and a passing word, as in "staff meeting about 130692544", can approve
-  one that isn't.
-- **What is a location?** It's taken to be a file, or a folder with a number in its name.
-  `--by folder` ranks whole folders instead.
-- **Do doubtful numbers count in the ranking?** They do: a missed passport number costs more than a
-  wasted look. Likely numbers break ties, and the report gives both counts.
-- **Should approved folders be read, to find the export that stray files came from?** They aren't,
-  so that the budget goes to the places where numbers shouldn't be. Stray files are only compared
-  with each other.
-- **Do the words in "invoice for passport P12345671" disagree?** They don't: a kind's word between a
-  harmless word and the number makes it likely, and a second one after the number doesn't undo that.
-- **Does a word at the end of a cell belong to the next cell's number alone?** It doesn't. It always
-  reaches back to the number in its own cell.
 
 ## Rules that must always hold
 1. No number that the survey matched appears in what it prints, even as part of a file's name.
@@ -52,6 +30,8 @@
 12. A ledger's subtitle that names one kind never lists a number without that kind's shape.
 
 ## Other rules
+- A location is a file, or a folder with a number in its name. Likely numbers break ties between
+  locations.
 - A number in a file's or a folder's name counts for that location. A folder's location has the
   numbers of all the names that it's reached by, including a link's on the command line.
 - A path on the command line is read without any `/./` in it, so the last name of `a/./` is `a`. One
@@ -83,6 +63,11 @@
   one counts, and the later one only if it's a kind's and is longer.
 - A number that fits two kinds is taken for the one that's named nearest before it, or else nearest
   after it. If a word after it names the other, it's also a possible number of that kind.
+- A number that fits two kinds, in a folder that's approved for only one, is approved only if a word
+  names it as that kind. Otherwise it's listed as the other.
+- A kind's word between a harmless word and the number makes it likely, as in "invoice for passport
+  P12345671", and a second one after the number doesn't undo that.
+- A word at the end of a cell always reaches back to the number in its own cell.
 - A table has cells separated by commas, semicolons, tabs, bars or runs of spaces, and ends at a
   blank line. A row with another count of cells is read as ordinary text. If it reads as headings,
   it only begins a new table once a row lines up with it, before any does with the old one. A row
@@ -95,8 +80,10 @@
 - A file is taken to be from the same export as a larger one if they share at least three numbers,
   and at least half of its own. So is one with the same three or more column headings, if both
   tables have a likely number. A number that's in a hundred larger files may not count as shared.
+  Stray files are only compared with each other, and not with those in approved folders.
 - In a printed path, whatever has a number's shape is masked, and so are six or more digits that
   aren't a date. A count or a date in the report is masked if it happens to spell a matched number.
+  An ignored number isn't a matched one, so a path shows it if it's split, as in `P1234/5672`.
 - A second Ctrl-C ends the survey with no report, and so does a search that's still going a minute
   after the first.
 - A folder that's too deep stays listed as not checked, even if it's named and surveyed as well.

@@ -115,6 +115,17 @@ Likely and possible numbers are counted. A number that's likely in one stray fil
 the others. One in ten random numbers passes a check digit, so a long file of figures can rank high
 with only possible ones.
 
+The rules for codes and for a harmless word's reach are guesses, and can still call a file clean
+while it holds a real number:
+- `20261103C12345670.txt` passes for a hexadecimal code, and the list item `1.046454286` for a
+  fraction.
+- In `Invoice is due. P12345671`, "due" is too short to end the sentence. A full stop after a
+  bracket, a quote or a number doesn't end one either.
+- In `<td>Phone</td><td>P12345671</td>`, no tag has a harmless name, so "Phone" reaches the number.
+
+A first line such as "Dear Bob, invoice attached" can pass for headings. If "Ann Lee, P12345671"
+comes straight after it, that number is set aside.
+
 Numbers are only seen as their shapes describe them, so not when they're split across lines or
 encoded. PDFs, spreadsheets, archives and the encoded parts of e-mails aren't opened, and are listed
 as not checked.
@@ -153,21 +164,24 @@ starts a survey is only tested, and so are the summary's figures.
 **The cleanup list.** It has each location with a stray number once, and no others, in order of
 distinct numbers. A location's count is exactly its likely and possible numbers, and those set aside
 that are likely somewhere else. With `--by folder`, a folder's count is the distinct numbers that
-its name and the files directly in it count, in the same order. Visits to a folder under one
-path are merged, with no number lost or made up, so no folder's path is listed twice. Giving a folder
-the same path however it's reached is only tested, and so are breaking ties, the split into likely
-and possible, and wording the list.
+its name and the files directly in it count, in the same order. Visits to a folder under one path
+are merged, with no number lost or made up, so no folder's path is listed twice. Giving a folder the
+same path however it's reached is only tested, and so are breaking ties, the split into likely and
+possible, and wording the list.
 
 **Approved folders.** A folder is approved for a kind exactly if its parent is, or it has the device
 and inode of one that the rules name for that kind. A number is never counted as a kind that's
 approved where it is. For a folder on the command line, the system's resolved paths say which
-approved folders it's below, so a second mount of a subfolder isn't known to be approved.
+approved folders it's below, so a second mount of a subfolder isn't known to be approved, and a
+link's name is approved if the folder that it leads to is.
 
 **Weighing.** Each match is weighed as each kind that it fits, by the table above if no other kind's
-word competes for it. One that's inside a longer code takes the last row unless it's named. A number
-isn't set aside if a word for its kind is among those that were read for it. The weight arrives at
-the number's location and is never lowered there, unless its kind is approved there or
-`--max-numbers` runs out, which leaves a gap.
+word competes for it. One that's inside a code takes the last row unless it's named. A number isn't
+set aside if a word for its kind is among those that were read for it. It's only set aside if a
+harmless word or heading is among them, or it's in a decimal fraction or a run that's all
+hexadecimal. The weight arrives at the number's location and is never lowered there, unless its kind
+is approved there or `--max-numbers` runs out, which leaves a gap. That a hash or a fraction is
+taken for a code is only tested.
 
 Choosing the line, cell, heading or list that's read for a number is only tested, and so is all that
 tells a table from other text. A mistake there can set a real number aside, and leave a file clean.
@@ -176,7 +190,8 @@ tells a table from other text. A mistake there can set a real number aside, and 
 it's broken by a pause, overlapped by an unbroken phrase at least as long, or belongs to the next
 number. Except as a heading or down a list, no phrase reaches further, and a harmless one reaches
 three words at most, and only forward. That a harmless phrase does count, or hides a shorter one, is
-only tested, and so is splitting text into words.
+only tested. So are stopping it at the end of a sentence or a tag, splitting text into words, and
+telling which marks are pauses.
 
 **The budget.** A survey has one budget, with the command line's sizes, and the surveyed files are
 never read past `--max-bytes` or `--max-file-bytes`. The other limits are only tested.
