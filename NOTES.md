@@ -1,15 +1,15 @@
 # Notes
 
 ## Open questions
-- **Is a subtitle still one if it has as many cells as its ledger?** Not if it names a kind in a
-  harmless column. "Passport renewals, November" below `invoice,amount` can't be told from a second
-  table's headings, so it's taken for them, and the invoice numbers are listed despite rule 12. So
-  is a subtitle of two lines that line up with each other. The alternative would set aside the
-  national IDs in a real second table, against rule 10.
-- **Whose approvals count for the name of a link on the command line?** Those of the folder that it
-  leads to, since the program may not look at the link's parent. So if `share/P12345671` is a link
-  into an approved folder, `share/*` is clean, though `share` isn't. The alternative is never to
-  approve a link's name, which would list the links inside an approved folder, against rule 6.
+- **How much of `--max-places` does an occurrence use if it's weighed as two kinds?** One for each
+  kind, since it's two places. Using one for both would keep more places than the limit says.
+- **With `--by folder`, when does the folder itself say `there may be more`?** When it's listed as
+  not checked in full, or an occurrence in its name wasn't kept, even if its name has no row. That
+  comes before its files. A file's gap only shows under that file, as in the ticket's cases, so a
+  skipped file with no counted number is only under "Not checked in full".
+- **May the rows change what's masked on the lines beside them?** Yes, since rule 1 outranks rule
+  14. A number is masked in full even if it's spelled across a line's end, as by a date and the next
+  entry's rank. A row that comes between two lines can make or break such a coincidence.
 
 ## Rules that must always hold
 1. No number that the survey matched appears in what it prints, even as part of a file's name.
@@ -27,13 +27,20 @@
 10. A number with a right check digit is only set aside if a harmless word or heading reaches it, or
     it's inside a hexadecimal code or a decimal fraction.
 11. No folder is on the cleanup list twice.
-12. A ledger's subtitle that names one kind never lists a number without that kind's shape.
+12. A ledger's subtitle that names one kind never lists a number without that kind's shape, unless
+    it can't be told from a second table's headings.
+13. With `--where`, every line with a place is given or counted, unless the rows end with `there may
+    be more`. No other line is, and nothing from inside a file is printed.
+14. `--where` and `--max-places` only add lines to the cleanup list's entries. They never change its
+    order, a count or the exit code.
 
 ## Other rules
 - A location is a file, or a folder with a number in its name. Likely numbers break ties between
   locations.
 - A number in a file's or a folder's name counts for that location. A folder's location has the
   numbers of all the names that it's reached by, including a link's on the command line.
+- The name of a link on the command line has the approvals of the folder that it leads to. So if
+  `share/P12345671` is a link into an approved folder, `share/*` is clean, though `share` isn't.
 - A path on the command line is read without any `/./` in it, so the last name of `a/./` is `a`. One
   that isn't a folder is listed as not checked, and its name isn't searched.
 - Each hard link is a location of its own, since each has to be removed. Folders are known by device
@@ -82,8 +89,17 @@
   tables have a likely number. A number that's in a hundred larger files may not count as shared.
   Stray files are only compared with each other, and not with those in approved folders.
 - In a printed path, whatever has a number's shape is masked, and so are six or more digits that
-  aren't a date. A count or a date in the report is masked if it happens to spell a matched number.
-  An ignored number isn't a matched one, so a path shows it if it's split, as in `P1234/5672`.
+  aren't a date. A count, a date or a row's line numbers are masked if they happen to spell a
+  matched number. An ignored number isn't a matched one, so a path shows it if it's split, as in
+  `P1234/5672`.
+- A place's column counts empty cells too, so a row that begins with a bar has its first text in
+  column 2. A place in a name has no line or column, even if the name has a line break.
+- Rows whose first places share a line come in the order of those places on the line.
+- A location has the same rows with `--by folder` as without. So a number that's set aside in a
+  folder's name has no row just because it's possible in one of the folder's files.
+- An occurrence that's ignored or approved uses none of `--max-places`, and never brings on `there
+  may be more`. One in a folder's name is paid for once, however often the folder is reached.
+- `--max-places 0` is refused even without `--where`.
 - A second Ctrl-C ends the survey with no report, and so does a search that's still going a minute
   after the first.
 - A folder that's too deep stays listed as not checked, even if it's named and surveyed as well.
