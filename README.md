@@ -126,6 +126,11 @@ while it holds a real number:
 A first line such as "Dear Bob, invoice attached" can pass for headings. If "Ann Lee, P12345671"
 comes straight after it, that number is set aside.
 
+Some subtitles can't be told from a second table's headings, and are taken for them. One has as many
+cells as its ledger and names a kind in the harmless column, as "Passport renewals, November" does
+below `invoice,amount`. Another has two lines that line up with each other. The ledger's invoice
+numbers are then listed, even those without the shape of the kind that's named.
+
 Numbers are only seen as their shapes describe them, so not when they're split across lines or
 encoded. PDFs, spreadsheets, archives and the encoded parts of e-mails aren't opened, and are listed
 as not checked.

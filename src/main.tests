@@ -488,6 +488,15 @@ test "a ledger's subtitle only lists numbers with the shape of the kind it names
   expect_report("ledger.csv", above + "2026-11-03,046454286,80.00\n".repeat(2_000), none, 1)
 }
 
+test "a subtitle that looks like a second table's headings is taken for them" with scenarios {
+  ledger = each(
+    "invoice,amount\nPassport renewals, November\n046454286,80\n",
+    "date,invoice,amount\nPassport renewals, November\nBy post, paid\n2026-11-03,046454286,80\n",
+  )
+
+  expect_report("ledger.csv", ledger, "1 number (1 possible): national ID", set_aside: 0)
+}
+
 test "a kind's word with a digit is refused" with scenarios {
   rules = notes_office.replace(`["national ID"]`, `["national ID", "I-94"]`)
   scenarios.run(main, autostart: false, files: [("office.json", rules)], () => {
