@@ -23,8 +23,10 @@ data Table {
   kinds_in_doubt: List<Label> = [],
 }
 
-// `field` has the kinds that the row names, if it may be a form's field under a harmless heading.
+// `column` counts from 1. `field` has the kinds that the row names, if it may be a form's field
+// under a harmless heading.
 pub data Cell {
+  column: Size,
   start: Size,
   end: Size,
   heading: [Label],
@@ -161,6 +163,7 @@ pub fn Columns.cell_at(self, at: Size) -> Cell? {
   (start, end) = try @cells.get(column)
   if @multiline.has(column) { return none }
   Cell {
+    column: column + 1,
     start,
     end,
     heading: table.headings[column],

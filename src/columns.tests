@@ -30,7 +30,7 @@ fn Style.rows(self, rows: [Fillers]) -> Text {
 
 fn weights_in(text: Str) -> List<Weight> {
   var weights = List<Weight>()
-  find_numbers(office_rules(), text, sighting => weights.push(sighting.weight))
+  find_numbers(office_rules(), text, sighting => weights.push(sighting.reason.weight))
   weights
 }
 

@@ -12,24 +12,42 @@ import ./words { last_words }
 // is kept, so it's the caller that lowers a weight to `approved`.
 pub type Weight = approved | set_aside | possible | likely
 
-// `layout` stands for the headings of the table that the number is in.
-pub data Sighting { number: [u8], kind: Size, weight: Weight, layout: Str? = none }
+// Why a sighting has its weight.
+pub table Reason    | weight: Weight | text: Str {
+  named             | :likely        | "named"
+  wrong_check_digit | :possible      | "wrong check digit"
+  unnamed           | :possible      | "unnamed"
+  disputed          | :possible      | "disputed"
+  looks_harmless    | :set_aside     | "looks harmless"
+}
+
+// `start` is the number's position in the text. If it's in a table's cell, `column` is that cell's,
+// and `layout` stands for the table's headings.
+pub data Sighting {
+  number: [u8],
+  kind: Size,
+  reason: Reason,
+  start: Size,
+  column: Size?,
+  layout: Str?,
+}
 
 // Narrower tables are too often alike for their headings to say where they came from.
 const min_layout_columns = 3
 
 // None means that it's just some number. A named one with a wrong check digit may be mistyped.
-table weigh(context: Context, check: CheckResult) -> Weight? {
-  :named(_)             | :invalid => :possible
-  :named(_)             | _        => :likely
-  _                     | :invalid => none
-  :unclear or :disputed | _        => :possible
-  :other                | _        => :set_aside
+table weigh(context: Context, check: CheckResult) -> Reason? {
+  :named(_) | :invalid => :wrong_check_digit
+  :named(_) | _        => :named
+  _         | :invalid => none
+  :unclear  | _        => :unnamed
+  :disputed | _        => :disputed
+  :other    | _        => :looks_harmless
 }
 
 // A number that the text calls one of the office's kinds is always counted.
 claim every kind: Size, check: CheckResult {
-  weigh(:named(kind), check) is some(:possible | :likely)
+  weigh(:named(kind), check)?.weight is some(:possible | :likely)
 }
 
 // Calls `note` for each sighting, in order.
@@ -88,21 +106,30 @@ spec fn is_handled(text: [u8], found: Match) -> Bool {
 
 fn kinds_of(found: Match) -> List<Size> { found.fits.map(fit => fit.kind) }
 
-// A row of the table in README.md is known by the weight that it gives a right check digit.
-spec fn is_in_row(weight: Weight?, fit: Fit, row: Weight) -> Bool {
-  if fit.check is not :invalid { return weight == row }
-  if row is :likely { weight is some(:possible) } else { weight is none }
+// A row of the table in README.md is known by the reason that it gives a right check digit.
+spec fn is_in_row(reason: Reason?, fit: Fit, row: Reason) -> Bool {
+  if fit.check is not :invalid { return reason == row }
+  if row is :named { reason is some(:wrong_check_digit) } else { reason is none }
+}
+
+// The weights in that table.
+claim every reason: Reason {
+  reason.weight == match reason {
+    :named => Weight.likely
+    :wrong_check_digit | :unnamed | :disputed => Weight.possible
+    :looks_harmless => Weight.set_aside
+  }
 }
 
 // Weighs a match as one of the kinds that it fits, by the labels that reach it from each side.
-fn weigh_as(fit: Fit, found: Match, before: [Label], after: [Label]) -> Weight? {
+fn weigh_as(fit: Fit, found: Match, before: [Label], after: [Label]) -> Reason? {
   require found.fits.has(fit)
 
   // A number is never set aside while a word for its kind reaches it, from either side.
-  claim if (before + after).has(:kind(fit.kind)) { result is not some(:set_aside) }
+  claim if (before + after).has(:kind(fit.kind)) { result?.weight is not some(:set_aside) }
 
   // It's only set aside by a harmless word or heading, or by the code that it's in.
-  claim if result is some(:set_aside) { (before + after).has(:other) or found.is_in_code }
+  claim if result?.weight is some(:set_aside) { (before + after).has(:other) or found.is_in_code }
 
   // A named one isn't ignored, unless its check digit is wrong or it's named as another kind too.
   claim if before.has(:kind(fit.kind)) and fit.check is not :invalid and result is none {
@@ -113,13 +140,13 @@ fn weigh_as(fit: Fit, found: Match, before: [Label], after: [Label]) -> Weight? 
 
   // A kind's word after a number counts, whatever stands before it.
   claim if after.has(:kind(fit.kind)) and fit.check is not :invalid {
-    result is some(:possible | :likely)
+    result?.weight is some(:possible | :likely)
   }
 
   // An invoice number that no word for its kinds reaches isn't counted.
   claim if before.has(:other)
       and found.fits.all(each => not (before + after).has(:kind(each.kind))) {
-    result is none | some(:set_aside)
+    result?.weight is none | some(:set_aside)
   }
 
   // The table in README.md, for a number that no other kind's word competes for. A harmless word
@@ -136,19 +163,19 @@ fn weigh_as(fit: Fit, found: Match, before: [Label], after: [Label]) -> Weight? 
 
   claim if not has_rival {
     is_in_row(result, fit, match (is_named, is_harmless) {
-      (true, false) => :likely
-      (true, true) => :possible
-      (false, false) => if found.is_in_code { :set_aside } else { :possible }
-      (false, true) => :set_aside
+      (true, false) => :named
+      (true, true) => :disputed
+      (false, false) => if found.is_in_code { :looks_harmless } else { :unnamed }
+      (false, true) => :looks_harmless
     })
   }
 
   // Where kinds compete, the nearest word before the number wins.
-  claim if before.last() == :kind(fit.kind) { is_in_row(result, fit, :likely) }
+  claim if before.last() == :kind(fit.kind) { is_in_row(result, fit, :named) }
 
   // Nothing is likely without a word for its kind, or with a wrong check digit.
-  claim if result is some(:likely) { is_named and fit.check is not :invalid }
-  claim result is not some(:approved)
+  claim if result?.weight is some(:likely) { is_named and fit.check is not :invalid }
+  claim result?.weight is not some(:approved)
 
   // The last label has the most say, so a harmless word disputes a kind that's named afterwards.
   context: Context = match context_of(after + before, kinds_of(found)) {
@@ -183,8 +210,15 @@ fn note_sightings<E>(
   }
 
   for fit in found.fits {
-    weight = weigh_as(fit, found, before, after) else continue
-    note(Sighting { number: found.number, kind: fit.kind, weight, layout })
+    reason = weigh_as(fit, found, before, after) else continue
+    note(Sighting {
+      number: found.number,
+      kind: fit.kind,
+      reason,
+      start: found.start,
+      column: cell?.column,
+      layout,
+    })
   }
 }
 

@@ -3,7 +3,7 @@ import ./samples { office_rules }
 
 fn weights_in(text: Str) -> Text {
   var weights = List<Text>()
-  find_numbers(office_rules(), text, sighting => weights.push("{sighting.weight.name}"))
+  find_numbers(office_rules(), text, sighting => weights.push("{sighting.reason.weight.name}"))
   weights.join(" ")
 }
 
@@ -14,6 +14,22 @@ test "the check digit and the label are weighed together" {
   expect weights_in("Ann P12345672") == ""
   expect weights_in("invoice P12345671") == "set_aside"
   expect weights_in("invoice P12345672") == ""
+}
+
+test "each weight has its reason" {
+  (text, expected) = each(
+    ("passport P12345671", "named"),
+    ("passport P12345672", "wrong check digit"),
+    ("Ann P12345671", "unnamed"),
+    ("ID P12345671", "unnamed"),
+    ("invoice P12345671 is her passport", "disputed"),
+    ("invoice P12345671", "looks harmless"),
+    ("sha 3f046454286e", "looks harmless"),
+  )
+
+  var reasons = List<Text>()
+  find_numbers(office_rules(), text, sighting => reasons.push(sighting.reason.text))
+  expect reasons.join(", ") == expected
 }
 
 test "a kind without a check digit goes by its label" {
@@ -72,7 +88,11 @@ test "a word after a number counts even if another kind is named before it" {
   )
 
   var sightings = List<Text>()
-  find_numbers(rules, text, sighting => sightings.push("{sighting.kind} {sighting.weight.name}"))
+  find_numbers(
+    rules,
+    text,
+    sighting => sightings.push("{sighting.kind} {sighting.reason.weight.name}"),
+  )
   expect sightings.join(", ") == expected
 }
 

@@ -136,7 +136,7 @@ fn Note.weights(self, has_lists: Bool) -> List<Weight> {
 
 fn found_weights(text: Str) -> List<Weight> {
   var weights = List<Weight>()
-  find_numbers(office_rules(), text, sighting => weights.push(sighting.weight))
+  find_numbers(office_rules(), text, sighting => weights.push(sighting.reason.weight))
   weights
 }
 
@@ -181,7 +181,7 @@ test "a valid number with its kind's word nearby is counted, under any heading" 
   heading = each("invoice", "ID", "passport", "notes")
   var weights = List<Weight>()
   find_numbers(office_rules(), "inv\t{heading}\n1\t{note.text()}", sighting => {
-    if sighting.number != Number.mistyped.text.bytes { weights.push(sighting.weight) }
+    if sighting.number != Number.mistyped.text.bytes { weights.push(sighting.reason.weight) }
   })
 
   var rest = weights[..]

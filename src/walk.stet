@@ -10,6 +10,7 @@ import ./finder { Weight, find_numbers }
 import ./locations { FileDetails, Finding, Gap, Location, merge_repeats }
 import ./matches { next_match }
 import ./numbers { Numbers }
+import ./places { Locator, Part, Place, Places }
 import ./reading { has_changed, read_text }
 import ./rules { Rules }
 
@@ -20,6 +21,7 @@ const max_depth = 500
 pub data Survey {
   locations: List<Location>,
   numbers: Numbers,
+  places: Places?,
   bytes_read: Size,
   approved_folder_count: Int,
 }
@@ -41,6 +43,7 @@ type Walk {
   rules: read Rules,
   approvals: Approvals,
   meter: Meter,
+  places: Places? = none,
   roots: Set<FolderId> = Set(),
   reached: Set<FolderId> = Set(),
   named: Map<FolderId, Location> = Map(),
@@ -122,7 +125,13 @@ pub fn survey_folders(roots: [Path], rules: Rules, budget: Budget) -> Survey {
     last Approvals.kinds_in(_, level.metadata) returned level.approved
   }
 
-  var walk = Walk { rules, approvals: Approvals.look_up(rules), meter: Meter.start(budget) }
+  var walk = Walk {
+    rules,
+    approvals: Approvals.look_up(rules),
+    meter: Meter.start(budget),
+    places: budget.places.map(limit => Places.new(limit)),
+  }
+
   var folders = List<(Path, Metadata)>()
   for at, root in roots {
     invariant every done in roots[..at] {
@@ -165,6 +174,7 @@ pub fn survey_folders(roots: [Path], rules: Rules, budget: Budget) -> Survey {
   Survey {
     locations: merge_repeats(take walk.locations),
     numbers: walk.numbers,
+    places: walk.places,
     bytes_read: walk.meter.bytes_read,
     approved_folder_count: walk.approved_folder_count,
   }
@@ -313,7 +323,7 @@ fn Walk.visit_entry(
     :file => {
       location.details = FileDetails { size: metadata.size, modified: metadata.modified }
       contents = read_text(folder.open(name), edit @meter)
-      @search(contents.text, approved, edit location)
+      @search(contents.text, :in_contents, approved, edit location)
       contents.gap
     }
     :folder => {
@@ -342,11 +352,11 @@ fn Walk.search_name(
     location = copy @named.get_or_insert(id_of(metadata), location)
   }
 
-  @search(normalize(name), approved, edit location)
+  @search(normalize(name), :in_name, approved, edit location)
   if location.is_folder { @named[id_of(metadata)] = location }
 }
 
-fn Walk.search(edit self, text: [u8], approved: Set<Size>, edit location: Location) {
+fn Walk.search(edit self, text: [u8], part: Part, approved: Set<Size>, edit location: Location) {
   claim next_match(text: text, from: 0) called
 
   // Each number that's given a weight is recorded for masking, even if the budget runs out on it.
@@ -356,11 +366,11 @@ fn Walk.search(edit self, text: [u8], approved: Set<Size>, edit location: Locati
 
   // Its weight arrives at the location, unless its kind is approved there.
   claim if succeeds {
-    every finder.weigh_as(fit, found, _, _) returned weight {
-      if weight is some(given) {
+    every finder.weigh_as(fit, found, _, _) returned reason {
+      if reason is some(given) {
         @numbers.id_for(found.number) is some(id)
           and location.findings.get(id) is some(kept)
-          and (approved.has(fit.kind) or Int(kept.weight) >= Int(given))
+          and (approved.has(fit.kind) or Int(kept.weight) >= Int(given.weight))
       }
     }
   }
@@ -370,20 +380,30 @@ fn Walk.search(edit self, text: [u8], approved: Set<Size>, edit location: Locati
     last finder.weigh_as(fit, found, _, _) returned some(given)
       and last Numbers.id_of(_, found.number) returned id
       and finding.kind == fit.kind
-      and finding.weight == if approved.has(fit.kind) { Weight.approved } else { given }
+      and finding.weight == if approved.has(fit.kind) { Weight.approved } else { given.weight }
   }
 
+  var locator = Locator.new(part)
   find_numbers(@rules, text, sighting => {
     number = @numbers.id_of(sighting.number)
     if not location.findings.has(number) and not @meter.pay_for_number() { fail OutOfNumbers {} }
-    weight = if approved.has(sighting.kind) { Weight.approved } else { sighting.weight }
+    weight = if approved.has(sighting.kind) { Weight.approved } else { sighting.reason.weight }
     location.note(number, Finding { kind: sighting.kind, weight })
     if location.layout is none and weight is :likely { location.layout = sighting.layout }
+    if weight is not :approved and edit @places is some(places) {
+      spot = locator.spot_of(text, sighting)
+      places.add(location.path, Place {
+        number,
+        kind: sighting.kind,
+        reason: sighting.reason,
+        spot,
+      })
+    }
   })
 }
 
 pub spec fn has_weighed_numbers(numbers: Numbers) -> Bool {
-  every finder.weigh_as(_, found, _, _) returned weight {
-    weight is none or numbers.id_for(found.number) is not none
+  every finder.weigh_as(_, found, _, _) returned reason {
+    reason is none or numbers.id_for(found.number) is not none
   }
 }

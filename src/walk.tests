@@ -1,5 +1,6 @@
 import system { FakeDisk }
 import ./locations { Stop }
+import ./places { Spot }
 import ./rules { InvalidRules }
 import ./samples { office_rules }
 
@@ -172,4 +173,64 @@ test "an approved folder has to exist" {
   expect stray_counts("top") fails InvalidRules {
     message: "kinds[1].approved[1] can't be used: no such file or folder",
   }
+}
+
+// Gives the spots that were kept for a path, and whether any there weren't.
+fn spots_in(path: Str, roots: [Path] = ["top"], limit: Size = 1000) -> (List<Spot>, Bool) {
+  for folder in ["cases", "staff"] { write("top/{folder}/empty", "") }
+  survey = survey_folders(roots, rules_with_approvals(), Budget { ..ample, places: limit })
+  places = survey.places else panic("they were asked for")
+  (places.kept_in(path).map(place => place.spot), places.has_unkept_in(path))
+}
+
+test "no places are kept unless they're asked for" {
+  write("top/a", "P12345671")
+  expect survey_folders(["top"], office_rules(), ample).places is none
+}
+
+test "lines end at LF, CRLF or a lone CR, in any encoding" {
+  text = "P12345671\r\n\ré\u{2028}\u{85}\u{c}P12345671\n\r\u{10a}\u{d0a} P12345671"
+  var units = List<u16>()
+  units.extend_utf16("\u{feff}{text}")
+  Fs.write_file("top/a", "")
+  Fs.files["top/a"] = each(
+    concat([text]),
+    text.bytes.replace("é", [0xe9]),
+    units.flat_map(unit => copy unit.le_bytes()[..]),
+    units.flat_map(unit => copy unit.be_bytes()[..]),
+  )
+
+  expect spots_in("top/a").0 == [:on_line(1, none), :on_line(3, none), :on_line(5, none)]
+}
+
+test "only a one-line cell of a table with one of the rules' words has a column" {
+  (text, spot) = each(
+    ("name,passport\nAnn,P12345671", Spot.on_line(2, 2)),
+    ("name,passport\nP12345671,none", Spot.on_line(2, 1)),
+    ("name,notes,invoice\n\"Lee, Ann\",\"a\nb\",P12345671", Spot.on_line(3, 3)),
+    ("| passport | name |\n| P12345671 | Ann |", Spot.on_line(2, 2)),
+    ("name,passport\nAnn,\"see\nP12345671\"", Spot.on_line(3, none)),
+    ("name,passport\nLee,Ann,P12345671", Spot.on_line(2, none)),
+    ("name,document\nAnn,P12345671", Spot.on_line(2, none)),
+  )
+
+  write("top/a", text)
+  expect spots_in("top/a").0 == [spot]
+}
+
+test "each occurrence uses up a place, unless it's ignored or approved" {
+  write("top/a", "invoice 046454286\nsee P12345672")
+  write("top/staff/b", "P12345671\nP12345671\nID 046454286")
+  expect spots_in("top/staff/b", limit: 3) == ([:on_line(1, none), :on_line(2, none)], false)
+  expect spots_in("top/staff/b", limit: 2) == ([:on_line(1, none)], true)
+  expect spots_in("top/staff/b", limit: 1) == ([], true)
+  expect spots_in("top/a", limit: 1) == ([:on_line(1, none)], false)
+}
+
+test "a folder's name uses up its places once, however often it's reached" {
+  write("top/P12345671 P12345671/a", "")
+  path: Path = "top/P12345671 P12345671"
+  roots: List<Path> = each([path, "top"], ["top", path, path])
+  expect spots_in(path.display(), roots, limit: 2) == ([:in_name(0), :in_name(10)], false)
+  expect spots_in(path.display(), roots, limit: 1) == ([:in_name(0)], true)
 }
