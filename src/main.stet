@@ -58,10 +58,12 @@ data Options {
   folders: Folders,
   rules: cli.File,                 // the office's number shapes, check digits and approved folders
   unit: Unit = :file,              // what the cleanup list ranks
+  shows_places: Bool,              // say on which lines the numbers are, and why they count
   max_bytes: Text = "4G",          // read at most this much in all
   max_file_bytes: Text = "64M",    // read at most this much of each file
   max_entries: Count = 1_000_000,  // look at no more files and folders than this
   max_numbers: Count = 2_000_000,  // keep track of no more numbers than this
+  max_places: Count = 2_000_000,   // with --where, keep track of no more places than this
   max_time: Duration = 1h,         // stop reading after this long
 }
 
@@ -72,6 +74,7 @@ Options is cli.Cli {
   folders as "FOLDER"
   rules as "--rules FILE"
   unit as "--by"
+  shows_places as "--where"
   max_bytes as "--max-bytes SIZE"
   max_file_bytes as "--max-file-bytes SIZE"
 }
@@ -89,6 +92,7 @@ fn Options.budget(self) -> Budget {
     entries: @max_entries,
     numbers: @max_numbers,
     time: @max_time,
+    places: if @shows_places { @max_places } else { none },
   }
 }
 

@@ -229,6 +229,8 @@ test "a bad command line is refused without repeating a number" with scenarios {
         "--rules office.json --max-bytes P12345671 share",
         "--rules office.json --max-file-bytes P12345671 share",
         "--rules office.json --max-entries 0 share",
+        "--rules office.json --where --max-places 0 share",
+        "--rules office.json --where --max-places P12345671 share",
       )
     )
 
@@ -505,6 +507,56 @@ test "a kind's word with a digit is refused" with scenarios {
       exit_code: 2,
       stderr: "survey: in the rules, kinds[1].words[1] can't have a digit\n",
     }
+  })
+}
+
+test "--where ends each entry with its rows" with scenarios {
+  in_office(() => {
+    write_file("share/b.csv", "ID,passport\n130692544,P12345671\n,P76543219\n\nsee P12345671\n")
+    write_file("share/P11111110/invoice P12345671.txt", "invoice 271828188\nID 046454287\n")
+    write_file("share/scan P76543219.pdf", "%PDF-1.7")
+    expect without_times(run_survey("--where").stdout).starts_with("""
+      Cleanup list
+        1. share/b.csv
+           3 numbers (3 likely): passport, national ID
+           58 bytes
+           column 1, line 2: national ID, named
+           column 2, lines 2-3: passport, named
+           line 5: passport, unnamed
+        2. share/?????????/invoice ?????????.txt
+           2 numbers (2 possible): passport, national ID
+           31 bytes
+           its name: passport, looks harmless
+           line 2: national ID, wrong check digit
+        3. share/scan ?????????.pdf
+           1 number (1 likely): passport
+           8 bytes
+           its name: passport, unnamed
+           there may be more
+        4. share/?????????/
+           1 number (1 possible): passport
+           its name: passport, unnamed
+
+      Not checked in full
+      """)
+  })
+}
+
+test "when the places run out, each later entry says that there may be more" with scenarios {
+  in_office(() => {
+    for name in ["a", "b", "c"] { write_file("share/{name}", "P12345671\nP12345671\n") }
+    entry = "\n     1 number (1 possible): passport\n     20 bytes\n     "
+    expect without_times(run_survey("--where --max-places 3").stdout).starts_with("""
+      Cleanup list
+        1. share/a{entry}lines 1-2: passport, unnamed
+        2. share/b{entry}line 1: passport, unnamed
+           there may be more
+        3. share/c{entry}there may be more
+
+      Summary
+      """)
+
+    expect run_survey("--max-places 3") == run_survey()
   })
 }
 

@@ -5,6 +5,8 @@ import ./exports { group_by_export }
 import ./locations { Gap, Location }
 import ./names { plain_characters, printable_path }
 import ./numbers { NumberId }
+import ./places { Places }
+import ./rows { location_rows }
 import ./rules { Rules }
 import ./walk { Survey }
 
@@ -36,7 +38,7 @@ pub fn write_report(survey: Survey, rules: Rules, unit: Unit) -> Report {
 
   // What's printed as the cleanup list is that of the files, or of their folders if that was asked.
   claim cleanup_section.calls.size == 1
-  claim before cleanup_section(ranked, listed, _) {
+  claim before cleanup_section(ranked, listed, _, _) {
     identical(listed, cleanup_list(ranked)[..]) and match unit {
       :file => identical(ranked, survey.locations[..])
       :folder => identical(ranked, merge_by_folder(survey.locations)[..])
@@ -46,10 +48,12 @@ pub fn write_report(survey: Survey, rules: Rules, unit: Unit) -> Report {
   items = cleanup_list(survey.locations)
   verdict = verdict_of(survey.locations, items)
   ranking = match unit {
-    :file => cleanup_section(survey.locations, items, rules)
+    :file => cleanup_section(survey.locations, items, rules, item => {
+      survey.places.map(places => item_rows(survey.locations, item, places, rules)) else []
+    })
     :folder => {
       folders = merge_by_folder(survey.locations)
-      cleanup_section(folders, cleanup_list(folders), rules)
+      cleanup_section(folders, cleanup_list(folders), rules, _ => [])
     }
   }
 
@@ -72,7 +76,12 @@ fn path_of(location: Location, rules: Rules) -> Text {
   "{printable_path(rules, location.path).utf8_lossy()}{slash}"
 }
 
-fn cleanup_section(locations: [Location], items: [Item], rules: Rules) -> Text {
+fn cleanup_section(
+  locations: [Location],
+  items: [Item],
+  rules: Rules,
+  rows_of: fn(Item) -> List<Text>,
+) -> Text {
   if items.is_empty() { return "" }
   var text = "Cleanup list\n"
   for rank, item in items {
@@ -86,9 +95,15 @@ fn cleanup_section(locations: [Location], items: [Item], rules: Rules) -> Text {
       date = time.date(details.modified.moment())
       text.add("     {counted(details.size, "byte")}, modified {date}\n")
     }
+
+    for row in rows_of(item) { text.add("     {row}\n") }
   }
 
   text
+}
+
+fn item_rows(locations: [Location], item: Item, places: Places, rules: Rules) -> List<Text> {
+  location_rows(locations[item.location], item.numbers, places, rules)
 }
 
 fn certainty_of(item: Item) -> Text {
