@@ -140,7 +140,7 @@ pub fn verdict_of(locations: [Location], items: [Item]) -> Verdict {
 
 // The path of the folder that a location counts for, when folders are ranked. One on the command
 // line may end in a slash, which its files' paths don't repeat.
-fn folder_of(location: Location) -> Str {
+pub fn folder_of(location: Location) -> Str {
   claim if location.is_folder { location.path == result or location.path == "{result}/" }
   claim if not location.is_folder and location.path.has('/') {
     location.path.starts_with("{result}/") and not location.path.bytes[result.size + 1..].has('/')

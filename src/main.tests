@@ -560,6 +560,300 @@ test "when the places run out, each later entry says that there may be more" wit
   })
 }
 
+// Surveys these files by folder with --where, and expects the whole report.
+fn expect_where(files: [(Str, Str)], report: Str, options: Str = "", rules: Str = notes_office) {
+  scenarios.run(main, autostart: false, files: [("office.json", rules)], () => {
+    for (name, text) in files { write_file("share/{name}", text) }
+    expect run_survey("--by folder --where {options}")
+      == CommandResult { exit_code: 1, stdout: report }
+  })
+}
+
+test "each place has the reason that it was weighed by, where it stands" with scenarios {
+  diary = """
+    Monday
+    ask about P76543219
+    her passport is P12345671
+    his passport is P11111110, and passport P12345671 again
+    lunch
+    Phone call: P76543219 is her passport
+    old passport P12345672
+    see P12345672
+    paid invoice 046454286
+    passport p 1234 5671
+    sent with order P12345671
+
+    """
+
+  report = """
+    Cleanup list
+      1. share/
+         4 numbers (2 likely, 2 possible): passport
+         share/diary.txt
+           line 2: passport, unnamed
+           lines 3-4, 10: passport, named
+           line 6: passport, disputed
+           line 7: passport, wrong check digit
+           line 11: passport, looks harmless
+
+    Summary
+      Bytes read: 260
+      Files read in full with nothing to remove: 0
+      Numbers set aside as harmless: 1
+      Approved folders left unread: 0
+      Locations not checked in full: 0
+      Result: 4 distinct numbers out of place
+
+    """
+
+  expect_where([("diary.txt", diary)], report)
+}
+
+test "a table's places have their columns, and lines end in CRLF or CR too" with scenarios {
+  export = "name,passport,invoice,remarks\r\n"
+    + "Ann,P12345671,046454286,none\r\n"
+    + "Bob,P76543219,,national ID 130692544\r\n"
+    + "Cy,P11111110,,\"called twice\r\n"
+    + "see 271828188\"\r\n"
+    + "Di,P12345671,,none\r\n"
+
+  report = """
+    Cleanup list
+      1. share/
+         5 numbers (4 likely, 1 possible): passport, national ID
+         share/export.csv
+           column 2, lines 2-4, 6: passport, named
+           column 4, line 3: national ID, named
+           line 5: national ID, unnamed
+         share/old.txt
+           line 4: national ID, unnamed
+
+    Summary
+      Bytes read: 192
+      Files read in full with nothing to remove: 0
+      Numbers set aside as harmless: 1
+      Approved folders left unread: 0
+      Locations not checked in full: 0
+      Result: 5 distinct numbers out of place
+
+    """
+
+  expect_where([("export.csv", export), ("old.txt", "first\rsecond\r\rsee 271828188\r")], report)
+}
+
+test "an approved number has no place, and a confirmed one has" with scenarios {
+  ledger = """
+    date,invoice,amount
+    2026-11-03,046454286,80
+    2026-11-03,P12345671,80
+    2026-11-04,271828188,80
+
+    """
+
+  rules = notes_office.replace(`["national ID"]`, `["national ID"], "approved": ["share/staff"]`)
+  report = """
+    Cleanup list
+      1. share/staff/
+         2 numbers (2 likely): passport
+         share/staff/note.txt
+           lines 2-3: passport, named
+      2. share/accounts/
+         1 number (1 possible): passport
+         share/accounts/ledger.csv
+           column 2, line 3: passport, looks harmless
+
+    Summary
+      Bytes read: 152
+      Files read in full with nothing to remove: 0
+      Numbers set aside as harmless: 2
+      Approved folders left unread: 0
+      Locations not checked in full: 0
+      Result: 2 distinct numbers out of place
+
+    """
+
+  expect_where(
+    [
+      ("accounts/ledger.csv", ledger),
+      ("staff/note.txt", "national ID 046454286\npassport P12345671\npassport P76543219\n"),
+    ],
+    report,
+    rules: rules,
+  )
+}
+
+test "a folder's own rows come before its files, and a name's before the lines" with scenarios {
+  report = """
+    Cleanup list
+      1. share/?????????/
+         4 numbers (1 likely, 3 possible): passport, national ID
+         its name: passport, unnamed
+         share/?????????/passport ?????????.txt
+           its name: passport, named
+           line 2: passport, unnamed
+         share/?????????/?????????.pdf
+           its name: national ID, unnamed
+           there may be more
+
+    Not checked in full
+      share/?????????/?????????.pdf: skipped, not a text file
+
+    Summary
+      Bytes read: 37
+      Files read in full with nothing to remove: 1
+      Numbers set aside as harmless: 0
+      Approved folders left unread: 0
+      Locations not checked in full: 1
+      Result: 4 distinct numbers out of place
+
+    """
+
+  expect_where(
+    [
+      ("P12345671/passport P76543219.txt", "hello\nsee P11111110\n"),
+      ("P12345671/046454286.pdf", "%PDF-1.4\n"),
+      ("P12345671/todo.txt", "nothing\n"),
+    ],
+    report,
+  )
+}
+
+test "a long row counts the rest of its lines" with scenarios {
+  see = "see P12345671\n"
+  log = "no\n" + see.repeat(3) + "no\n{see}".repeat(20) + "{see}no\n{see}"
+  report = """
+    Cleanup list
+      1. share/
+         1 number (1 possible): passport
+         share/log.txt
+           lines 2-4, 6, 8, 10, 12, 14, 16, 18, 20, 22, 24, 26, 28, 30, 32, 34, 36, 38, 40, 42 and 3 more lines: passport, unnamed
+
+    Summary
+      Bytes read: 416
+      Files read in full with nothing to remove: 0
+      Numbers set aside as harmless: 0
+      Approved folders left unread: 0
+      Locations not checked in full: 0
+      Result: 1 distinct number out of place
+
+    """
+
+  expect_where([("log.txt", log)], report)
+}
+
+test "a number that's set aside uses up a place" with scenarios {
+  list = """
+    paid invoice 046454286
+    passport P12345671
+    passport P12345671
+    passport P76543219
+    see 130692544
+
+    """
+
+  report = """
+    Cleanup list
+      1. share/
+         3 numbers (2 likely, 1 possible): passport, national ID
+         share/list.txt
+           lines 2-3: passport, named
+           there may be more
+
+    Summary
+      Bytes read: 94
+      Files read in full with nothing to remove: 0
+      Numbers set aside as harmless: 1
+      Approved folders left unread: 0
+      Locations not checked in full: 0
+      Result: 3 distinct numbers out of place
+
+    """
+
+  expect_where([("list.txt", list)], report, "--max-places 3")
+}
+
+test "line numbers that spell a number are masked" with scenarios {
+  log = List
+    .filled_by(28, index => if index + 1 is 1 | 3 | 5 | 10 | 12 | 28 {
+      "see 135101228\n"
+    } else {
+      "no\n"
+    })
+    .join("")
+  report = """
+    Cleanup list
+      1. share/
+         1 number (1 possible): national ID
+         share/log.txt
+           lines ?, ?, ?, ??, ??, ??: national ID, unnamed
+
+    Summary
+      Bytes read: 150
+      Files read in full with nothing to remove: 0
+      Numbers set aside as harmless: 0
+      Approved folders left unread: 0
+      Locations not checked in full: 0
+      Result: 1 distinct number out of place
+
+    """
+
+  expect_where([("log.txt", log)], report)
+}
+
+test "a number of two kinds has a row for each, and a cut file may have more" with scenarios {
+  long = """
+    see 046454286
+    tax number 130692544
+    the rest is further down
+    passport P12345671
+
+    """
+
+  tax = `{"name": "tax", "shapes": ["#########"], "check": "luhn", "words": ["tax number"]}`
+  rules = notes_office.replace(`["national ID"]}`, `["national ID"]}, ` + tax)
+  report = """
+    Cleanup list
+      1. share/
+         2 numbers (1 likely, 1 possible): national ID, tax
+         share/long.txt
+           line 1: national ID, unnamed
+           line 1: tax, unnamed
+           line 2: tax, named
+           there may be more
+
+    Not checked in full
+      share/long.txt: partly read, it's longer than --max-file-bytes
+
+    Summary
+      Bytes read: 45
+      Files read in full with nothing to remove: 0
+      Numbers set aside as harmless: 0
+      Approved folders left unread: 0
+      Locations not checked in full: 1
+      Result: 2 distinct numbers out of place
+
+    """
+
+  expect_where([("long.txt", long)], report, "--max-file-bytes 45", rules)
+}
+
+test "by folder, an unfinished folder says that there may be more" with scenarios {
+  in_office(() => {
+    for name in ["a", "b"] { write_file("one/{name}", "P12345671") }
+    expect run_command("--rules office.json --by folder --where --max-entries 1 one/").stdout
+      .starts_with("""
+        Cleanup list
+          1. one/
+             1 number (1 possible): passport
+             there may be more
+             one/a
+               line 1: passport, unnamed
+
+        Not checked in full
+        """)
+  })
+}
+
 // What follows is a plain model of a whole survey. It sees what each file was made of, and shares
 // no code with the program.
 table Place    | path: Str           | shown: Str          | has_passports: Bool | has_ids: Bool {

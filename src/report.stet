@@ -1,6 +1,8 @@
 // Words the report. Paths are masked here, and main then masks every matched number in all of it.
 import time
-import ./cleanup { Item, Verdict, cleanup_list, due_verdict, merge_by_folder, verdict_of }
+import ./cleanup {
+  Item, Verdict, cleanup_list, due_verdict, folder_of, merge_by_folder, verdict_of,
+}
 import ./exports { group_by_export }
 import ./locations { Gap, Location }
 import ./names { plain_characters, printable_path }
@@ -53,7 +55,10 @@ pub fn write_report(survey: Survey, rules: Rules, unit: Unit) -> Report {
     })
     :folder => {
       folders = merge_by_folder(survey.locations)
-      cleanup_section(folders, cleanup_list(folders), rules, _ => [])
+      rows = survey.places.map(places => rows_by_folder(survey.locations, items, places, rules))
+      cleanup_section(folders, cleanup_list(folders), rules, item => {
+        copy (rows?.get(folders[item.location].path) else [])
+      })
     }
   }
 
@@ -104,6 +109,37 @@ fn cleanup_section(
 
 fn item_rows(locations: [Location], item: Item, places: Places, rules: Rules) -> List<Text> {
   location_rows(locations[item.location], item.numbers, places, rules)
+}
+
+// Gives each folder's own rows, and then its files that are among `items`, each with its rows.
+fn rows_by_folder(
+  locations: [Location],
+  items: [Item],
+  places: Places,
+  rules: Rules,
+) -> Map<Text, List<Text>> {
+  var rows = Map<Text, List<Text>>()
+  var rank_of = Map<Size, Size>()
+  for rank, item in items { rank_of[item.location] = rank }
+
+  for index, location in locations {
+    if not location.is_folder { continue }
+
+    // One that's only listed for its files still has to say if it wasn't checked in full.
+    counted = if rank_of.get(index) is some(rank) { items[rank].numbers } else { Map() }
+    rows.get_or_insert(folder_of(location), [])
+      .append(location_rows(location, counted, places, rules))
+  }
+
+  for item in items {
+    file = locations[item.location]
+    if file.is_folder { continue }
+    edit below = rows.get_or_insert(folder_of(file), [])
+    below.push(path_of(file, rules))
+    for row in item_rows(locations, item, places, rules) { below.push("  {row}") }
+  }
+
+  rows
 }
 
 fn certainty_of(item: Item) -> Text {
