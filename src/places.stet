@@ -1,5 +1,6 @@
 // Remembers where each number was seen, for --where.
 import ./finder { Reason, Sighting }
+import ./locations { Location }
 import ./numbers { NumberId }
 
 // The part of a location that a text is.
@@ -11,28 +12,35 @@ pub type Spot = in_name(start: Size) | on_line(line: Size, column: Size?)
 // One occurrence of a number, as one kind. Whether the number counts is only known at the end.
 pub data Place { number: NumberId, kind: Size, reason: Reason, spot: Spot }
 
-// These are kept by path, and not in each Location, so that they take no memory without --where.
+// A link that's named on the command line has the same path as the folder that it leads to.
+data LocationKey { path: Text, is_folder: Bool }
+
+fn key_of(location: Location) -> LocationKey {
+  LocationKey { path: location.path, is_folder: location.is_folder }
+}
+
+// These are kept here, and not in each Location, so that they take no memory without --where.
 pub type Places {
   limit: Size,
   count: Size = 0,
-  kept: Map<Text, List<Place>> = Map(),
-  paths_with_unkept: Set<Text> = Set(),
+  kept: Map<LocationKey, List<Place>> = Map(),
+  with_unkept: Set<LocationKey> = Set(),
 }
 
 pub fn Places.new(limit: Size) -> Places { Places { limit } }
 
 // They're in the order that they were found.
-pub fn Places.kept_in(self, path: Str) -> [Place] { @kept.get(path) else [] }
+pub fn Places.kept_in(self, location: Location) -> [Place] { @kept.get(key_of(location)) else [] }
 
-pub fn Places.has_unkept_in(self, path: Str) -> Bool { @paths_with_unkept.has(path) }
+pub fn Places.has_unkept_in(self, location: Location) -> Bool { @with_unkept.has(key_of(location)) }
 
-pub fn Places.add(edit self, path: Str, place: Place) {
+pub fn Places.add(edit self, location: Location, place: Place) {
   // A folder's name is searched each time that it's reached.
-  if place.spot is :in_name(_) and @kept_in(path).has(place) { return }
+  if place.spot is :in_name(_) and @kept_in(location).has(place) { return }
   if @count == @limit {
-    @paths_with_unkept.add(path)
+    @with_unkept.add(key_of(location))
   } else {
-    @kept.get_or_insert(path, []).push(place)
+    @kept.get_or_insert(key_of(location), []).push(place)
     @count += 1
   }
 }

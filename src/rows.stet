@@ -24,11 +24,9 @@ pub fn location_rows(
   places: Places,
   rules: Rules,
 ) -> List<Text> {
-  var rows = group_places(places.kept_in(location.path), counted)
-    .map((row, lines) => row_text(row, lines, rules))
-  if location.gap is not none or places.has_unkept_in(location.path) {
-    rows.push("there may be more")
-  }
+  var rows =
+    group_places(places.kept_in(location), counted).map((row, lines) => row_text(row, lines, rules))
+  if location.gap is not none or places.has_unkept_in(location) { rows.push("there may be more") }
 
   rows
 }

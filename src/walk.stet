@@ -392,12 +392,7 @@ fn Walk.search(edit self, text: [u8], part: Part, approved: Set<Size>, edit loca
     if location.layout is none and weight is :likely { location.layout = sighting.layout }
     if weight is not :approved and edit @places is some(places) {
       spot = locator.spot_of(text, sighting)
-      places.add(location.path, Place {
-        number,
-        kind: sighting.kind,
-        reason: sighting.reason,
-        spot,
-      })
+      places.add(location, Place { number, kind: sighting.kind, reason: sighting.reason, spot })
     }
   })
 }

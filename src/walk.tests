@@ -180,7 +180,8 @@ fn spots_in(path: Str, roots: [Path] = ["top"], limit: Size = 1000) -> (List<Spo
   for folder in ["cases", "staff"] { write("top/{folder}/empty", "") }
   survey = survey_folders(roots, rules_with_approvals(), Budget { ..ample, places: limit })
   places = survey.places else panic("they were asked for")
-  (places.kept_in(path).map(place => place.spot), places.has_unkept_in(path))
+  location = survey.locations.first_where(each => each.path == path) else panic("it wasn't reached")
+  (places.kept_in(location).map(place => place.spot), places.has_unkept_in(location))
 }
 
 test "no places are kept unless they're asked for" {
@@ -233,4 +234,12 @@ test "a folder's name uses up its places once, however often it's reached" {
   roots: List<Path> = each([path, "top"], ["top", path, path])
   expect spots_in(path.display(), roots, limit: 2) == ([:in_name(0), :in_name(10)], false)
   expect spots_in(path.display(), roots, limit: 1) == ([:in_name(0)], true)
+}
+
+test "a link and the folder that it leads to have their own places, though they share a path" {
+  write("top/staff/a/b", "")
+  file_details.make_symlink("staff/a", "top/046454286")
+
+  // The folder comes first, and has the approvals that the link lacks.
+  expect spots_in("top/046454286", ["top/046454286", "top"]) == ([], false)
 }
