@@ -165,3 +165,20 @@ test "a padded subtitle still names its column, and a second table may follow it
   expect weights_in("{above}ref,passport,fee\n046454286,P12345672,1")
     == [:set_aside, :possible, :possible]
 }
+
+test "a number's column is its cell's, whatever is in the other cells" (
+  style: Style,
+  before: Fillers,
+  after: Fillers,
+) {
+  names = (before + after).map(_ => "name")
+  cells = before.map(filler => "\"{filler.text}{style.separator}\"")
+    + ["P12345671"]
+    + after.map(filler => "\"{filler.text}\"")
+  text = style.row(names + ["passport"]) + style.row(cells.map(cell => cell[..]))
+  var columns = List<Size?>()
+  find_numbers(office_rules(), text, sighting => columns.push(sighting.column))
+
+  // A bar at the start of a row has an empty cell before it.
+  expect columns == [before.size + if style is :markdown { 2 } else { 1 }]
+}

@@ -21,6 +21,21 @@ expect_text 'Result: 1,677,721 distinct numbers out of place'
 expect_text "share/export.csv: partly read, it's longer than --max-file-bytes"
 [ "$(grep -c '4 of its 4 numbers are also in share/export.csv' out)" = 5000 ]
 
+# With --where, that report only gains rows.
+mv out plain
+"$PROGRAM" --rules office.json --where share > out || [ $? = 1 ]
+expect_text '     column 2, lines 2-1677722: passport, named'
+[ "$(grep -c '^     lines 1-4: passport, unnamed$' out)" = 5000 ]
+[ "$(grep -c '^     there may be more$' out)" = 1 ]
+grep -Ev '^     (column|lines|there) ' out | cmp - plain
+
+# These numbers use up the default count of places, and no two of their lines make a range.
+mkdir diary
+awk 'BEGIN { for (day = 0; day < 6000000; day++) print "P12345671\n" }' > diary/a
+"$PROGRAM" --rules office.json --where --by folder diary > out || [ $? = 1 ]
+expect_text ' 37, 39 and 1,999,980 more lines: passport, unnamed'
+expect_text '       there may be more'
+
 # A kind's word reaches across any amount of text without words, yet a cell full of numbers has to
 # stay quick.
 echo '{"kinds": [{"name": "ID", "shapes": ["#########"], "words": ["ID"]}],

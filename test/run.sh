@@ -20,7 +20,10 @@ cat > office.json <<'END'
             "approved": ["share/cases"]}]}
 END
 
-"$PROGRAM" --help | grep -q usage
+"$PROGRAM" --help > out
+expect_text 'usage'
+expect_text '  --where  '
+expect_text '  --max-places N  '
 
 mkdir -p share/cases/2026
 echo 'passport P12345671' > share/cases/2026/a
