@@ -175,7 +175,6 @@ fn weigh_as(fit: Fit, found: Match, before: [Label], after: [Label]) -> Reason? 
 
   // Nothing is likely without a word for its kind, or with a wrong check digit.
   claim if result?.weight is some(:likely) { is_named and fit.check is not :invalid }
-  claim result?.weight is not some(:approved)
 
   // The last label has the most say, so a harmless word disputes a kind that's named afterwards.
   context: Context = match context_of(after + before, kinds_of(found)) {

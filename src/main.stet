@@ -84,6 +84,10 @@ fn Options.budget(self) -> Budget {
     parse_size(@max_bytes) == result.bytes and parse_size(@max_file_bytes) == result.file_bytes
   }
 
+  claim if succeeds {
+    result.places == if @shows_places { @max_places } else { none }
+  }
+
   Budget {
     bytes: parse_size(@max_bytes)
       else fail cli.invalid("survey", "--max-bytes must be a size, such as 500M"),

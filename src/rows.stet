@@ -24,6 +24,11 @@ pub fn location_rows(
   places: Places,
   rules: Rules,
 ) -> List<Text> {
+  // Nobody takes the rows for all that there is, if some of the location wasn't read or kept.
+  claim if location.gap is not none or places.has_unkept_in(location) {
+    result.last() is some(row) and row == "there may be more"
+  }
+
   var rows =
     group_places(places.kept_in(location), counted).map((row, lines) => row_text(row, lines, rules))
   if location.gap is not none or places.has_unkept_in(location) { rows.push("there may be more") }
@@ -34,6 +39,27 @@ pub fn location_rows(
 // Gives each row's lines. A name is searched before the contents, and a number's kinds in the
 // rules' order, so the rows come out in the order that they're printed.
 fn group_places(places: [Place], counted: Map<NumberId, Finding>) -> Map<Row, List<Size>> {
+  // Each place of a number that counts is in a row.
+  claim every place in places {
+    if counted.has(place.number) {
+      result.get(row_of(place)) is some(lines)
+        and (place.spot is not :on_line(line, _) or lines.has(line))
+    }
+  }
+
+  // There's no other row, and no other line.
+  claim every row, lines in result {
+    (any place in places { counted.has(place.number) and is_in(place, row) })
+      and every line in lines {
+        any place in places {
+          counted.has(place.number)
+            and is_in(place, row)
+            and place.spot is :on_line(given, _)
+            and given == line
+        }
+      }
+  }
+
   var lines_of = Map<Row, List<Size>>()
   for place in places {
     if not counted.has(place.number) { continue }
@@ -44,7 +70,16 @@ fn group_places(places: [Place], counted: Map<NumberId, Finding>) -> Map<Row, Li
   lines_of
 }
 
+spec fn is_in(place: Place, row: Row) -> Bool {
+  place.kind == row.kind and place.reason == row.reason and match place.spot {
+    :in_name(_) => row.area is :in_name
+    :on_line(_, column) => row.area == :in_lines(column)
+  }
+}
+
 fn row_of(place: Place) -> Row {
+  claim is_in(place, result)
+
   area: Area = if place.spot is :on_line(_, column) { :in_lines(column) } else { :in_name }
   Row { area, kind: place.kind, reason: place.reason }
 }
@@ -74,9 +109,26 @@ fn Range.text(self) -> Text {
   if @first == @last { "{@first}" } else { "{@first}-{@last}" }
 }
 
+// The ranges have each of the lines, and no other. They rise, and no two could be joined.
+spec fn are_ranges_of(ranges: [Range], lines: [Size]) -> Bool {
+  (every line in lines {
+    any range in ranges { range.first <= line <= range.last }
+  })
+    and (every range in ranges {
+      range.first <= range.last and every line in range.first..=range.last { lines.has(line) }
+    })
+    and every at in 1..ranges.size { ranges[at - 1].last + 1 < ranges[at].first }
+}
+
 fn ranges_of(lines: [Size]) -> List<Range> {
+  claim are_ranges_of(result, lines)
+
   var ranges = List<Range>()
-  for line in lines.sorted() {
+  rising = lines.sorted()
+  for at, line in rising {
+    invariant are_ranges_of(ranges, rising[..at])
+    invariant at == 0 or (ranges.last() is some(latest) and latest.last == rising[at - 1])
+
     if edit ranges.last() is some(range) and line <= range.last + 1 {
       range.last = line
     } else {

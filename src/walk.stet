@@ -10,7 +10,7 @@ import ./finder { Weight, find_numbers }
 import ./locations { FileDetails, Finding, Gap, Location, merge_repeats }
 import ./matches { next_match }
 import ./numbers { Numbers }
-import ./places { Locator, Part, Place, Places }
+import ./places { Locator, Part, Place, Places, key_of, line_in }
 import ./reading { has_changed, read_text }
 import ./rules { Rules }
 
@@ -383,8 +383,40 @@ fn Walk.search(edit self, text: [u8], part: Part, approved: Set<Size>, edit loca
       and finding.weight == if approved.has(fit.kind) { Weight.approved } else { given.weight }
   }
 
+  // With --where, each occurrence that's weighed and isn't approved is kept as a place, unless the
+  // location is known to have more.
+  claim (@places is none) == (old @places is none)
+  claim if succeeds {
+    every finder.weigh_as(fit, found, _, _) returned reason {
+      if reason is some(given) and not approved.has(fit.kind) and @places is some(places) {
+        @numbers.id_for(found.number) is some(id)
+          and places.accounts_for(
+            key_of(old location),
+            id,
+            fit.kind,
+            given,
+            line_in(part, text, found.start),
+          )
+      }
+    }
+  }
+
+  // Nothing else is, and a place has the occurrence's own number, kind, reason and line.
+  claim before Places.add(_, owner, place) {
+    last finder.weigh_as(fit, found, _, _) returned some(reason)
+      and last Numbers.id_of(_, found.number) returned place.number
+      and place.kind == fit.kind
+      and place.reason == reason
+      and place.spot.line() == line_in(part, text, found.start)
+      and not approved.has(fit.kind)
+      and owner.path == (old location).path
+  }
+
   var locator = Locator.new(part)
   find_numbers(@rules, text, sighting => {
+    invariant locator.is_from(text) and locator.part == part
+    invariant has_search(location, old location) and location.is_folder == (old location).is_folder
+
     number = @numbers.id_of(sighting.number)
     if not location.findings.has(number) and not @meter.pay_for_number() { fail OutOfNumbers {} }
     weight = if approved.has(sighting.kind) { Weight.approved } else { sighting.reason.weight }
