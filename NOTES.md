@@ -7,9 +7,9 @@
   not checked in full, or an occurrence in its name wasn't kept, even if its name has no row. That
   comes before its files. A file's gap only shows under that file, as in the ticket's cases, so a
   skipped file with no counted number is only under "Not checked in full".
-- **May the rows change what's masked on the lines beside them?** Yes, since rule 1 outranks rule
-  14. A number is masked in full even if it's spelled across a line's end, as by a date and the next
-  entry's rank. A row that comes between two lines can make or break such a coincidence.
+- **May a row get something masked on the line beside it?** Yes, since rule 1 outranks rule 14. If
+  a matched number happens to be spelled across a row's edge, as 20270109L is by a date and "line",
+  it's masked in full, on both lines. A row never unmasks anything.
 
 ## Rules that must always hold
 1. No number that the survey matched appears in what it prints, even as part of a file's name.

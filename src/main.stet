@@ -9,7 +9,7 @@ import ./cleanup { Verdict, due_verdict }
 import ./finder
 import ./names { printable_message }
 import ./numbers { Numbers }
-import ./report { Unit, states_verdict, write_report }
+import ./report { Addition, Unit, spares_ending, states_verdict, with_additions, write_report }
 import ./rules { Rules, RulesFile }
 import ./walk { has_weighed_numbers, survey_folders }
 
@@ -108,12 +108,38 @@ fn load_rules() -> Rules {
   }))
 }
 
-fn print_report(text: Str, numbers: Numbers) {
+fn print_report(text: Str, additions: [Addition], numbers: Numbers) {
   claim before io.write_stdout(bytes) { not numbers.appear_in(bytes) }
-  claim before io.write_stdout(bytes) { numbers.is_masking_of(bytes, text) }
+  claim before io.write_stdout(bytes) {
+    if additions.is_empty() {
+      numbers.is_masking_of(bytes, text)
+    } else {
+      last with_additions(plain, additions) returned whole
+        and numbers.is_masking_of(plain, text)
+        and numbers.is_masking_of(bytes, whole)
+    }
+  }
+
+  claim before io.write_stdout(bytes) {
+    if spares_ending(additions, text) and bytes.ends_with("clean\n") { text.ends_with("clean\n") }
+  }
+
   claim never uses Stdout except [io.write_stdout]
 
-  io.write_stdout(numbers.hide_in(text))
+  // Masking comes first too, so that rows can't unmask a number that two lines spell without them.
+  var shown = hide_numbers(text, numbers)
+  if not additions.is_empty() {
+    shown = hide_numbers(with_additions(shown, additions), numbers)
+  }
+
+  io.write_stdout(shown)
+}
+
+fn hide_numbers(text: [u8], numbers: Numbers) -> List<u8> {
+  claim not numbers.appear_in(result) and numbers.is_masking_of(result, text)
+  claim if result.ends_with("clean\n") { text.ends_with("clean\n") }
+
+  numbers.hide_in(text)
 }
 
 // A message may quote a path, and so a number.
@@ -153,7 +179,7 @@ fn main() -> u8 {
     or cli.read<Options> failed cli.Error { reason: :help, .. }
 
   // The report's last line gives the same verdict, and masking can't turn it into "clean".
-  claim before print_report(text, _) {
+  claim before print_report(text, _, _) {
     last survey_folders returned survey and states_verdict(text, due_verdict(survey.locations))
   }
 
@@ -177,7 +203,9 @@ fn main() -> u8 {
   }
 
   report = write_report(survey, rules, options.unit)
-  print_report(report.text, survey.numbers) catch e { return report_lost_output(e.reason) }
+  print_report(report.text, report.additions, survey.numbers) catch e {
+    return report_lost_output(e.reason)
+  }
 
   exit_code(report.verdict)
 }

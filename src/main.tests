@@ -560,6 +560,19 @@ test "when the places run out, each later entry says that there may be more" wit
   })
 }
 
+test "rows don't unmask a number that two lines spell without them" with scenarios {
+  rules = `{"kinds": [{"name": "form 1", "shapes": ["##@@@"]}]}`
+  scenarios.run(main, autostart: false, files: [("office.json", rules)], () => {
+    write_file("share/a/a", "12sha")
+    write_file("share/b/a", "12sha")
+    first = "Cleanup list\n  1. share/a/\n     1 number (1 possible): form ?\n"
+    rows = "     share/a/a\n       line 1: form 1, unnamed\n"
+    second = "  ?. ???re/b/\n"
+    expect run_survey("--by folder").stdout.starts_with(first + second)
+    expect run_survey("--by folder --where").stdout.starts_with(first + rows + second)
+  })
+}
+
 // Surveys these files by folder with --where, and expects the whole report.
 fn expect_where(files: [(Str, Str)], report: Str, options: Str = "", rules: Str = notes_office) {
   scenarios.run(main, autostart: false, files: [("office.json", rules)], () => {

@@ -12,7 +12,11 @@ import ./rows { location_rows }
 import ./rules { Rules }
 import ./walk { Survey }
 
-pub data Report { text: Text, verdict: Verdict }
+// `text` is the same with --where as without, and `additions` has the rows that go into it.
+pub data Report { text: Text, additions: List<Addition>, verdict: Verdict }
+
+// Lines to insert at the end of an entry. `at` counts bytes of the report's text.
+pub data Addition { at: Size, lines: Text }
 
 // What the cleanup list ranks.
 pub type Unit = file | folder
@@ -37,6 +41,7 @@ pub fn write_report(survey: Survey, rules: Rules, unit: Unit) -> Report {
 
   claim result.verdict == due_verdict(survey.locations)
   claim states_verdict(result.text, result.verdict)
+  claim spares_ending(result.additions, result.text)
 
   // What's printed as the cleanup list is that of the files, or of their folders if that was asked.
   claim cleanup_section.calls.size == 1
@@ -49,7 +54,7 @@ pub fn write_report(survey: Survey, rules: Rules, unit: Unit) -> Report {
 
   items = cleanup_list(survey.locations)
   verdict = verdict_of(survey.locations, items)
-  ranking = match unit {
+  (ranking, additions) = match unit {
     :file => cleanup_section(survey.locations, items, rules, item => {
       survey.places.map(places => item_rows(survey.locations, item, places, rules)) else []
     })
@@ -69,7 +74,29 @@ pub fn write_report(survey: Survey, rules: Rules, unit: Unit) -> Report {
     summary_section(survey, items, verdict),
   ]
 
-  Report { text: sections.filter(section => not section.is_empty()).join("\n"), verdict }
+  Report { text: sections.filter(section => not section.is_empty()).join("\n"), additions, verdict }
+}
+
+// This many bytes at the end of a report tell whether it's clean.
+const ending_size = "clean\n".size
+
+pub spec fn spares_ending(additions: [Addition], text: [u8]) -> Bool {
+  text.size >= ending_size
+    and every addition in additions { addition.at <= text.size - ending_size }
+}
+
+pub fn with_additions(text: [u8], additions: [Addition]) -> List<u8> {
+  claim if spares_ending(additions, text) { result.ends_with(text[text.size - ending_size..]) }
+
+  var whole = List<u8>(), from: Size = 0
+  for addition in additions {
+    whole.extend(text[from..addition.at])
+    whole.extend(addition.lines)
+    from = addition.at
+  }
+
+  whole.extend(text[from..])
+  whole
 }
 
 fn counted(count: Int, noun: Str) -> Text {
@@ -86,9 +113,11 @@ fn cleanup_section(
   items: [Item],
   rules: Rules,
   rows_of: fn(Item) -> List<Text>,
-) -> Text {
-  if items.is_empty() { return "" }
-  var text = "Cleanup list\n"
+) -> (Text, List<Addition>) {
+  claim every addition in result.1 { addition.at <= result.0.size }
+
+  if items.is_empty() { return ("", []) }
+  var text = "Cleanup list\n", additions = List<Addition>()
   for rank, item in items {
     location = locations[item.location]
     text.add("  {rank + 1}. {path_of(location, rules)}\n")
@@ -101,10 +130,11 @@ fn cleanup_section(
       text.add("     {counted(details.size, "byte")}, modified {date}\n")
     }
 
-    for row in rows_of(item) { text.add("     {row}\n") }
+    lines = rows_of(item).map(row => "     {row}\n").join("")
+    if not lines.is_empty() { additions.push(Addition { at: text.size, lines }) }
   }
 
-  text
+  (text, additions)
 }
 
 fn item_rows(locations: [Location], item: Item, places: Places, rules: Rules) -> List<Text> {
