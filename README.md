@@ -56,9 +56,43 @@ what wasn't finished.
 | `--max-file-bytes` | 64M | bytes read of each file, which is held in memory |
 | `--max-entries` | 1000000 | files and folders looked at |
 | `--max-numbers` | 2000000 | numbers kept in memory, counting each once for each file |
+| `--max-places` | 2000000 | places kept in memory for `--where`. The survey goes on without more |
 | `--max-time` | 1h | time spent reading. What has been read is still searched and reported |
 
 A million small files took 8 seconds and 450 MB, and an export of 1.7 million numbers 2 seconds.
+
+## Where the numbers are
+`--where` ends each entry with rows that say where its numbers are, and why they count:
+
+    its name: passport, unnamed
+    column 2, lines 2-51, 60: passport, named
+    line 3412: national ID, disputed
+
+A *place* is each occurrence of a number that counts for the location, repeats included, unless
+it's ignored or its kind is approved there. One that's weighed as two kinds is a place for each.
+Places with the same column, kind and reason share a row. After 20 lines or ranges, the rest are
+counted, as in `and 1,203 more lines`.
+
+Lines count from 1, and end at LF, CRLF or a lone CR. A column counts cells from 1, empty ones
+included. It's only given in a table whose headings have one of the rules' words, and not for a cell
+of several lines. Nothing from inside a file is printed, and line numbers that happen to spell a
+matched number are masked.
+
+| Reason | How it was weighed where it stands, whatever other files say |
+|-|-|
+| `named` | A word or heading names its kind |
+| `wrong check digit` | It's named, but fails the check |
+| `unnamed` | The words say nothing |
+| `disputed` | The words disagree |
+| `looks harmless` | It was set aside there, but the same number counts |
+
+With `--by folder`, an entry has the folder's own rows, and then each of its files that would be
+listed without that option, with its rows below it.
+
+**If the rows end with `there may be more`, cleaning those lines isn't enough.** The location wasn't
+checked in full, or `--max-places` ran out before its last occurrence. Each occurrence that could
+become a place uses one, in the order found, even if it's set aside and never counts. Clean what's
+given and survey again, or raise the limit. Without `--where`, `--max-places` does nothing.
 
 ## The rules file
 See [example/office.json](example/office.json). `harmless_words` mark numbers that aren't
@@ -141,10 +175,11 @@ about files and folders as true.
 
 **No number is repeated.** Each number that's weighed as likely, possible or set aside is recorded,
 even in an approved folder, and none of those appears in the report, in any case or with any
-punctuation but `?` between its characters. That last pass masks them in full and changes nothing
-else. No refusal is printed once a number has been weighed. An ignored number isn't recorded. Hiding
-whatever else looks like a number in a path or an error message is only tested, and so is replacing
-a name's own `?` and its non-ASCII digits.
+punctuation but `?` between its characters. Masking hides them in full and changes nothing else.
+With `--where` it's done twice, before and after the rows go in. No refusal is printed once a number
+has been weighed. An ignored number isn't recorded. Hiding whatever else looks like a number in a
+path or an error message is only tested, and so is replacing a name's own `?` and its non-ASCII
+digits.
 
 **Repeats count once.** Spellings that differ in case, spaces, dashes or dots are the same number,
 different numbers never are, and a repeat doesn't raise a location's count. Turning UTF-16, other
@@ -198,6 +233,17 @@ three words at most, and only forward. That a harmless phrase does count, or hid
 only tested. So are stopping it at the end of a sentence or a tag, splitting text into words, and
 telling which marks are pauses.
 
+**Places.** With `--where`, each occurrence that's weighed, and whose kind isn't approved there, is
+kept with its number, kind, reason and line, or else its location is marked as having more. Nothing
+else is kept. No more are kept than the limit, and none is dropped while there's room. Grouping the
+kept places into rows gives each line with a number that counts, and no other, and so does joining
+lines into ranges. The rows end with `there may be more` if the location has that mark or a gap.
+
+Turning CR and CRLF into line ends, finding a place's column, and carrying the limit and the places
+from the command line to the report are only tested. So are ordering and wording the rows, counting
+the lines after the twentieth range, putting the rows under the right entry, and that the two
+options only add lines. The verdict and the cleanup list are proved with them as without.
+
 **The budget.** A survey has one budget, with the command line's sizes, and the surveyed files are
 never read past `--max-bytes` or `--max-file-bytes`. The other limits are only tested.
 
@@ -205,5 +251,6 @@ never read past `--max-bytes` or `--max-file-bytes`. The other limits are only t
 other program.
 
 Finding what has a number's shape, check digits, reading the rules and the grouping by export are
-only tested. src/main.tests compares whole surveys with a plain model, src/reach.tests does the same
-for the words on a number's line, and src/columns.tests draws tables, forms and lists.
+only tested. src/main.tests compares whole surveys with a plain model, with and without `--where`.
+src/reach.tests does the same for the words on a number's line, and src/columns.tests draws tables,
+forms and lists.
