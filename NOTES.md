@@ -1,20 +1,20 @@
 # Notes
 
 ## Open questions
-- **How much of `--max-places` does an occurrence use if it's weighed as two kinds?** One for each
-  kind, since it's two places. Using one for both would keep more places than the limit says.
-- **With `--by folder`, when does the folder itself say `there may be more`?** When it's listed as
-  not checked in full, or an occurrence in its name wasn't kept, even if its name has no row. That
-  comes before its files. A file's gap only shows under that file, as in the ticket's cases, so a
-  skipped file with no counted number is only under "Not checked in full".
-- **May a row get something masked on the line beside it?** Yes, since rule 1 outranks rule 14. If
-  a matched number happens to be spelled across a row's edge, as 20270109L is by a date and "line",
-  it's masked in full, on both lines. A row never unmasks anything.
+- **Can a survey be clean if `--skip` left a file out?** No. The ticket doesn't say, and rule 3 and
+  SPEC.md forbid it, since the file may be text that's full of numbers. With no stray number, the
+  survey is incomplete and exits with 3, even if `Locations not checked in full` is 0.
+- **What if `--max-numbers` runs out in the name of a file that `--skip` would leave out?** It isn't
+  opened, but it's listed as unfinished and isn't counted as left out. Its name wasn't searched in
+  full, and the report might not otherwise say that the budget ran out.
+- **Is a file that's named on the command line left out?** No. It's listed as not checked, like any
+  path there that isn't a folder, since its name isn't searched.
 
 ## Rules that must always hold
 1. No number that the survey matched appears in what it prints, even as part of a file's name.
 2. A number counts once in a location, however often and however it's written there.
-3. A file that was skipped or partly read is never called clean, and nor is a survey that has one.
+3. A file that was skipped, left out or partly read is never called clean, and nor is a survey that
+   has one.
 4. The survey never reads more than its budget allows.
 5. Every location with a stray number is on the cleanup list, and those with the most come first.
 6. Nobody is told to clean a number out of a folder that's approved for it, and no other folder
@@ -32,7 +32,10 @@
 13. With `--where`, every line with a place is given or counted, unless the rows end with `there may
     be more`. No other line is, and nothing from inside a file is printed.
 14. `--where` and `--max-places` only add lines to the cleanup list's entries. They never change its
-    order, a count or the exit code.
+    order, a count or the exit code. But a matched number that happens to be spelled across a row's
+    edge, as 20270109L is by a date and "line", is masked on both lines. A row never unmasks anything.
+15. A file that `--skip` leaves out is never opened. It's an ordinary file whose name ends with a dot
+    and one of the endings, ignoring ASCII case, and no other file is left out.
 
 ## Other rules
 - A location is a file, or a folder with a number in its name. Likely numbers break ties between
@@ -99,7 +102,14 @@
   folder's name has no row just because it's possible in one of the folder's files.
 - An occurrence that's ignored or approved uses none of `--max-places`, and never brings on `there
   may be more`. One in a folder's name is paid for once, however often the folder is reached.
+- An occurrence that's weighed as two kinds uses two of `--max-places`.
+- With `--by folder`, a folder itself says `there may be more`, before its files, if it's listed as
+  not checked in full or an occurrence in its name wasn't kept, even if its name has no row. A file's
+  gap only shows under that file, so a skipped or left-out file with no counted number has no row.
 - `--max-places 0` is refused even without `--where`.
+- Endings are compared with a name as it's spelled, so `--skip jpg` leaves out `.jpg`, but not a name
+  that ends in full-width letters or an invisible character.
+- If `--skip` is given twice, the last one counts, as with any other option.
 - A second Ctrl-C ends the survey with no report, and so does a search that's still going a minute
   after the first.
 - A folder that's too deep stays listed as not checked, even if it's named and surveyed as well.
