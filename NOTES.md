@@ -109,6 +109,8 @@
 - `--max-places 0` is refused even without `--where`.
 - Endings are compared with a name as it's spelled, so `--skip jpg` leaves out `.jpg`, but not a name
   that ends in full-width letters or an invisible character.
+- A name that can't be looked up is listed as not checked whatever its ending, since it may be a
+  folder.
 - If `--skip` is given twice, the last one counts, as with any other option.
 - A second Ctrl-C ends the survey with no report, and so does a search that's still going a minute
   after the first.

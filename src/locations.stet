@@ -12,8 +12,9 @@ pub table Stop | reason: Str {
   signal       | "the survey was interrupted"
 }
 
-// Why a location wasn't checked in full.
+// Why a location wasn't checked in full. `left_out` is for a file with one of --skip's endings.
 pub type Gap =
+  | left_out
   | not_text
   | encoded_parts
   | too_long

@@ -6,6 +6,7 @@ import sockets
 import system
 import ./budget { Budget, Meter }
 import ./cleanup { Verdict, due_verdict }
+import ./endings { Endings }
 import ./finder
 import ./names { printable_message }
 import ./numbers { Numbers }
@@ -59,6 +60,7 @@ data Options {
   rules: cli.File,                 // the office's number shapes, check digits and approved folders
   unit: Unit = :file,              // what the cleanup list ranks
   shows_places: Bool,              // say on which lines the numbers are, and why they count
+  skip: Text?,                     // don't open files with these endings, such as jpg,png,tar.gz
   max_bytes: Text = "4G",          // read at most this much in all
   max_file_bytes: Text = "64M",    // read at most this much of each file
   max_entries: Count = 1_000_000,  // look at no more files and folders than this
@@ -75,6 +77,7 @@ Options is cli.Cli {
   rules as "--rules FILE"
   unit as "--by"
   shows_places as "--where"
+  skip as "--skip ENDINGS"
   max_bytes as "--max-bytes SIZE"
   max_file_bytes as "--max-file-bytes SIZE"
 }
@@ -98,6 +101,11 @@ fn Options.budget(self) -> Budget {
     time: @max_time,
     places: if @shows_places { @max_places } else { none },
   }
+}
+
+fn Options.endings(self) -> Endings? {
+  Endings.parse(try @skip)
+    else fail cli.invalid("survey", "--skip must be a list of endings, such as jpg,png,tar.gz")
 }
 
 fn parse_size(text: Str) -> Count? { Count.of(try settings.SizeBase.binary.parse_size(text)) }
@@ -190,6 +198,7 @@ fn main() -> u8 {
 
   options = cli.read<Options>("survey") catch e { return refuse_command_line(e) }
   budget = options.budget() catch e { return refuse_command_line(e) }
+  skip = options.endings() catch e { return refuse_command_line(e) }
   rules = load_rules() catch e { return refuse("{e}") }
   roots = options.folders.map(folder => folder.path())
 
@@ -197,7 +206,7 @@ fn main() -> u8 {
   (survey, _) = sockets.until_signal(
     [:int, :term, :hup],
     time_to_stop,
-    () => survey_folders(roots, rules, budget),
+    () => survey_folders(roots, rules, budget, skip),
   ) catch e {
     return refuse("{e}")
   }

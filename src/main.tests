@@ -231,6 +231,7 @@ test "a bad command line is refused without repeating a number" with scenarios {
         "--rules office.json --max-entries 0 share",
         "--rules office.json --where --max-places 0 share",
         "--rules office.json --where --max-places P12345671 share",
+        "--rules office.json --skip P12345671.* share",
       )
     )
 
@@ -865,6 +866,186 @@ test "by folder, an unfinished folder says that there may be more" with scenario
         Not checked in full
         """)
   })
+}
+
+const photo = "\u{0}\u{1}\u{2}\u{3}JFIF"
+const passport_note = "passport P12345671\n"
+
+// The summary of a survey with --skip, in which no number is set aside.
+data Summary {
+  bytes: Int,
+  clean: Int = 0,
+  approved: Int = 0,
+  left_out: Int,
+  gaps: Int = 0,
+  result: Str = "1 distinct number out of place",
+}
+
+fn Summary.text(self) -> Text {
+  """
+    Summary
+      Bytes read: {@bytes}
+      Files read in full with nothing to remove: {@clean}
+      Numbers set aside as harmless: 0
+      Approved folders left unread: {@approved}
+      Files left out by --skip: {@left_out}
+      Locations not checked in full: {@gaps}
+      Result: {@result}
+
+    """
+}
+
+fn survey_by_folder(options: Str, files: [(Str, Str)], rules: Str = notes_office) -> CommandResult {
+  var result = CommandResult {}
+  scenarios.run(main, autostart: false, files: [("office.json", rules)], () => {
+    for (name, text) in files { write_file("share/{name}", text) }
+    result = run_survey("--by folder {options}")
+  })
+
+  result
+}
+
+fn found(sections: Str, summary: Summary) -> CommandResult {
+  CommandResult { exit_code: 1, stdout: "Cleanup list\n{sections}\n{summary.text()}" }
+}
+
+const note_in_share = "  1. share/\n     1 number (1 likely): passport\n"
+
+test "files that are left out are counted, and the other gaps are still listed" with scenarios {
+  result = survey_by_folder("--skip jpg", [
+    ("note.txt", passport_note),
+    ("a.jpg", photo),
+    ("photos/b.jpg", photo),
+    ("scan.pdf", "%PDF-1.7\n"),
+  ])
+
+  expect result
+    == found(
+      "{note_in_share}\nNot checked in full\n  share/scan.pdf: skipped, not a text file\n",
+      Summary { bytes: 28, left_out: 2, gaps: 1 },
+    )
+}
+
+test "an ending comes last and after a dot, in any case" with scenarios {
+  result = survey_by_folder("--skip JPG,.png", [
+    ("a.jpg", photo),
+    ("b.PNG", photo),
+    ("c.Jpg", photo),
+    ("notjpg", passport_note),
+    ("d.jpg.txt", "national ID 046454286\n"),
+    ("jpg", "lunch\n"),
+  ])
+
+  expect result
+    == found("  1. share/\n     2 numbers (2 likely): passport, national ID\n", Summary {
+      bytes: 47,
+      clean: 1,
+      left_out: 3,
+      result: "2 distinct numbers out of place",
+    })
+}
+
+test "a file is left out even if it's text" with scenarios {
+  log = "passport P76543219\nnational ID 046454286\n"
+  expect survey_by_folder("--skip log", [("note.txt", passport_note), ("logs/app.log", log)])
+    == found(note_in_share, Summary { bytes: 19, left_out: 1 })
+}
+
+test "a folder isn't left out, and a file with two endings counts once" with scenarios {
+  result = survey_by_folder("--skip jpg,tar.gz,2026.tar.gz", [
+    ("old.jpg/note.txt", passport_note),
+    ("backup.2026.tar.gz", photo),
+    ("guitar.gz", photo),
+  ])
+
+  expect result
+    == found(
+      "  1. share/old.jpg/\n     1 number (1 likely): passport\n\n"
+        + "Not checked in full\n  share/guitar.gz: skipped, not a text file\n",
+      Summary { bytes: 27, left_out: 1, gaps: 1 },
+    )
+}
+
+test "the name of a file that's left out is searched" with scenarios {
+  result = survey_by_folder("--skip jpg", [
+    ("photos/passport P12345671.jpg", photo),
+    ("photos/P76543219.jpg", photo),
+    ("photos/logo.jpg", photo),
+  ])
+
+  expect result
+    == found("  1. share/photos/\n     2 numbers (1 likely, 1 possible): passport\n", Summary {
+      bytes: 0,
+      left_out: 3,
+      result: "2 distinct numbers out of place",
+    })
+}
+
+test "a file that's left out uses no bytes, but does use an entry" with scenarios {
+  large = photo.repeat(20)
+  files = [("a.jpg", large[..]), ("note.txt", passport_note)]
+  expect survey_by_folder("--skip jpg --max-bytes 30", files)
+    == found(note_in_share, Summary { bytes: 19, left_out: 1 })
+  expect survey_by_folder("--skip jpg --max-entries 1", files) == CommandResult {
+    exit_code: 3,
+    stdout: "Not checked in full\n  share/: unfinished, the survey reached --max-entries\n\n"
+      + Summary { bytes: 0, left_out: 1, gaps: 1, result: incomplete }.text(),
+  }
+}
+
+test "files in an approved folder that's left unread aren't counted" with scenarios {
+  rules = notes_office.replace(`"words"`, `"approved": ["share/cases"], "words"`)
+  summary = Summary { bytes: 6, clean: 1, approved: 1, left_out: 0, result: "clean" }
+  files = [("menu.txt", "lunch\n"), ("cases/P12345671.jpg", photo)]
+  expect survey_by_folder("--skip jpg", files, rules) == CommandResult { stdout: summary.text() }
+}
+
+test "what isn't a list of endings is refused" with scenarios {
+  option = each("--skip jpg,*.png", "--skip jpg,", "--skip=")
+  expect survey_by_folder(option, [("note.txt", passport_note)]) == CommandResult {
+    exit_code: 2,
+    stderr: "survey: --skip must be a list of endings, such as jpg,png,tar.gz\n",
+  }
+}
+
+const incomplete = "no stray numbers were seen, but the survey is incomplete"
+
+test "a survey that left a file out isn't clean" with scenarios {
+  summary = Summary { bytes: 6, clean: 1, left_out: 1, result: incomplete }
+  expect survey_by_folder("--skip log", [("menu.txt", "lunch\n"), ("app.log", passport_note)])
+    == CommandResult { exit_code: 3, stdout: summary.text() }
+}
+
+test "a left-out file's entry has its size, and its rows say that there may be more"
+    with scenarios {
+  in_office(() => {
+    write_file("share/P12345671.jpg", photo)
+    expect without_times(run_survey("--skip jpg --where").stdout) == """
+      Cleanup list
+        1. share/?????????.jpg
+           1 number (1 possible): passport
+           8 bytes
+           its name: passport, unnamed
+           there may be more
+
+      {Summary { bytes: 9, clean: 1, approved: 1, left_out: 1 }.text()}
+      """
+  })
+}
+
+test "a file whose name used up --max-numbers is unfinished, and isn't read" with scenarios {
+  expect survey_by_folder("--skip jpg --max-numbers 1", [("P12345671 P76543219.jpg", photo)])
+    == found(
+      "  1. share/\n     1 number (1 possible): passport\n\nNot checked in full\n"
+        + "  share/????????? ?????????.jpg: unfinished, the survey reached --max-numbers\n",
+      Summary { bytes: 0, left_out: 0, gaps: 1 },
+    )
+}
+
+test "only the last --skip counts" with scenarios {
+  files = [("a.jpg", photo), ("b.log", passport_note)]
+  expect survey_by_folder("--skip log --skip jpg", files)
+    == found(note_in_share, Summary { bytes: 19, left_out: 1 })
 }
 
 // What follows is a plain model of a whole survey. It sees what each file was made of, and shares

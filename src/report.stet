@@ -214,7 +214,8 @@ fn exports_section(locations: [Location], items: [Item], rules: Rules) -> Text {
 fn gaps_section(locations: [Location], rules: Rules) -> Text {
   var lines = List<Text>()
   for location in locations {
-    if location.gap is some(gap) { lines.push("  {path_of(location, rules)}: {explain(gap)}\n") }
+    reason = explain(location.gap else continue) else continue
+    lines.push("  {path_of(location, rules)}: {reason}\n")
   }
 
   if lines.is_empty() { return "" }
@@ -222,8 +223,10 @@ fn gaps_section(locations: [Location], rules: Rules) -> Text {
   "Not checked in full\n{lines.join("")}"
 }
 
-fn explain(gap: Gap) -> Text {
+// Returns none for a gap that's only counted in the summary.
+fn explain(gap: Gap) -> Text? {
   match gap {
+    :left_out => none
     :not_text => "skipped, not a text file"
     :encoded_parts => "partly read, it has binary or encoded parts"
     :too_long => "partly read, it's longer than --max-file-bytes"
@@ -241,9 +244,11 @@ fn summary_section(survey: Survey, items: [Item], verdict: Verdict) -> Text {
   claim states_verdict(result, verdict)
 
   listed = Set.of(items.map(item => item.location))
-  var clean_files = 0, gaps = 0
+  var clean_files = 0, left_out = 0, gaps = 0
   for index, location in survey.locations {
-    if location.gap is not none {
+    if location.gap is some(:left_out) {
+      left_out += 1
+    } else if location.gap is not none {
       gaps += 1
     } else if not location.is_folder and not listed.has(index) {
       clean_files += 1
@@ -258,6 +263,12 @@ fn summary_section(survey: Survey, items: [Item], verdict: Verdict) -> Text {
     }
   }
 
+  skip_line = if survey.skip is none {
+    ""
+  } else {
+    "  Files left out by --skip: {left_out.with_commas()}\n"
+  }
+
   result = match verdict {
     :clean => "clean"
     :incomplete => "no stray numbers were seen, but the survey is incomplete"
@@ -270,7 +281,7 @@ fn summary_section(survey: Survey, items: [Item], verdict: Verdict) -> Text {
       Files read in full with nothing to remove: {clean_files.with_commas()}
       Numbers set aside as harmless: {set_aside.size.with_commas()}
       Approved folders left unread: {survey.approved_folder_count.with_commas()}
-      Locations not checked in full: {gaps.with_commas()}
+    {skip_line}  Locations not checked in full: {gaps.with_commas()}
       Result: {result}
 
     """

@@ -6,6 +6,7 @@ import unix { Metadata }
 import ./approvals { Approvals, folder_metadata }
 import ./budget { Budget, Meter }
 import ./decoding { normalize }
+import ./endings { Endings }
 import ./finder { Weight, find_numbers }
 import ./locations { FileDetails, Finding, Gap, Location, merge_repeats }
 import ./matches { next_match }
@@ -22,6 +23,7 @@ pub data Survey {
   locations: List<Location>,
   numbers: Numbers,
   places: Places?,
+  skip: Endings?,
   bytes_read: Size,
   approved_folder_count: Int,
 }
@@ -43,6 +45,7 @@ type Walk {
   rules: read Rules,
   approvals: Approvals,
   meter: Meter,
+  skip: Endings? = none,
   places: Places? = none,
   roots: Set<FolderId> = Set(),
   reached: Set<FolderId> = Set(),
@@ -95,7 +98,12 @@ spec fn is_accounted_for(root: Path, locations: [Location]) -> Bool {
     or any location in locations { location.path == root.display() and location.gap is not none }
 }
 
-pub fn survey_folders(roots: [Path], rules: Rules, budget: Budget) -> Survey {
+pub fn survey_folders(
+  roots: [Path],
+  rules: Rules,
+  budget: Budget,
+  skip: Endings? = none,
+) -> Survey {
   // The locations are those of all the visits, with each folder's merged into one.
   claim if succeeds {
     any merge_repeats(visits) returned merged {
@@ -129,6 +137,7 @@ pub fn survey_folders(roots: [Path], rules: Rules, budget: Budget) -> Survey {
     rules,
     approvals: Approvals.look_up(rules),
     meter: Meter.start(budget),
+    skip,
     places: budget.places.map(limit => Places.new(limit)),
   }
 
@@ -175,6 +184,7 @@ pub fn survey_folders(roots: [Path], rules: Rules, budget: Budget) -> Survey {
     locations: merge_repeats(take walk.locations),
     numbers: walk.numbers,
     places: walk.places,
+    skip,
     bytes_read: walk.meter.bytes_read,
     approved_folder_count: walk.approved_folder_count,
   }
@@ -322,6 +332,7 @@ fn Walk.visit_entry(
   match metadata.kind {
     :file => {
       location.details = FileDetails { size: metadata.size, modified: metadata.modified }
+      if @skip is some(endings) and endings.covers(name) { return :left_out }
       contents = read_text(folder.open(name), edit @meter)
       @search(contents.text, :in_contents, approved, edit location)
       contents.gap

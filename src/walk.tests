@@ -11,8 +11,12 @@ const ample = Budget { bytes: 1 << 20, file_bytes: 1 << 20, entries: 1000, numbe
 fn write(path: Str, text: Str) { Fs.write_file(path, text) }
 
 // Gives each location's path, count of numbers and gap, in the order that they were finished.
-fn outline(roots: [Path], budget: Budget = ample) -> List<(Text, Int, Gap?)> {
-  survey_folders(roots, office_rules(), budget).locations.map(location => {
+fn outline(
+  roots: [Path],
+  budget: Budget = ample,
+  skip: Endings? = none,
+) -> List<(Text, Int, Gap?)> {
+  survey_folders(roots, office_rules(), budget, skip).locations.map(location => {
     (copy location.path, Int(location.findings.size), location.gap)
   })
 }
@@ -58,6 +62,27 @@ test "what isn't read is recorded with its reason" {
     ("top/denied", 0, :failed(:denied)),
     ("top/link", 0, :link),
     ("top/pipe", 0, :special_file),
+    ("top", 0, none),
+  ]
+}
+
+test "only an ordinary file in a folder is left out, and it needn't be readable" {
+  for path in ["top/denied.jpg", "top/folder.jpg/a", "named.jpg"] { write(path, "P12345671") }
+  write("top/unreadable.jpg", "")
+  file_details.chmod("top/unreadable.jpg", 0)
+
+  // This one can't even be looked up, so nothing says that it's an ordinary file.
+  Fs.denied = ["top/denied.jpg"]
+  file_details.make_symlink("../named.jpg", "top/link.jpg")
+  file_details.make_pipe("top/pipe.jpg", 0o600)
+  expect outline(["top", "named.jpg"], skip: Endings.parse("jpg")) == [
+    ("named.jpg", 0, :failed(:not_folder)),
+    ("top/denied.jpg", 0, :failed(:denied)),
+    ("top/folder.jpg/a", 1, none),
+    ("top/folder.jpg", 0, none),
+    ("top/link.jpg", 0, :link),
+    ("top/pipe.jpg", 0, :special_file),
+    ("top/unreadable.jpg", 0, :left_out),
     ("top", 0, none),
   ]
 }
