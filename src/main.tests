@@ -1071,10 +1071,27 @@ type Spelling = joined | spaced | dashed | lower_case | full_width | arabic | in
 type Wording = named | plain | harmless
 type Format = text | pdf
 
+// `is_log` says whether `--skip log` leaves out a file whose name ends this way.
+table Suffix | text: Str  | is_log: Bool {
+  bare       | ""         | false
+  log        | ".log"     | true
+  upper_case | ".old.LOG" | true
+  not_last   | ".log.txt" | false
+  no_dot     | "log"      | false
+}
+
 data Line { number: Number, spelling: Spelling, wording: Wording }
 type Lines = List<Line> where it.size <= 5
-data StrayFile { place: Place, lines: Lines, format: Format }
+data StrayFile { place: Place, lines: Lines, format: Format, suffix: Suffix }
 type StrayFiles = List<StrayFile> where it.size <= 6
+
+// With `--skip log`, a log gives no numbers.
+fn as_searched(files: [StrayFile], skips_logs: Bool) -> List<StrayFile> {
+  files.map(file => StrayFile {
+    ..file,
+    lines: if skips_logs and file.suffix.is_log { [] } else { file.lines },
+  })
+}
 
 fn Line.text(self) -> Text {
   word = match @wording {
@@ -1134,7 +1151,7 @@ fn strays_in(files: [StrayFile], unit: Unit) -> List<Seen> {
       }
 
       strays.push(Seen {
-        location: if unit is :folder { folder } else { "{folder}{index}" },
+        location: if unit is :folder { folder } else { "{folder}{index}{file.suffix.text}" },
         number: line.number,
         strength: strength_of(line.wording, line.number.is_valid),
       })
@@ -1189,32 +1206,43 @@ fn expect_ranked(report: Str, rows: [Row]) {
 fn write_strays(files: [StrayFile]) {
   for index, file in files {
     head = if file.format is :pdf { "%PDF-1.7\n" } else { "" }
-    write_file("{file.place.path}/{index}", head + file.lines.map(line => line.text()).join(""))
+    write_file(
+      "{file.place.path}/{index}{file.suffix.text}",
+      head + file.lines.map(line => line.text()).join(""),
+    )
   }
 }
 
-test "a survey agrees with a plain model" (files: StrayFiles, unit: Unit, has_overlap: Bool)
-    with scenarios {
+test "a survey agrees with a plain model" (
+  files: StrayFiles,
+  unit: Unit,
+  has_overlap: Bool,
+  skips_logs: Bool,
+) with scenarios {
   in_office(() => {
     write_strays(files)
 
     // Naming some folders again, and first, changes nothing.
     roots = if has_overlap { files.map(file => "{file.place.path}/ ").join("") } else { "" }
-    result = run_command("--rules office.json --by {unit.name} {roots}share")
-    rows = rows_for(strays_in(files, unit))
+    skip = if skips_logs { "--skip log " } else { "" }
+    result = run_command("--rules office.json --by {unit.name} {skip}{roots}share")
+    rows = rows_for(strays_in(as_searched(files, skips_logs), unit))
     expect_ranked(result.stdout, rows)
 
-    var gaps = 0
+    var gaps = 0, left_out = 0
     for index, file in files {
-      is_skipped = file.format is :pdf and file.place is not :cases
-      expect result.stdout.contains("  {file.place.shown}/{index}: skipped") == is_skipped
+      is_left_out = skips_logs and file.suffix.is_log and file.place is not :cases
+      is_skipped = file.format is :pdf and file.place is not :cases and not is_left_out
+      path = "{file.place.shown}/{index}{file.suffix.text}"
+      expect result.stdout.contains("  {path}: skipped") == is_skipped
       gaps += Int(is_skipped)
+      left_out += Int(is_left_out)
     }
 
     distinct = Set.of(rows.flat_map(row => row.numbers)).size
     (exit_code, verdict) = if distinct > 0 {
       (1, "{distinct.with_noun("distinct number", "distinct numbers")} out of place")
-    } else if gaps > 0 {
+    } else if gaps + left_out > 0 {
       (3, "no stray numbers were seen, but the survey is incomplete")
     } else {
       (0, "clean")
@@ -1222,6 +1250,9 @@ test "a survey agrees with a plain model" (files: StrayFiles, unit: Unit, has_ov
 
     expect result.exit_code == exit_code and result.stderr == ""
     expect result.stdout.ends_with("not checked in full: {gaps}\n  Result: {verdict}\n")
+    expect result.stdout.contains("--skip") == skips_logs
+    expect result.stdout.contains("  Files left out by --skip: {left_out}\n  Locations")
+      == skips_logs
   })
 }
 
@@ -1253,7 +1284,7 @@ fn occurrences_in(files: [StrayFile]) -> List<Occurrence> {
         if place.has_ids and not line.number.is_passport { continue }
         reason = reason_of(line.wording, line.number.is_valid) else continue
         found.push(Occurrence {
-          location: "{folder}{index}",
+          location: "{folder}{index}{file.suffix.text}",
           number: line.number,
           line: 2 * at + 1,
           reason,
@@ -1307,26 +1338,29 @@ test "--where adds the model's rows, and changes nothing else" (
   files: StrayFiles,
   unit: Unit,
   max_places: PlaceLimit?,
+  skips_logs: Bool,
 ) with scenarios {
   in_office(() => {
     write_strays(files)
-    plain = run_survey("--by {unit.name}")
-    listed = entries_of(run_survey().stdout).0.map(entry => entry.0)
+    searched = as_searched(files, skips_logs)
+    skip = if skips_logs { "--skip log" } else { "" }
+    plain = run_survey("--by {unit.name} {skip}")
+    listed = entries_of(run_survey(skip).stdout).0.map(entry => entry.0)
     limit = max_places else 2_000_000
 
     (entries, rest) = entries_of(plain.stdout)
     var expected = if entries.is_empty() { "" } else { "Cleanup list\n" }
     for (path, text) in entries {
       expected.add(text)
-      for row in model_rows(files, limit, path) { expected.add("     {row}\n") }
+      for row in model_rows(searched, limit, path) { expected.add("     {row}\n") }
       for file in listed {
         if unit is :file or file == path or "{file.cut_last('/').0}/" != path { continue }
         expected.add("     {file}\n")
-        for row in model_rows(files, limit, file) { expected.add("       {row}\n") }
+        for row in model_rows(searched, limit, file) { expected.add("       {row}\n") }
       }
     }
 
-    options = "--by {unit.name} {max_places.map(count => "--max-places {count}") else ""}"
+    options = "--by {unit.name} {skip} {max_places.map(count => "--max-places {count}") else ""}"
     expect run_survey("{options} --where") == CommandResult { ..plain, stdout: expected + rest }
     expect run_survey(options) == plain
   })

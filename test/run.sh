@@ -23,6 +23,7 @@ END
 "$PROGRAM" --help > out
 expect_text 'usage'
 expect_text '  --where  '
+expect_text '  --skip ENDINGS  '
 expect_text '  --max-places N  '
 
 mkdir -p share/cases/2026
@@ -43,6 +44,20 @@ echo P76543219 > named/P12345671/a
 expect_exit 1 --by folder ./named/P12345671// named "$PWD/named/P12345671"
 expect_text '2 numbers (2 possible)'
 if grep -q '  2\. ' out; then echo 'a folder was listed twice'; exit 1; fi
+
+# The export that was cut short isn't lost among 2,000 photographs. One has a name that isn't UTF-8.
+mkdir album
+(cd album && truncate -s 8K $(seq -f '%g.jpg' 1999) "$(printf '\377.JPG')")
+seq 100 > album/export.csv
+mkfifo album/pipe.jpg
+ln -s /dev/null album/link.jpg
+expect_exit 3 --skip jpg --max-file-bytes 100 album
+expect_text 'Bytes read: 100'
+expect_text 'Files left out by --skip: 2,000'
+expect_text 'Locations not checked in full: 3'
+expect_text 'album/export.csv: partly read'
+expect_exit 2 --skip '' album
+expect_text '--skip'
 
 # None of these may hang the survey, lead it astray or pass for clean.
 mkfifo share/pipe
