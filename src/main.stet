@@ -1,5 +1,6 @@
 // survey --rules FILE [options] FOLDER...
 import cli
+import file_details
 import io
 import settings
 import sockets
@@ -39,6 +40,23 @@ claim never uses Fs.read except [Meter.read, load_rules]
 claim before Meter.start(budget) {
   Meter.start never called and last Options.budget returned budget
 }
+
+// The survey leaves out what the command line says.
+claim before survey_folders(skip: skip) {
+  last Options.endings returned given and identical(skip, given)
+}
+
+// Of the surveyed files, only those that are given to Folder.open are opened. The others here open
+// folders.
+claim never uses Disk.open except [
+  io.Folder.open,
+  io.Folder.subfolder,
+  io.Folder.open_to_read,
+  io.Folder.list_names,
+  io.is_within,
+  file_details.metadata_in,
+  load_rules,
+]
 
 // After a signal, the search of the text that's already been read has this long to finish.
 const time_to_stop = 1m
@@ -104,6 +122,9 @@ fn Options.budget(self) -> Budget {
 }
 
 fn Options.endings(self) -> Endings? {
+  claim if succeeds { (result is none) == (@skip is none) }
+  claim if succeeds and @skip is some(list) { identical(result, Endings.parse(list)) }
+
   Endings.parse(try @skip)
     else fail cli.invalid("survey", "--skip must be a list of endings, such as jpg,png,tar.gz")
 }

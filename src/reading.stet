@@ -19,6 +19,9 @@ pub fn read_text(file: io.File, edit meter: Meter) -> Contents {
     any read_bytes(_, _, whole) returned none { result.text == decode(whole) }
   }
 
+  // A file that was opened never passes for one that was left out.
+  claim result.gap is not some(:left_out)
+
   var bytes = List<u8>()
   gap = read_bytes(file, edit meter, edit bytes) catch e { Gap.of_failure(e.reason) }
   if gap is some(:not_text) { return Contents { text: [], gap } }

@@ -6,7 +6,7 @@ import unix { Metadata }
 import ./approvals { Approvals, folder_metadata }
 import ./budget { Budget, Meter }
 import ./decoding { normalize }
-import ./endings { Endings }
+import ./endings { Endings, has_ending }
 import ./finder { Weight, find_numbers }
 import ./locations { FileDetails, Finding, Gap, Location, merge_repeats }
 import ./matches { next_match }
@@ -98,6 +98,13 @@ spec fn is_accounted_for(root: Path, locations: [Location]) -> Bool {
     or any location in locations { location.path == root.display() and location.gap is not none }
 }
 
+// Each entry that was left out has one of the endings.
+spec fn leaves_out_only(skip: Endings?) -> Bool {
+  every Walk.visit_entry(name: name) returned gap {
+    if gap is some(:left_out) { has_ending(name, skip) }
+  }
+}
+
 pub fn survey_folders(
   roots: [Path],
   rules: Rules,
@@ -122,6 +129,10 @@ pub fn survey_folders(
   }
 
   claim before Walk.visit_root(root: root, location: location) { location.path == root.display() }
+
+  // No file with one of the endings is opened, and only such a file is left out.
+  claim before io.Folder.open(_, name) { not has_ending(name, skip) }
+  claim leaves_out_only(skip)
 
   // A place is searched, entered or passed over by the kinds that were just looked up for it.
   claim before Walk.search(approved: kinds) { last Approvals.kinds_in returned kinds }
@@ -197,6 +208,7 @@ fn Walk.visit_root(edit self, root: Path, metadata: Metadata, edit location: Loc
   }
 
   claim if succeeds and result is none { is_done(metadata, location.path) }
+  claim leaves_out_only(@skip) and if succeeds { result is not some(:left_out) }
 
   // It only takes another path if it was reached by that one before.
   claim location.path == (old location).path
@@ -258,6 +270,7 @@ fn Walk.allows_every_kind(self, approved: Set<Size>) -> Bool {
 fn Walk.visit_contents(edit self, folder: io.Folder, path: Str, level: Level) -> Gap? {
   claim has_each_entry(@locations) and has_weighed_numbers(@numbers) and @keeps(old self)
   claim has_each_search(@locations)
+  claim leaves_out_only(@skip) and if succeeds { result is not some(:left_out) }
 
   // A folder has a gap unless each name in it was visited.
   claim if succeeds and result is none {
@@ -315,8 +328,19 @@ fn Walk.visit_entry(
     }
   }
 
-  // It also has a gap unless its name was searched.
-  claim if succeeds and result is none { Walk.search(text: normalize(name)) returned _ }
+  // It's left out exactly if it's an ordinary file with one of the endings.
+  claim leaves_out_only(@skip)
+  claim if succeeds and result is not some(:changed) {
+    any file_details.metadata_in(_, asked) returned some(metadata) {
+      asked == name
+        and (result is some(:left_out)) == (metadata.kind is :file and has_ending(name, @skip))
+    }
+  }
+
+  // Its name was searched if it has no gap, or was left out.
+  claim if succeeds and result is none | some(:left_out) {
+    Walk.search(text: normalize(name)) returned _
+  }
 
   // It inherits from its own folder.
   claim if succeeds and result is not some(:changed) {
