@@ -40,7 +40,7 @@ match other files too, so check the size and the date before you remove one.
 | 0 | Clean: everything was checked, and no number is out of place |
 | 1 | Numbers were found |
 | 2 | The command line or the rules are wrong |
-| 3 | No numbers were found, but something wasn't checked in full |
+| 3 | No numbers were found, but something was left out or wasn't checked in full |
 | 4 | The report couldn't be written |
 
 Name one or more folders. The last name in each one's path is searched too, unless it's `.` or `..`,
@@ -60,6 +60,21 @@ what wasn't finished.
 | `--max-time` | 1h | time spent reading. What has been read is still searched and reported |
 
 A million small files took 8 seconds and 450 MB, and an export of 1.7 million numbers 2 seconds.
+
+## Leaving files out
+`--skip jpg,png,tar.gz` leaves out each ordinary file whose name ends with a dot and one of those
+endings, ignoring ASCII case. An ending is ASCII letters and digits, with single dots between them,
+and may have one leading dot, which means nothing. Anything else, such as `*.jpg`, is refused.
+Folders, links, pipes and devices are never left out.
+
+A file that's left out isn't opened, even if it's text. It uses none of `--max-bytes` and one of
+`--max-entries`, and its name is still searched. It isn't listed or counted as not checked in full,
+but counts once on a line of the summary, unless it's in an approved folder that's left unread:
+
+    Files left out by --skip: 2,000
+
+**A survey that left a file out is never clean,** since nothing says what's in that file. If no
+numbers were found, it's incomplete and exits with 3.
 
 ## Where the numbers are
 `--where` ends each entry with rows that say where its numbers are, and why they count:
@@ -89,10 +104,11 @@ matched number are masked.
 With `--by folder`, an entry has the folder's own rows, and then each of its files that would be
 listed without that option, with its rows below it.
 
-**If the rows end with `there may be more`, cleaning those lines isn't enough.** The location wasn't
-checked in full, or `--max-places` ran out before its last occurrence. Each occurrence that could
-become a place uses one, in the order found, even if it's set aside and never counts. Clean what's
-given and survey again, or raise the limit. Without `--where`, `--max-places` does nothing.
+**If the rows end with `there may be more`, cleaning those lines isn't enough.** The location was left
+out or wasn't checked in full, or `--max-places` ran out before its last occurrence. Each occurrence
+that could become a place uses one, in the order found, even if it's set aside and never counts.
+Clean what's given and survey again, or raise the limit. Without `--where`, `--max-places` does
+nothing.
 
 ## The rules file
 See [example/office.json](example/office.json). `harmless_words` mark numbers that aren't
@@ -195,6 +211,14 @@ name was searched, if its path ends in one, and that it's one of these:
 Telling text from other data, noticing a part that's encoded, noticing that a file or a folder
 changed meanwhile, and listing the gaps in the report are only tested.
 
+**Leaving files out.** No surveyed file whose name ends with a dot and one of `--skip`'s endings is
+opened. A name that's looked up is left out exactly if it's such an ordinary file, unless the lookup
+or the search of the name fails, which leaves another gap. Without `--skip`, none is. A left-out
+file's name was searched, and it's recorded as a gap, so the survey isn't clean. The endings are
+just those in the list that was given. Which lists are refused is only tested, and so are counting
+these files in the summary, keeping them off "Not checked in full", and what they use of
+`--max-entries`.
+
 **The verdict.** After a survey, the exit code is 1 if a likely or possible number was recorded
 outside its approved folders, or else 3 if there's a gap, or else 0. It's 4 if the report can't be
 written. The report ends with the words for the same verdict, and masking can't turn them into
@@ -251,6 +275,6 @@ never read past `--max-bytes` or `--max-file-bytes`. The other limits are only t
 other program.
 
 Finding what has a number's shape, check digits, reading the rules and the grouping by export are
-only tested. src/main.tests compares whole surveys with a plain model, with and without `--where`.
-src/reach.tests does the same for the words on a number's line, and src/columns.tests draws tables,
-forms and lists.
+only tested. src/main.tests compares whole surveys with a plain model, with and without `--where`
+and `--skip`. src/reach.tests does the same for the words on a number's line, and src/columns.tests
+draws tables, forms and lists.
