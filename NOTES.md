@@ -33,9 +33,10 @@
     be more`. No other line is, and nothing from inside a file is printed.
 14. `--where` and `--max-places` only add lines to the cleanup list's entries. They never change its
     order, a count or the exit code. But a matched number that happens to be spelled across a row's
-    edge, as 20270109L is by a date and "line", is masked on both lines. A row never unmasks anything.
-15. A file that `--skip` leaves out is never opened. It's an ordinary file whose name ends with a dot
-    and one of the endings, ignoring ASCII case, and no other file is left out.
+    edge, as 20270109L is by a date and "line", is masked on both lines. A row never unmasks
+    anything.
+15. A file that `--skip` leaves out is never opened. It's an ordinary file whose name ends with a
+    dot and one of the endings, ignoring ASCII case, and no other file is left out.
 
 ## Other rules
 - A location is a file, or a folder with a number in its name. Likely numbers break ties between
@@ -104,11 +105,12 @@
   may be more`. One in a folder's name is paid for once, however often the folder is reached.
 - An occurrence that's weighed as two kinds uses two of `--max-places`.
 - With `--by folder`, a folder itself says `there may be more`, before its files, if it's listed as
-  not checked in full or an occurrence in its name wasn't kept, even if its name has no row. A file's
-  gap only shows under that file, so a skipped or left-out file with no counted number has no row.
+  not checked in full or an occurrence in its name wasn't kept, even if its name has no row. A
+  file's gap only shows under that file, so a skipped or left-out file with no counted number has no
+  row.
 - `--max-places 0` is refused even without `--where`.
-- Endings are compared with a name as it's spelled, so `--skip jpg` leaves out `.jpg`, but not a name
-  that ends in full-width letters or an invisible character.
+- Endings are compared with a name as it's spelled, so `--skip jpg` leaves out `.jpg`, but not a
+  name that ends in full-width letters or an invisible character.
 - A name that can't be looked up is listed as not checked whatever its ending, since it may be a
   folder.
 - If `--skip` is given twice, the last one counts, as with any other option.

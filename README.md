@@ -212,12 +212,11 @@ Telling text from other data, noticing a part that's encoded, noticing that a fi
 changed meanwhile, and listing the gaps in the report are only tested.
 
 **Leaving files out.** No surveyed file whose name ends with a dot and one of `--skip`'s endings is
-opened. A name that's looked up is left out exactly if it's such an ordinary file, unless the lookup
-or the search of the name fails, which leaves another gap. Without `--skip`, none is. A left-out
-file's name was searched, and it's recorded as a gap, so the survey isn't clean. The endings are
-just those in the list that was given. Which lists are refused is only tested, and so are counting
-these files in the summary, keeping them off "Not checked in full", and what they use of
-`--max-entries`.
+opened. Only such ordinary files are left out, so none is without `--skip`. Each one that's reached
+is left out, unless it's recorded as changed, unreadable or unfinished. A left-out file's name was
+searched, and it's recorded as a gap, so the survey isn't clean. The endings are just those in the
+list that was given. Which lists are refused is only tested, and so are counting these files in the
+summary, keeping them off "Not checked in full", and what they use of `--max-entries`.
 
 **The verdict.** After a survey, the exit code is 1 if a likely or possible number was recorded
 outside its approved folders, or else 3 if there's a gap, or else 0. It's 4 if the report can't be
