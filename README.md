@@ -186,94 +186,106 @@ encoded. PDFs, spreadsheets, archives and the encoded parts of e-mails aren't op
 as not checked.
 
 ## What's proved, and what's tested
-Each rule is proved up to a point, which is given with it. The proofs take the system's answers
-about files and folders as true.
+**"Clean" doesn't prove that a file holds no number.** The proofs cover which files are searched,
+and what becomes of a number once it's found. The steps in between are only tested, and a mistake in
+any of them can leave a file clean that shouldn't be:
+- reading the rules file
+- turning a file into plain text, including UTF-16, other scripts' digits and invisible characters
+- finding what has a number's shape, and working out its check digit
+- splitting text into words, and tables into cells
+- choosing the line, cell, heading or list whose words are read for a number
 
-**No number is repeated.** Each number that's weighed as likely, possible or set aside is recorded,
-even in an approved folder, and none of those appears in the report, in any case or with any
-punctuation but `?` between its characters. Masking hides them in full and changes nothing else.
-With `--where` it's done twice, before and after the rows go in. No refusal is printed once a number
-has been weighed. An ignored number isn't recorded. Hiding whatever else looks like a number in a
-path or an error message is only tested, and so is replacing a name's own `?` and its non-ASCII
-digits.
+[REVIEWS.md](REVIEWS.md) has cases where that happens. The proofs also take the system's answers
+about files and folders as true. Within those limits, each rule below is proved, apart from what it
+lists as only tested.
+
+**No number is repeated.** No number that was found appears in the report, in any case or with any
+punctuation but `?` between its characters. That includes numbers that are set aside or approved,
+but not those that are ignored for a wrong check digit. Masking hides them in full and changes
+nothing else. Once a number has been found, no error about the command line or the rules is printed.
+
+Only tested: hiding whatever else looks like a number in a path or an error message, and replacing a
+name's own `?` and its non-ASCII digits.
 
 **Repeats count once.** Spellings that differ in case, spaces, dashes or dots are the same number,
-different numbers never are, and a repeat doesn't raise a location's count. Turning UTF-16, other
-scripts' digits and invisible characters into plain text is only tested.
+different numbers never are, and a repeat doesn't raise a location's count.
 
 **What's skipped isn't clean.** Each folder on the command line, and each name listed below it, is
-either checked or recorded as a gap, its own or that of a folder above it. Checked means that its
-name was searched, if its path ends in one, and that it's one of these:
-- a file that gave as many bytes as it held, all of whose text was searched
+either checked, or it or a folder above it is marked as unchecked. Checked means that its name was
+searched, if its path ends in one, and that it's one of these:
+- a file that was read to its end, and whose text was searched
 - a folder whose names were all visited
 - a folder that was reached before, or is approved for every kind
 
-Telling text from other data, noticing a part that's encoded, noticing that a file or a folder
-changed meanwhile, and listing the gaps in the report are only tested.
+Only tested: telling text from other data, noticing a part that's encoded, noticing that a file or a
+folder changed meanwhile, and the list under "Not checked in full".
 
-**Leaving files out.** No surveyed file whose name ends with a dot and one of `--skip`'s endings is
-opened. Only such ordinary files are left out, so none is without `--skip`. Each one that's reached
-is left out, unless it's recorded as changed, unreadable or unfinished. A left-out file's name was
-searched, and it's recorded as a gap, so the survey isn't clean. The endings are just those in the
-list that was given. Which lists are refused is only tested, and so are counting these files in the
-summary, keeping them off "Not checked in full", and what they use of `--max-entries`.
+**Leaving files out.** No surveyed file with one of the endings given to `--skip` is opened. Only
+ordinary files with those endings are left out, and each one that's reached is, unless it's marked
+as changed, unreadable or unfinished. A left-out file's name is searched, and the file is marked as
+unchecked, so the survey isn't clean.
 
-**The verdict.** After a survey, the exit code is 1 if a likely or possible number was recorded
-outside its approved folders, or else 3 if there's a gap, or else 0. It's 4 if the report can't be
-written. The report ends with the words for the same verdict, and masking can't turn them into
-"clean". Without a survey the code is 2, unless help was asked for. That a correct command line
-starts a survey is only tested, and so are the summary's figures.
+Only tested: which lists of endings are refused, keeping these files off "Not checked in full", and
+what they use of the budget.
 
-**The cleanup list.** It has each location with a stray number once, and no others, in order of
-distinct numbers. A location's count is exactly its likely and possible numbers, and those set aside
-that are likely somewhere else. With `--by folder`, a folder's count is the distinct numbers that
-its name and the files directly in it count, in the same order. Visits to a folder under one path
-are merged, with no number lost or made up, so no folder's path is listed twice. Giving a folder the
-same path however it's reached is only tested, and so are breaking ties, the split into likely and
-possible, and wording the list.
+**The verdict.** After a survey, the exit code is 1 if a likely or possible number was found outside
+its approved folders, or else 3 if anything is marked as unchecked, or else 0. It's 4 if the report
+can't be written. The report's last line gives the same verdict, and masking can't turn it into
+"clean". Without a survey the code is 2, unless help was asked for.
 
-**Approved folders.** A folder is approved for a kind exactly if its parent is, or it has the device
-and inode of one that the rules name for that kind. A number is never counted as a kind that's
-approved where it is. For a folder on the command line, the system's resolved paths say which
-approved folders it's below, so a second mount of a subfolder isn't known to be approved, and a
-link's name is approved if the folder that it leads to is.
+Only tested: that a correct command line starts a survey, and the summary's figures.
 
-**Weighing.** Each match is weighed as each kind that it fits, by the table above if no other kind's
-word competes for it. One that's inside a code takes the last row unless it's named. A number isn't
-set aside if a word for its kind is among those that were read for it. It's only set aside if a
-harmless word or heading is among them, or it's in a decimal fraction or a run that's all
-hexadecimal. The weight arrives at the number's location and is never lowered there, unless its kind
-is approved there or `--max-numbers` runs out, which leaves a gap. That a hash or a fraction is
-taken for a code is only tested.
+**The cleanup list.** It has each location with a stray number once, and no others, with the most
+distinct numbers first. A location's count is exactly its likely and possible numbers, and those set
+aside that are likely somewhere else. With `--by folder`, a folder's count is the distinct numbers
+that count in its name and in the files directly in it. A folder that's reached twice by one path is
+listed once, with no number lost or made up.
 
-Choosing the line, cell, heading or list that's read for a number is only tested, and so is all that
-tells a table from other text. A mistake there can set a real number aside, and leave a file clean.
+Only tested: that a folder reached by two different paths is listed once, breaking ties, the split
+into likely and possible, wording the list, and "Probably from one export".
 
-**Words.** Of the words before or after a number, a kind's phrase counts within eight words, unless
-it's broken by a pause, overlapped by an unbroken phrase at least as long, or belongs to the next
-number. Except as a heading or down a list, no phrase reaches further, and a harmless one reaches
-three words at most, and only forward. That a harmless phrase does count, or hides a shorter one, is
-only tested. So are stopping it at the end of a sentence or a tag, splitting text into words, and
-telling which marks are pauses.
+**Approved folders.** A folder is approved for a kind exactly if its parent is, or the rules name
+that very folder, which is known by its device and inode. A number is never counted as a kind that's
+approved where it is. A folder on the command line is approved by its real path, with links
+resolved. So a link's name is approved if the folder that it leads to is, and a second mount of an
+approved folder's subfolder isn't approved.
 
-**Places.** With `--where`, each occurrence that's weighed, and whose kind isn't approved there, is
-kept with its number, kind, reason and line, or else its location is marked as having more. Nothing
-else is kept. No more are kept than the limit, and none is dropped while there's room. Grouping the
-kept places into rows gives each line with a number that counts, and no other, and so does joining
-lines into ranges. The rows end with `there may be more` if the location has that mark or a gap.
+**Weighing.** A number is weighed as each kind whose shape it has, by the table above, unless a word
+names it as another of those kinds. One in a decimal fraction or a hexadecimal code takes the last
+row unless it's named. A number is never set aside if a word for its kind is among those read for
+it. It's only set aside if a harmless word or heading is among them, or it's in such a fraction or
+code. A weaker occurrence in the same location never lowers its weight. No occurrence is dropped
+after it's weighed, unless it's ignored or approved, or `--max-numbers` runs out and the location is
+marked as unchecked.
 
-Turning CR and CRLF into line ends, finding a place's column, and carrying the limit and the places
-from the command line to the report are only tested. So are ordering and wording the rows, counting
-the lines after the twentieth range, putting the rows under the right entry, and that the two
-options only add lines. The verdict and the cleanup list are proved with them as without.
+Only tested: that every hash and fraction is recognized as one.
 
-**The budget.** A survey has one budget, with the command line's sizes, and the surveyed files are
-never read past `--max-bytes` or `--max-file-bytes`. The other limits are only tested.
+**Words.** This rule only covers the words that are read for a number, which usually stop at its
+line's or cell's end, or at another number. Among those, a kind's phrase counts within eight words.
+The exceptions are a phrase that's split, as by a comma, one that overlaps another at least as long,
+and one that belongs to the next number. No phrase reaches further, except as a heading or down a
+list. A harmless one reaches three words at most, and only forward.
 
-**It only reads.** The program has no call that changes a file. Its limits allow no network and no
-other program.
+Only tested: that a harmless phrase does count, that it hides a shorter one, that it stops at the
+end of a sentence or a tag, and which marks split a phrase.
 
-Finding what has a number's shape, check digits, reading the rules and the grouping by export are
-only tested. src/main.tests compares whole surveys with a plain model, with and without `--where`
-and `--skip`. src/reach.tests does the same for the words on a number's line, and src/columns.tests
-draws tables, forms and lists.
+**Places.** With `--where`, each occurrence that isn't ignored or approved is kept with its kind,
+reason and line, or else its location is marked as having more. Nothing else is kept. No more are
+kept than the limit, and none is dropped while there's room. Grouping them into rows and ranges
+gives each kept line with a number that counts, and no other. The rows end with `there may be more`
+if the location is marked as having more, or as unchecked.
+
+Only tested: counting CR and CRLF as line ends, a place's column, and passing `--max-places` and the
+places on to the report. So are ordering and wording the rows, the count after the twentieth range,
+putting the rows under the right entry, and that the two options only add lines.
+
+**The budget.** The surveyed files are never read past `--max-bytes` or `--max-file-bytes`.
+
+Only tested: the other limits. Turning a size such as `500M` into bytes is left to Stet's library.
+
+**It only reads.** The program has no call that changes a file, and may use no network and no other
+program.
+
+src/main.tests compares whole surveys with a plain model, with and without `--where` and `--skip`.
+src/reach.tests does the same for the words on a number's line, and src/columns.tests draws tables,
+forms and lists.
