@@ -98,3 +98,126 @@ said `Result: clean` of a file that holds a number.
 One more could cost a file. Staff are told to check a masked file's date before removing it, but the
 date is in UTC and doesn't say so. A file changed at 23:30 UTC on the 9th is given as the 9th in
 Tokyo, where it was already the 10th.
+
+## 2027-01-09, at 91debae
+This review looked where the one above didn't. The code is the same, so its three bugs still stand.
+
+**Tried, and found right:**
+- Files and folders that can't be read. Six kinds of error were injected, one at a time, into the
+  calls that open, list, look up and read, in 390 surveys. None was clean, hung or panicked, and nor
+  was one that ran out of open files.
+- Rules files with misspelled or repeated keys, a byte-order mark, odd approved paths, or a number
+  as a kind's name. Limits that are zero, huge or met exactly, and names that aren't UTF-8.
+- "Probably from one export", with merged files and files with two sources, apart from bug 8.
+- A log of 4.4 GB with the limits raised, which took 54 seconds and twice its size in memory. Seven
+  files of up to 16 MB, some in Chinese or Russian, took 11 seconds at most with 300 harmless words
+  or 200 kinds.
+
+No matched number was seen in any output. Second mounts weren't tried.
+
+### Bugs
+The numbers and the command are as above, unless a bug gives its own rules. `→` stands for a tab.
+
+**1. One line of plain text in a UTF-16 file can hide everything after it.** This is what happens
+when PowerShell begins a file, cmd's `echo ok >> f.txt` adds five bytes, and PowerShell adds more.
+In Python:
+
+    b'\xff\xfe' + 'Calls\r\n'.encode('utf-16-le') + b'ok \r\n'
+      + 'passport P12345671\r\n'.encode('utf-16-le')
+
+- Right: the passport is listed, as it is with `b'ok\r\n'`, or else the file is listed as partly
+  read. By rule 3 it isn't clean.
+- Seen: `Result: clean`, with exit code 0. So was a file with 1,000 valid passports after that line.
+
+A big-endian file joined to a little-endian one is called clean too.
+
+**2. A PDF is called clean if anything comes before `%PDF-`,** such as a line break or a UTF-8
+byte-order mark, and it has no control characters. In Python, cut down to its page's stream:
+
+    b'\n%PDF-1.4\n1 0 obj<</Filter[/ASCII85Decode/FlateDecode]>>stream\n'
+      + base64.a85encode(zlib.compress(b'BT (passport P12345671) Tj ET'))
+      + b'~>\nendstream endobj\n%%EOF\n'
+
+- Right: `a.pdf: skipped, not a text file`, with exit code 3, as it is without the first byte.
+  README.md says that PDFs are listed as not checked.
+- Seen: `Result: clean`, with exit code 0.
+
+**3. Three digits before a number are read as part of it, one time in ten.** A list's row numbers
+from 100 up are enough. This file has one number, twice:
+
+    national ID
+    102 046-454-286
+    103 046-454-286
+
+- Right: `1 number`, by rule 2, as it is with the rows 101 and 102.
+- Seen: `2 numbers (2 likely)`. Of 200 random lists with 3 numbers in 15 rows, 176 had a wrong count.
+
+It can hide a number too. `Order 102 046-454-286` is listed, since a harmless word doesn't reach past
+a digit. `Order 103 046-454-286` is clean.
+
+**4. A row of data is taken for headings if it says "passport" in a harmless column,** and has no
+number. The rows below it lose their real headings.
+
+    name,date,passport,order
+    Bob,2026-11-03,,passport renewal
+    Cy,2026-11-04,P12345672,visa
+
+- Right: `column 3, line 3: passport, wrong check digit`, with exit code 1, as it is if Bob's order
+  is "visa". README.md owns up to subtitles like this, but this is a dated row among others.
+- Seen: `Result: clean`, with exit code 0.
+
+Below `date,invoice,order,amount`, the row `2026-11-03,pending,passport renewal,80.00` puts
+`2026-11-04,046454286,visa,60.00` on the list, against rule 9.
+
+**5. Commas in the headings of a tab-separated table lose it all its headings,** if they outnumber
+the tabs. It's the same with semicolons for the tabs.
+
+    Surname, given names→Street, town, postcode→passport
+    Ann Lee→Oslo→P12345672
+
+- Right: `column 3, line 2: passport, wrong check digit`, with exit code 1, as it is below
+  `Name→Address→passport`.
+- Seen: `Result: clean`, with exit code 0. With "invoice" and 046454286, the number is listed.
+
+**6. If two kinds share a word and a shape, the later one in the rules takes the number,** even if
+only the earlier one's check digit is right. The file is `passport P12345671`, and the rules are:
+
+    {"kinds": [
+      {"name": "ordinary", "shapes": ["@########"], "check": "icao", "words": ["passport"]},
+      {"name": "service", "shapes": ["@########"], "check": "luhn", "words": ["passport"]}]}
+
+- Right: `1 likely`, and `ordinary, named`, as it is with the two kinds swapped.
+- Seen: `1 possible`, and `service, wrong check digit`. If the folder is approved for "service" alone,
+  the survey is clean, though it lists the number once the word "passport" is taken out of the file.
+
+**7. A harmless word reaches past an Arabic or an ideographic comma** (U+060C, U+3001), as in
+`phone، P12345671` and `phone、P12345671`.
+
+- Right: listed as possible, as with `,` or `，`. NOTES.md says that it doesn't reach past a comma.
+- Seen: set aside, and `Result: clean`. So is `Paid by phone。P12345671`, with a Chinese full stop.
+
+**8. Only a file's first table with a likely number is compared by its headings.** Files a and b
+each have a table headed `name,born,passport`, with different valid passports. Above that table and
+a blank line, a also has one headed `officer,room,passport`, with one more.
+
+- Right: `b: it has the same column headings as a`, by NOTES.md, as it is without a's other table.
+- Seen: there's no "Probably from one export".
+
+### Gaps for the owner to decide
+Each of these was tried, and the survey said `Result: clean` of a folder that holds a number.
+
+- **A file that's moved during the survey,** from a folder that hasn't been reached to one that's
+  done. It was in the surveyed tree all along, and nothing is listed as changed.
+- **Older Asian encodings.** `護照號碼P12345671` in Big5 is missed, though its number is plain ASCII. So
+  are full-width digits in Shift JIS and GBK. None of these files is listed as not checked.
+- **A Cyrillic Р** for the P of `passport P12345671`. The two look the same.
+- **Everyday uses of a harmless word:** `In order to renew P12345671`, and the name `iPhone scan
+  P12345671.txt`.
+- **Escapes and quoted mail:** `"Reached by phone.\nP12345671"` in JSON, `id=%20046454286`,
+  `P&nbsp;1234&nbsp;5671`, and a base64 part whose headers are quoted with `>`.
+- **Rows that pass for blank lines.** P12345672 is ignored under "passport" after an empty row of a
+  tab-separated table, though not of a CSV. It's also ignored if lines end in CR CR LF.
+
+One goes the other way. Under "invoice", the cells `046454286 (paid)`, `No. 046454286` and
+`RE-046454286` are listed as national IDs. The tests expect that of a remark, but rule 9 rules it
+out, and neither README.md nor NOTES.md says that a letter in a cell cancels a harmless heading.
