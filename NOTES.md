@@ -1,14 +1,7 @@
 # Notes
 
 ## Open questions
-- **Can a survey be clean if `--skip` left a file out?** No. The ticket doesn't say, and rule 3 and
-  SPEC.md forbid it, since the file may be text that's full of numbers. With no stray number, the
-  survey is incomplete and exits with 3, even if `Locations not checked in full` is 0.
-- **What if `--max-numbers` runs out in the name of a file that `--skip` would leave out?** It isn't
-  opened, but it's listed as unfinished and isn't counted as left out. Its name wasn't searched in
-  full, and the report might not otherwise say that the budget ran out.
-- **Is a file that's named on the command line left out?** No. It's listed as not checked, like any
-  path there that isn't a folder, since its name isn't searched.
+None.
 
 ## Rules that must always hold
 1. No number that the survey matched appears in what it prints, even as part of a file's name.
@@ -113,6 +106,9 @@
   name that ends in full-width letters or an invisible character.
 - A name that can't be looked up is listed as not checked whatever its ending, since it may be a
   folder.
+- If `--max-numbers` runs out in the name of a file that `--skip` would leave out, the file isn't
+  opened, but it's listed as unfinished and isn't counted as left out.
+- A file that's named on the command line is listed as not checked, whatever its ending.
 - If `--skip` is given twice, the last one counts, as with any other option.
 - A second Ctrl-C ends the survey with no report, and so does a search that's still going a minute
   after the first.
