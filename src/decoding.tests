@@ -1,15 +1,7 @@
-fn utf16(text: Str, is_big_endian: Bool) -> List<u8> {
-  var units = List<u16>(), bytes = List<u8>()
-  units.extend_utf16("\u{feff}{text}")
-  for unit in units {
-    if is_big_endian { bytes.put_be16(unit) } else { bytes.put_le16(unit) }
-  }
-
-  bytes
-}
+import ./samples { utf16 }
 
 test "UTF-16 reads the same as UTF-8" (text: Text, is_big_endian: Bool) {
-  expect decode(utf16(text, is_big_endian)) == decode(text)
+  expect decode(utf16("\u{feff}{text}", is_big_endian)) == decode(text)
 }
 
 test "any bytes become valid UTF-8" (bytes: List<u8>) { expect decode(bytes).utf8() is not none }
@@ -34,7 +26,7 @@ expect decode("a\r\nb\rc\n") == "a\nb\nc\n".bytes
 
 test "documents and archives don't pass for text" {
   expect looks_like_text(each("", "a\tb\r\n", "\u{1b}[0m"))
-  expect looks_like_text(utf16("notes", each(false, true)))
+  expect looks_like_text(utf16("\u{feff}notes", each(false, true)))
   expect not looks_like_text(each("PK\u{3}\u{4}", "%PDF-1.7\n", "n\u{0}o\u{0}"))
 }
 

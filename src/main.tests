@@ -1,6 +1,7 @@
 // These tests run the real main on a simulated machine.
 import sim
 import server/scenarios { CommandResult, run_command, start_command, write_file }
+import ./samples { utf16 }
 
 const office = """
   \{
@@ -396,19 +397,48 @@ test "a remark in one row doesn't hide the numbers below it" with scenarios {
 
 test "a file with a part that wasn't decoded isn't clean" with scenarios {
   in_office(() => {
-    utf16: List<u8> = [0xff, 0xfe, 'h', 0, 'i', 0, '\n', 0]
     write_file(
       "share/a",
       each(
         concat(["Content-Transfer-Encoding: quoted-printable\n\nher passport is P1234=\n5671\n"]),
         concat(["Content-Transfer-Encoding:\n base64\n\nUDEyMzQ1Njcx\n"]),
-        concat([utf16, "passport P12345671\r\n"]),
+        concat([utf16("\u{feff}hi\n"), "passport P12345671\r\n"]),
       ),
     )
 
     result = run_survey()
     expect result.exit_code == 3
     expect result.stdout.contains("share/a: partly read, it has binary or encoded parts")
+  })
+}
+
+test "nor is a UTF-16 file with a part that's out of step" with scenarios {
+  in_office(() => {
+    calls = utf16("\u{feff}Calls\r\n")
+    write_file(
+      "share/a",
+      each(
+        concat([calls, "ok \r\n", utf16("passport P12345671")]),
+        concat([calls, "ok \r\n", utf16("passport P12345671\r\n".repeat(1_000))]),
+        concat([calls, utf16("\u{feff}passport P12345671", is_big_endian: true)]),
+      ),
+    )
+
+    result = run_survey()
+    expect result.exit_code == 3
+    expect result.stdout.contains("share/a: partly read, it has binary or encoded parts")
+  })
+}
+
+test "a plain line that leaves UTF-16 in step hides nothing" with scenarios {
+  in_office(() => {
+    write_file("share/a", concat([
+      utf16("\u{feff}Calls\r\n"),
+      "ok\r\n",
+      utf16("passport P12345671"),
+    ]))
+    result = run_survey()
+    expect result.exit_code == 1 and not result.stdout.contains("Not checked in full")
   })
 }
 

@@ -1,5 +1,6 @@
 import system { FakeDisk }
 import ./budget { Budget }
+import ./samples { utf16 }
 
 with Fs, Disk, FileInfo, FileControl = FakeDisk.new()
 
@@ -70,12 +71,7 @@ test "a UTF-16 file is whole, until a number is added to it in plain text" (
   added: Text,
   is_big_endian: Bool,
 ) {
-  var units = List<u16>(), bytes = List<u8>()
-  units.extend_utf16("\u{feff}" + lines.map(line => line.text).join(""))
-  for unit in units {
-    if is_big_endian { bytes.put_be16(unit) } else { bytes.put_le16(unit) }
-  }
-
+  var bytes = utf16("\u{feff}" + lines.map(line => line.text).join(""), is_big_endian)
   expect read_whole(bytes).gap is none
   bytes.extend("{added}{each("P12345671", "046 454 286", "12.34.56.78")}")
   expect read_whole(bytes).gap is not none

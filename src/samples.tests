@@ -1,4 +1,4 @@
-// Rules that several modules' tests share.
+// Rules and helpers that several modules' tests share.
 import ./rules { KindEntry, Rules, RulesFile }
 
 // P12345671, P76543219, P11111110 and AB1234564 are valid passports, and 046454286 and 130692544
@@ -17,4 +17,15 @@ pub fn office_rules() -> Rules {
     ],
     harmless_words: ["invoice", "inv", "passport fee"],
   })
+}
+
+// It only has a byte-order mark if the text begins with one.
+pub fn utf16(text: Str, is_big_endian: Bool = false) -> List<u8> {
+  var units = List<u16>(), bytes = List<u8>()
+  units.extend_utf16(text)
+  for unit in units {
+    if is_big_endian { bytes.put_be16(unit) } else { bytes.put_le16(unit) }
+  }
+
+  bytes
 }
