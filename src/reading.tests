@@ -64,6 +64,10 @@ table Script | text: Str {
   japanese   | "ありがとう、㈱ビザ。"
   korean     | "여권 번호"
   russian    | "паспорт"
+  padded     | "佐藤㈱\u{3000}\u{3000}\u{3000}\u{3000}㈀一\n"
+  malayalam  | "പാസ്പോർട്ട് ഊ\u{d00}\r\n"
+  punjabi    | "ਪਾਸਪੋਰਟ\n"
+  rare       | "㐀㔀㘀㜀𠀀😀"
 }
 
 test "a UTF-16 file is whole, until a number is added to it in plain text" (
@@ -75,4 +79,46 @@ test "a UTF-16 file is whole, until a number is added to it in plain text" (
   expect read_whole(bytes).gap is none
   bytes.extend("{added}{each("P12345671", "046 454 286", "12.34.56.78")}")
   expect read_whole(bytes).gap is not none
+}
+
+table Spelling | text: Str {
+  passport     | "P12345671"
+  id           | "046-454-286"
+  arabic       | "٠٤٦٤٥٤٢٨٦"
+  full_width   | "０４６４５４２８６"
+}
+
+type Padding = Int where 0 <= it <= 3
+
+data Line { words: Script, number: Spelling }
+
+fn Line.text(self) -> Text { "{@words.text} {@number.text}\r\n" }
+
+fn expect_all_seen_if_whole(bytes: [u8], lines: [Line]) {
+  contents = read_whole(bytes)
+  if contents.gap is not none { return }
+  var rest = contents.text[..]
+  for line in lines {
+    after = rest.cut_bytes(decode(line.text())).1
+    expect after is not none
+    rest = after else panic("the line was found")
+  }
+}
+
+test "no plain lines hide a line of a UTF-16 file that's whole" (
+  lines: List<(Padding?, Line)>,
+  is_big_endian: Bool,
+) {
+  var bytes = utf16("\u{feff}Calls\r\n", is_big_endian)
+  for (plain_line, line) in lines {
+    if plain_line is some(spaces) { bytes.extend("ok{" ".repeat(spaces)}\r\n") }
+    bytes.extend(utf16(line.text(), is_big_endian))
+  }
+
+  expect_all_seen_if_whole(bytes, lines.map(line => line.1))
+}
+
+test "nor does joining files, in either byte order" (files: List<(Line, Bool)>) {
+  bytes = files.flat_map(((line, is_big_endian)) => utf16("\u{feff}{line.text()}", is_big_endian))
+  expect_all_seen_if_whole(bytes, files.map(file => file.0))
 }
