@@ -185,6 +185,12 @@ Numbers are only seen as their shapes describe them, so not when they're split a
 encoded. PDFs, spreadsheets, archives and the encoded parts of e-mails aren't opened, and are listed
 as not checked.
 
+A UTF-16 file is listed as partly read if it shows that it's out of step, as after a plain line of an
+odd size or a file in the other byte order. The signs are an odd count of bytes, or a byte-order
+mark, a line break or a 1 with its two bytes the wrong way round. So a garbled stretch can be missed
+if the file's size is even and the stretch has no CRLF, or is both shifted and in the other byte
+order. Plain text that leaves the file in step is only noticed by a run of four ASCII digits.
+
 ## What's proved, and what's tested
 **"Clean" doesn't prove that a file holds no number.** The proofs cover which files are searched,
 and what becomes of a number once it's found. The steps in between are only tested, and a mistake in

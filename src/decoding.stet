@@ -48,14 +48,28 @@ pub fn has_mixed_encodings(bytes: [u8]) -> Bool {
   false
 }
 
+// Says whether part of a UTF-16 file is out of step: shifted by a byte, or in the other byte order.
+// Such a part mostly reads as Chinese, so this goes by what no intact text has.
+pub fn is_out_of_step(bytes: [u8]) -> Bool {
+  units = utf16_units(bytes) else return false
+  bytes.size % 2 == 1 or any at in 0..units.size {
+    // With their bytes swapped, a byte-order mark, an LF and a 1 aren't characters. The last
+    // pattern is a CRLF whose LF has run into the next byte.
+    units[at..] is [0xfffe | 0x0a00 | 0x3100, ..] | [0x0d00, 0x0a00..=0x0aff, ..]
+  }
+}
+
 // Reads UTF-16 if there's a byte-order mark, and otherwise UTF-8. Returns UTF-8 with LF line ends.
 pub fn decode(bytes: [u8]) -> List<u8> {
-  if bytes.starts_with([0xff, 0xfe]) {
-    normalize(Text.from_utf16(bytes.chunks(2).filter_map(pair => pair.le16(0))))
-  } else if bytes.starts_with([0xfe, 0xff]) {
-    normalize(Text.from_utf16(bytes.chunks(2).filter_map(pair => pair.be16(0))))
-  } else {
-    normalize(bytes)
+  text = utf16_units(bytes).map(units => Text.from_utf16(units)) else return normalize(bytes)
+  normalize(text)
+}
+
+fn utf16_units(bytes: [u8]) -> List<u16>? {
+  match bytes {
+    [0xff, 0xfe, ..] => bytes.chunks(2).filter_map(pair => pair.le16(0))
+    [0xfe, 0xff, ..] => bytes.chunks(2).filter_map(pair => pair.be16(0))
+    else => none
   }
 }
 
