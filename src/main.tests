@@ -898,6 +898,37 @@ test "by folder, an unfinished folder says that there may be more" with scenario
   })
 }
 
+// Surveys one file by folder with --where, and expects these rows under it.
+fn expect_rows(name: Str, text: Str, listed: Str, rows: Str) {
+  expect_where([(name, text)], """
+    Cleanup list
+      1. share/
+         {listed}
+         share/{name}
+           {rows}
+
+    Summary
+      Bytes read: {text.size}
+      Files read in full with nothing to remove: 0
+      Numbers set aside as harmless: 0
+      Approved folders left unread: 0
+      Locations not checked in full: 0
+      Result: 1 distinct number out of place
+
+    """)
+}
+
+test "a row number isn't read as part of a national ID" with scenarios {
+  list = "national ID\n102 046-454-286\n103 046-454-286\n"
+  expect_rows("list.txt", list, "1 number (1 likely): national ID", "lines 2-3: national ID, named")
+  expect_rows(
+    "note.txt",
+    "Order 103 046-454-286\n",
+    "1 number (1 possible): national ID",
+    "line 1: national ID, unnamed",
+  )
+}
+
 const photo = "\u{0}\u{1}\u{2}\u{3}JFIF"
 const passport_note = "passport P12345671\n"
 
