@@ -46,6 +46,39 @@ test "a valid one wins even if it's joined to more digits, but not over a valid 
   expect found_in("v2x103 046 454 286") == "046454286"
 }
 
+table Mark | text: Str {
+  space    | " "
+  dash     | "-"
+  dot      | "."
+}
+
+type Group = Int where 0 <= it <= 999
+type Groups = List<Group> where it.size <= 2
+
+// Every row number of up to three digits is tried, alone or at the end of a longer one.
+test "a row number takes no digit from a number with one mark in every gap" (more: Groups) {
+  mark = each(Mark.all)
+  joint = each(Mark.all.filter(other => other != mark))
+  number = "046 454 286".replace(" ", mark.text)
+  head = more.map(group => group.zero_pad(3)).join("")
+  rules = office_rules()
+  for row in 0..1000 {
+    // After a dot, groups with spaces between them may be a decimal fraction's.
+    expected = if (joint, mark) is (:dot, :space) { "(046454286)" } else { "046454286" }
+    expect found_by(rules, "{head}{row}{joint.text}{number}") == expected
+  }
+}
+
+// The row numbers may make a number among themselves.
+test "nor do several with spaces between them" (rows: List<Group>, last: Group) {
+  number = each("046-454-286", "046.454.286")
+  head = rows.map(row => "{row} ").join("")
+  rules = office_rules()
+  for row in 100..120 {
+    expect found_by(rules, "{head}{row} {last} {number}").ends_with("046454286")
+  }
+}
+
 test "a match lists each kind that it fits" {
   rules = Rules.from_file(RulesFile {
     kinds: [

@@ -1,4 +1,5 @@
 import system
+import ./rules { KindEntry, Rules, RulesFile }
 import ./samples { office_rules }
 
 fn shown(path: Str) -> Text { printable_path(office_rules(), path).utf8_lossy() }
@@ -6,6 +7,17 @@ fn shown(path: Str) -> Text { printable_path(office_rules(), path).utf8_lossy() 
 test "whatever has a number's shape is hidden, even with a wrong check digit" {
   expect shown("notes/scanP12345672.txt") == "notes/scan?????????.txt"
   expect shown("ab 123-4564/x") == "?? ???-????/x"
+}
+
+// These have too few digits to be hidden for that alone.
+test "so is each of two readings that overlap" {
+  kind = KindEntry { name: "a", shapes: ["@#-@#-@#"], check: each(none, :icao) }
+  rules = Rules.from_file(RulesFile { kinds: [kind] })
+  (first, second, third) = (each(" ", "-", ""), each(" ", "-", ""), each(" ", "-", ""))
+  for digit in 0..10 {
+    expect printable_path(rules, "A1{first}B2{second}C{digit}{third}D4")
+      == "??{first}??{second}??{third}??".bytes
+  }
 }
 
 test "a number that lacks its letter or is oddly split is hidden" {
