@@ -1,7 +1,12 @@
 # Notes
 
 ## Open questions
-None.
+- **Is `103 100 046-454-286` read as before?** No. Neither reading has mixed marks, so the ticket's
+  rule leaves it alone, but then the number wouldn't count once, against rule 16. So it wins here,
+  and in `103103 046-454-286`. Row numbers with dashes or dots between them, as in
+  `103-100-046 454 286`, can't be told from a number with figures after it, and are read as before.
+- **Is `1.046 454 286` a row number and an ID, or a decimal fraction?** A fraction, as before, so
+  it's set aside unless it's named. With a dash in every gap, it's an ID.
 
 ## Rules that must always hold
 1. No number that the survey matched appears in what it prints, even as part of a file's name.
@@ -30,6 +35,9 @@ None.
     anything.
 15. A file that `--skip` leaves out is never opened. It's an ordinary file whose name ends with a
     dot and one of the endings, ignoring ASCII case, and no other file is left out.
+16. A number with the same mark in every gap and a right check digit counts once in a location,
+    whatever row numbers stand before it, unless they're joined to it by that same mark. The open
+    questions have the cases that can't be told from something else.
 
 ## Other rules
 - A location is a file, or a folder with a number in its name. Likely numbers break ties between

@@ -165,10 +165,19 @@ Likely and possible numbers are counted. A number that's likely in one stray fil
 the others. One in ten random numbers passes a check digit, so a long file of figures can rank high
 with only possible ones.
 
+Where two readings of one kind overlap, one with the same mark in every gap wins over one with mixed
+marks, unless only the mixed one has a right check digit. So `103 046-454-286` is a row number and
+a national ID. If its own check digit is right, it also wins over a reading that runs into it by
+another mark, and has only spaces or leaves a gap empty, as in `103 100 046-454-286`. In any other
+overlap, a right check digit wins, and then the first reading. **So a row number that's joined by
+the number's own mark, as in `103 046 454 286`, is read as part of it one time in ten.** That number
+may then count twice, or be set aside by a word before the row number. A printed name hides every
+reading.
+
 The rules for codes and for a harmless word's reach are guesses, and can still call a file clean
 while it holds a real number:
-- `20261103C12345670.txt` passes for a hexadecimal code, and the list item `1.046454286` for a
-  fraction.
+- `20261103C12345670.txt` passes for a hexadecimal code, and the list items `1.046454286` and
+  `1.046 454 286` for fractions. One with a dash in every gap doesn't.
 - In `Invoice is due. P12345671`, "due" is too short to end the sentence. A full stop after a
   bracket, a quote or a number doesn't end one either.
 - In `<td>Phone</td><td>P12345671</td>`, no tag has a harmless name, so "Phone" reaches the number.

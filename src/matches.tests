@@ -46,6 +46,28 @@ test "a valid one wins even if it's joined to more digits, but not over a valid 
   expect found_in("v2x103 046 454 286") == "046454286"
 }
 
+test "mixed marks only win with the only right check digit" {
+  expect found_in("103 046-454-287") == "103046454"
+  expect found_in("102 046-454-287") == "046454287"
+  expect found_in("046-454-287 007") == "046454287"
+  expect found_in("046-454-287 103") == "454287103"
+}
+
+test "other overlaps go to the first of those that are as convincing" {
+  text = each("103 046 454 286", "103-046-454-286", "103 046-454 286", "103-046-454 286 103")
+  expect found_in(text) == "103046454"
+  expect found_in("103046 454 286 103") == "103046454"
+}
+
+test "marks settle nothing between two kinds, and do between two shapes of one" {
+  long = KindEntry { name: "long", shapes: ["###-###-###-###"] }
+  short = KindEntry { name: "short", shapes: ["###-###-###"] }
+  both = KindEntry { name: "both", shapes: long.shapes + short.shapes }
+  text = each("103 046-454-286", "046-454-286 103")
+  expect found_by(Rules.from_file(RulesFile { kinds: [long, short] }), text).size == 12
+  expect found_by(Rules.from_file(RulesFile { kinds: [both] }), text) == "046454286"
+}
+
 table Mark | text: Str {
   space    | " "
   dash     | "-"
@@ -65,7 +87,10 @@ test "a row number takes no digit from a number with one mark in every gap" (mor
   for row in 0..1000 {
     // After a dot, groups with spaces between them may be a decimal fraction's.
     expected = if (joint, mark) is (:dot, :space) { "(046454286)" } else { "046454286" }
-    expect found_by(rules, "{head}{row}{joint.text}{number}") == expected
+
+    // A row number with nine digits has a national ID's shape itself.
+    own = if "{head}{row}".size == 9 { "{head}{row} " } else { "" }
+    expect found_by(rules, "{head}{row}{joint.text}{number}") == own + expected
   }
 }
 

@@ -2,9 +2,8 @@
 // because it's mistyped, lacks its letter or was never reached, so this hides whatever might be
 // one.
 import unicode
-import ./codes { HexRun }
 import ./decoding { ascii_lookalike }
-import ./matches { next_match }
+import ./matches { end_of_any_reading }
 import ./numbers { mask }
 import ./rules { Rules }
 import ./shapes { is_symbol }
@@ -14,13 +13,12 @@ const min_hidden_digits = 6
 
 pub fn printable_path(rules: Rules, path: Str) -> List<u8> {
   plain = plain_characters(path)
-  var shown = hide_long_digits(plain), from: Size = 0, run = HexRun.new()
-  while next_match(rules, plain, from, edit run) is some(found) {
-    for edit byte in shown[found.start..found.end] {
+  var shown = hide_long_digits(plain)
+  for start in 0..plain.size {
+    end = end_of_any_reading(rules, plain, start) else continue
+    for edit byte in shown[start..end] {
       if is_symbol(byte) { byte = mask }
     }
-
-    from = found.end
   }
 
   shown

@@ -88,3 +88,15 @@ pub fn Shape.end_of_match(self, text: [u8], start: Size) -> Size? {
 
   at
 }
+
+// The spaces, dashes and dots that a number is written with. It has the `same` one in every gap of
+// its shape, or `mixed` ones, or else `few`: one that's missing from some gaps, or none at all.
+pub type Marks = same(u8) | few | mixed
+
+// `written` has this shape.
+pub fn Shape.marks_in(self, written: [u8]) -> Marks {
+  mark = written.first_where(byte => is_gap(byte)) else return :few
+  if written.any(byte => is_gap(byte) and byte != mark) { return :mixed }
+  gap_count = @positions.count(position => position.may_follow_gap)
+  if written.size == @positions.size + gap_count { :same(mark) } else { :few }
+}
