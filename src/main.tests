@@ -929,6 +929,46 @@ test "a row number isn't read as part of a national ID" with scenarios {
   )
 }
 
+test "a full-width comma in a cell is just text" with scenarios {
+  export = "姓，名,phone,passport,notes\n李明,555 0101,P12345671,已付，待取\n"
+  expect_rows(
+    "export.csv",
+    export,
+    "1 number (1 likely): passport",
+    "column 3, line 2: passport, named",
+  )
+}
+
+test "it still separates the cells of a row that only lines up that way" with scenarios {
+  report = """
+    Cleanup list
+      1. share/
+         2 numbers (2 possible): passport
+         share/people.csv
+           column 3, line 2: passport, wrong check digit
+         share/typed.txt
+           column 2, line 2: passport, wrong check digit
+
+    Summary
+      Bytes read: 132
+      Files read in full with nothing to remove: 1
+      Numbers set aside as harmless: 1
+      Approved folders left unread: 0
+      Locations not checked in full: 0
+      Result: 2 distinct numbers out of place
+
+    """
+
+  expect_where(
+    [
+      ("ledger.csv", "name,address,invoice\nLi,北京，朝阳,046454286\n"),
+      ("people.csv", "name,address,passport\nLi,北京，朝阳,P12345672\n"),
+      ("typed.txt", "name，passport\nLi，P12345673\n"),
+    ],
+    report,
+  )
+}
+
 const photo = "\u{0}\u{1}\u{2}\u{3}JFIF"
 const passport_note = "passport P12345671\n"
 
