@@ -1,5 +1,6 @@
 // Draws documents that look more or less like tables, and asks what becomes of their numbers.
-import ./finder { Weight, find_numbers }
+import ./decoding { decode }
+import ./finder { Reason, Weight, find_numbers }
 import ./samples { office_rules }
 
 table Style | opening: Str | separator: Str | closing: Str {
@@ -181,4 +182,106 @@ test "a number's column is its cell's, whatever is in the other cells" (
 
   // A bar at the start of a row has an empty cell before it.
   expect columns == [before.size + if style is :markdown { 2 } else { 1 }]
+}
+
+// Surveys a file's text as it's written, and gives each number's column and reason.
+fn places_in(text: Str) -> List<(Size?, Reason)> {
+  var places = List<(Size?, Reason)>()
+  find_numbers(
+    office_rules(),
+    decode(text),
+    sighting => places.push((sighting.column, sighting.reason)),
+  )
+  places
+}
+
+// A column's heading and cells, and what the table in README.md makes of its numbers.
+table Column | heading: Str | cell: Str   | reason: Reason? {
+  name       | "name"       | "李明"      | none
+  notes      | "notes"      | "paid"      | none
+  passport   | "passport"   | "P12345671" | :named
+  mistyped   | "passport"   | "P12345672" | :wrong_check_digit
+  invoice    | "invoice"    | "046454286" | :looks_harmless
+}
+
+// `others` stand on each side of a column with numbers, so that there's always a table.
+data Grid { before: Others, column: Column, after: Others }
+  where column.reason is not none and before.size + after.size > 0
+
+type Others = List<Column> where it.size <= 3
+
+fn Grid.columns(self) -> List<Column> { @before + [@column] + @after }
+
+fn Grid.row_of_places(self, first_column: Size = 1) -> List<(Size?, Reason)> {
+  var places = List<(Size?, Reason)>()
+  for index, column in @columns() {
+    if column.reason is some(reason) { places.push((first_column + index, reason)) }
+  }
+
+  places
+}
+
+table WideMark | text: Str {
+  comma        | "，"
+  semicolon    | "；"
+  bar          | "｜"
+}
+
+type WideMarks = List<WideMark> where it.size <= 3
+
+// Puts marks in each of a row's cells that has neither a number nor a label.
+fn with_marks(columns: [Column], marks: [WideMark], is_heading: Bool) -> List<Text> {
+  tail = marks.map(mark => "{mark.text}京").join("")
+  columns.map(column => {
+    text = if is_heading { column.heading } else { column.cell }
+    if column.reason is none { "{text}{tail}" } else { "{text}" }
+  })
+}
+
+test "no full-width mark in a cell moves a number out from under its heading" (
+  style: Style,
+  grid: Grid,
+  in_headings: WideMarks,
+  in_rows: [WideMarks; 2],
+) {
+  var text = style.row(with_marks(grid.columns(), in_headings, true).map(cell => cell[..]))
+  for marks in in_rows {
+    text.add(style.row(with_marks(grid.columns(), marks, false).map(cell => cell[..])))
+  }
+
+  row = grid.row_of_places(if style is :markdown { 2 } else { 1 })
+  expect places_in(text) == row + row
+}
+
+test "full-width separators still separate, in any mix with ordinary ones" (
+  grid: Grid,
+  is_wide: [[Bool; 7]; 3],
+) {
+  (ordinary, wide) = each((",", "，"), (";", "；"), ("|", "｜"), (" | ", " ｜ "))
+  var text = ""
+  for line in 0..3 {
+    for index, column in grid.columns() {
+      if index > 0 {
+        text.add(if is_wide[line][index] { wide } else { ordinary })
+      }
+
+      text.add(if line == 0 { column.heading } else { column.cell })
+    }
+
+    text.add("\n")
+  }
+
+  // Otherwise a row might also line up by the ordinary ones alone.
+  counts = text.lines().map(line => line.count(ordinary))
+  is_clear =
+    counts[0] is 0 or counts[0] == grid.columns().size - 1 or not counts[1..].has(counts[0])
+  if is_clear {
+    expect places_in(text) == grid.row_of_places() + grid.row_of_places()
+  }
+}
+
+test "outside a table, a full-width mark ends a clause and splits a phrase" (mark: WideMark) {
+  expect places_in("invoice{mark.text}P12345671") == [(none, :unnamed)]
+  expect places_in("Ann{mark.text}invoice\nP12345671") == [(none, :unnamed)]
+  expect places_in("passport{mark.text}fee P12345671") == [(none, :named)]
 }
