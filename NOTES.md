@@ -38,6 +38,8 @@
 16. A number with the same mark in every gap and a right check digit counts once in a location,
     whatever row numbers stand before it, unless they're joined to it by that same mark. The open
     questions have the cases that can't be told from something else.
+17. In a table whose rows line up with its headings, a full-width comma in a cell doesn't move a
+    number out from under its heading.
 
 ## Other rules
 - A location is a file, or a folder with a number in its name. Likely numbers break ties between
@@ -84,6 +86,9 @@
   blank line. A row with another count of cells is read as ordinary text. If it reads as headings,
   it only begins a new table once a row lines up with it, before any does with the old one. A row
   that lines up with both goes by the separator that gives it the most cells.
+- A full-width comma, semicolon or bar is just text in a row that lines up with its headings by the
+  ordinary separator alone. Otherwise it separates cells, in the headings too. Either way it stops a
+  harmless word and splits a phrase. A full-width space is always a space.
 - A cell that begins with a quote may run over several lines, which are read as ordinary text.
 - A row can't make a column harmless if it has a date or an amount, has only one cell filled, or
   lines up with a row above that has a number or as many cells filled.

@@ -1,27 +1,33 @@
 // Follows the tables in a text, so that a number can be given its column's heading.
 import ./labels { Label, Vocabulary }
+import ./separators { has_wide, leading_wide, plain_line, trailing_wide, wide_size }
 import ./words { words_of }
 
 // A space stands for two or more, as in a table that's lined up by hand.
-const separators: [u8; 5] = ['\t', '|', ';', ',', ' ']
+const cell_separators: [u8; 5] = ['\t', '|', ';', ',', ' ']
 
 // A longer line is taken for data, such as minified JSON.
 const max_heading_row_bytes = 1 << 16
 
-// `headings` has the labels of each column, and `layout` the words of the whole heading row.
+// One way to split a row of headings. `headings` has the labels of each column, and `layout` the
+// words of the whole row. Headings with only one cell filled may be a title, and give way to any
+// others.
+data Reading { separator: u8, headings: List<List<Label>>, layout: Text, is_title: Bool }
+
+// `readings` has one for each way that `split_row` gives.
 // A kind is in doubt once a line that isn't one of its rows has named it, since what follows may be
 // a list of those. That lasts until `heading_row` is repeated, as on a report's next page.
-// Headings with only one cell filled may be a title, and give way to any others. Such a row
-// inside a table is a subtitle, and the table `is_at_subtitle` from there until its next number.
+// A row with only one cell filled is a subtitle, and the table `is_at_subtitle` from there until
+// its next number.
 data Table {
-  separator: u8,
   heading_row: List<u8>,
-  headings: List<List<Label>>,
-  layout: Text,
-  is_title: Bool,
+  readings: List<Reading>,
   is_at_subtitle: Bool = false,
   kinds_in_doubt: List<Label> = [],
 }
+
+// A line's cells, and the index of the table's reading that they line up with.
+data Row { reading: Size, cells: List<(Size, Size)> }
 
 // `column` counts from 1. `field` has the kinds that the row names, if it may be a form's field
 // under a harmless heading.
@@ -42,13 +48,14 @@ pub data Cell {
 // separator and count of cells.
 //
 // A row is a line, or more if a quoted cell goes on. `row` is where the last one with a number is.
-// If that's a row of the table, `cells` and `field` are its own, and `multiline` has the columns in
-// which it has a line break.
+// If that's a row of the table, `reading`, `cells` and `field` are its own, and `multiline` has the
+// columns in which it has a line break.
 pub type Columns {
   table: Table? = none,
   next_table: Table? = none,
   most_filled: Map<(u8, Size), Size> = Map(),
   row: (Size, Size)? = none,
+  reading: Size = 0,
   cells: List<(Size, Size)> = [],
   field: List<Label> = [],
   multiline: Set<Size> = Set(),
@@ -65,8 +72,8 @@ pub fn Columns.move_to(edit self, vocabulary: Vocabulary, text: [u8], at: Size) 
 
   // A row with a number is data, so it counts as full. To save time, it's only split if the next
   // row has none.
-  if start + size <= at and @row is some((from, to)) and split_row(text[from..to]) is some(data) {
-    @most_filled[data.shape()] = data.cells.size
+  if start + size <= at and @row is some((from, to)) {
+    for data in split_row(text[from..to]) { @most_filled[data.shape()] = data.cells.size }
   }
 
   while start + size <= at {
@@ -77,7 +84,9 @@ pub fn Columns.move_to(edit self, vocabulary: Vocabulary, text: [u8], at: Size) 
 
   if edit @table is some(table) { table.is_at_subtitle = false }
   row = text[start..start + size]
-  cells = @table.map(table => table.cells_of(row)) else []
+  lined_up = @table?.line_up(row)
+  if lined_up is some(own) { @reading = own.reading }
+  cells = lined_up?.cells else []
   @cells = cells.map(((from, to)) => (start + from, start + to))
   @multiline = multiline_columns(row, cells)
   is_harmless = @cell_at(at) is some(cell) and cell.heading.has(:other)
@@ -101,9 +110,9 @@ fn Columns.begin_row(edit self, text: [u8]) -> Size {
 // comma. Then it stays in the old one, if that has the separator that gives it the most cells.
 fn Table.takes_row(self, row: [u8], from: Table?) -> Bool {
   if not @has_row(row) { return false }
-  not (from is some(earlier)
-    and earlier.has_row(row)
-    and split_row(row)?.separator == earlier.separator)
+  earlier = from else return true
+  lined_up = earlier.line_up(row) else return true
+  not split_row(row).any(split => split.separator == earlier.readings[lined_up.reading].separator)
 }
 
 // Lines are only joined if their quotes begin a cell, and together they line up with the table.
@@ -117,9 +126,9 @@ fn Table.first_row(self, text: [u8]) -> [u8] {
   }
 
   if end == line.size { return line }
-  cells = @cells_of(text[..end]).map(((from, to)) => text[from..to])
-  is_row = not cells.is_empty()
-    and cells.all(cell => not cell.has('\n') or cell.trim_start().starts_with("\""))
+  joined = @line_up(text[..end]) else return line
+  cells = joined.cells.map(((from, to)) => text[from..to])
+  is_row = cells.all(cell => not cell.has('\n') or cell.trim_start().starts_with("\""))
   if is_row { text[..end] } else { line }
 }
 
@@ -162,15 +171,16 @@ pub fn Columns.cell_at(self, at: Size) -> Cell? {
   column = @cells.partition_point(((_, end)) => end <= at)
   (start, end) = try @cells.get(column)
   if @multiline.has(column) { return none }
+  reading = table.readings[@reading]
   Cell {
     column: column + 1,
     start,
     end,
-    heading: table.headings[column],
+    heading: reading.headings[column],
     field: @field,
     kinds_in_doubt: table.kinds_in_doubt,
     column_count: @cells.size,
-    layout: table.layout,
+    layout: reading.layout,
   }
 }
 
@@ -182,12 +192,18 @@ fn Columns.pass_row(edit self, vocabulary: Vocabulary, row: [u8]) {
   }
 
   if edit @table is some(table) {
-    if row.trim() == table.heading_row[..] {
+    if plain_line(row.trim()) == table.heading_row {
       table.kinds_in_doubt.clear()
       return
     }
 
-    if not table.gives_way_to(row) and table.has_data_row(vocabulary, row) { return }
+    lined_up = table.line_up(row)
+    if lined_up is some(own)
+        and not table.gives_way_to(row, own)
+        and table.is_data_row(vocabulary, row, own) {
+      return
+    }
+
     kinds = kinds_named(vocabulary, row)
     for kind in kinds {
       table.kinds_in_doubt.push_unique(kind)
@@ -195,20 +211,28 @@ fn Columns.pass_row(edit self, vocabulary: Vocabulary, row: [u8]) {
     }
 
     // A spreadsheet pads a subtitle so that it lines up. It adds to its column's heading.
-    if not table.is_title and table.only_filled_column(row) is some(column) {
-      for kind in kinds { table.headings[column].push_unique(kind) }
+    if lined_up is some(own)
+        and not table.readings[own.reading].is_title
+        and only_filled_column(row, own.cells) is some(column) {
+      for kind in kinds {
+        table.readings[own.reading].headings[column].push_unique(kind)
+      }
+
       table.is_at_subtitle = true
       return
     }
   }
 
-  split = split_row(row) else return
-  filled = filled_cells(row, split.cells).size
-  edit most = @most_filled.get_or_insert(split.shape(), 0)
-  is_fullest = filled > most
-  most = max(most, filled)
+  var readings = List<Reading>()
+  for split in split_row(row) {
+    filled = filled_cells(row, split.cells).size
+    edit most = @most_filled.get_or_insert(split.shape(), 0)
+    readings.push(read_headings(vocabulary, row, split, is_fullest: filled > most))
+    most = max(most, filled)
+  }
 
-  found = read_headings(vocabulary, row, split, is_fullest) else return
+  if not readings.any(reading => reading.has_labels()) { return }
+  found = Table { heading_row: plain_line(row.trim()), readings }
   if @table is some(table) and not table.has_row(row) {
     @next_table = found
   } else {
@@ -218,52 +242,91 @@ fn Columns.pass_row(edit self, vocabulary: Vocabulary, row: [u8]) {
 
 // Whether the row may be new headings, even if it lines up. A subtitle may be another table's
 // title.
-fn Table.gives_way_to(self, row: [u8]) -> Bool {
-  @is_title or (@is_at_subtitle and not has_numeric_cell(row, @cells_of(row)))
+fn Table.gives_way_to(self, line: [u8], row: Row) -> Bool {
+  @readings[row.reading].is_title or (@is_at_subtitle and not has_numeric_cell(line, row.cells))
 }
 
-fn Table.only_filled_column(self, row: [u8]) -> Size? {
-  cells = @cells_of(row)
-  [only] = filled_cells(row, cells) else return none
+fn only_filled_column(line: [u8], cells: [(Size, Size)]) -> Size? {
+  [only] = filled_cells(line, cells) else return none
   cells.find(only)
 }
 
 // A row that names a kind in a harmless column is the heading row of a second table. Going on with
 // the first would hide its numbers.
-fn Table.has_data_row(self, vocabulary: Vocabulary, line: [u8]) -> Bool {
-  cells = @cells_of(line)
-  for column, (start, end) in cells {
-    if not @headings[column].has(:other) { continue }
+fn Table.is_data_row(self, vocabulary: Vocabulary, line: [u8], row: Row) -> Bool {
+  for column, (start, end) in row.cells {
+    if not @readings[row.reading].headings[column].has(:other) { continue }
     if not kinds_named(vocabulary, line[start..end]).is_empty() { return false }
   }
 
-  not cells.is_empty()
+  true
 }
 
-fn Table.has_row(self, line: [u8]) -> Bool { not @cells_of(line).is_empty() }
+fn Table.has_row(self, line: [u8]) -> Bool { @line_up(line) is not none }
 
-// Returns no cells unless the line has one for each column.
-fn Table.cells_of(self, line: [u8]) -> List<(Size, Size)> {
-  cells = split_cells(line, @separator, max_cells: @headings.size)
-  if cells.size == @headings.size { cells } else { [] }
+// Full-width separators only count if the line doesn't line up without them. It isn't a row if it
+// lines up with a reading in which the headings say nothing.
+fn Table.line_up(self, line: [u8]) -> Row? {
+  for index, reading in @readings {
+    may_be_wide = index == @readings.size - 1
+    cells = reading.cells_of(line, may_be_wide) else continue
+    return if reading.has_labels() { Row { reading: index, cells } } else { none }
+  }
+
+  none
 }
 
-// A line's cells, by whichever separator gives it the most.
+// Returns none unless the line has a cell for each column.
+fn Reading.cells_of(self, line: [u8], may_be_wide: Bool) -> List<(Size, Size)>? {
+  cells = split_cells(line, @separator, with_wide: false, max_cells: @headings.size)
+  if cells.size == @headings.size { return cells }
+  if not may_be_wide or not has_wide(line) { return none }
+  wide_cells = split_cells(line, @separator, with_wide: true, max_cells: @headings.size)
+  if wide_cells.size == @headings.size { wide_cells } else { none }
+}
+
+fn Reading.has_labels(self) -> Bool { @headings.any(labels => not labels.is_empty()) }
+
 data Split { separator: u8, cells: List<(Size, Size)> }
 
 fn Split.shape(self) -> (u8, Size) { (@separator, @cells.size) }
 
-// A row has two or more cells.
-fn split_row(line: [u8]) -> Split? {
-  if line.size > max_heading_row_bytes { return none }
-  separator = try separators.max_by(candidate => split_cells(line, candidate).size)
-  cells = split_cells(line, separator)
-  if cells.size < 2 { none } else { Split { separator, cells } }
+// Returns the ways to split a line into two or more cells. The last is by whichever separator gives
+// it the most. If another does once full-width separators are taken for text, that way comes first.
+fn split_row(line: [u8]) -> List<Split> {
+  if line.size > max_heading_row_bytes { return [] }
+  finest = best_split(line, with_wide: true, split => split.cells.size)
+  if finest.cells.size < 2 { return [] }
+  if not has_wide(line) { return [finest] }
+
+  plain = best_split(line, with_wide: false, split => split.cells.size - split.padding_count(line))
+  is_other_way = plain.cells.size >= 2 and plain.shape() != finest.shape()
+  if is_other_way { [plain, finest] } else { [finest] }
 }
 
-// A row of headings has a label in one of its cells. It `is_fullest` if it has more of them filled
-// than each row above that it lines up with.
-fn read_headings(vocabulary: Vocabulary, line: [u8], split: Split, is_fullest: Bool) -> Table? {
+fn best_split(line: [u8], with_wide: Bool, score: fn(Split) -> Int) -> Split {
+  splits = cell_separators.map(separator => Split {
+    separator,
+    cells: split_cells(line, separator, with_wide),
+  })
+
+  splits.max_by(score) else panic("there are separators")
+}
+
+// How many of the gaps between its cells are only spaces beside a full-width separator.
+fn Split.padding_count(self, line: [u8]) -> Int {
+  if @separator != ' ' { return 0 }
+  var count = 0
+  for at in 1..@cells.size {
+    (before, after) = (line[..@cells[at - 1].1], line[@cells[at].0..])
+    if trailing_wide(before) is not none or leading_wide(after) is not none { count += 1 }
+  }
+
+  count
+}
+
+// A row `is_fullest` if it has more of its cells filled than each row above that it lines up with.
+fn read_headings(vocabulary: Vocabulary, line: [u8], split: Split, is_fullest: Bool) -> Reading {
   Split { separator, cells } = split
   is_title = filled_cells(line, cells).size == 1
 
@@ -274,9 +337,12 @@ fn read_headings(vocabulary: Vocabulary, line: [u8], split: Split, is_fullest: B
       .filter(label => label is not :other or not may_be_data)
   })
 
-  if headings.all(labels => labels.is_empty()) { return none }
-  layout = cells.map(((start, end)) => words_of(line[start..end]).join(" ")).join(",")
-  Table { separator, heading_row: line.trim(), headings, layout, is_title }
+  var reading = Reading { separator, headings, layout: "", is_title }
+  if reading.has_labels() {
+    reading.layout = cells.map(((start, end)) => words_of(line[start..end]).join(" ")).join(",")
+  }
+
+  reading
 }
 
 fn has_numeric_cell(line: [u8], cells: [(Size, Size)]) -> Bool {
@@ -288,22 +354,30 @@ fn is_numeric(cell: [u8]) -> Bool {
 }
 
 // Returns where each cell starts and ends. There are none if the line has too many, or ends inside
-// quotes.
-fn split_cells(line: [u8], separator: u8, max_cells: Int = Int.max_value()) -> List<(Size, Size)> {
+// quotes. If `with_wide`, the separator's full-width form separates them too.
+fn split_cells(
+  line: [u8],
+  separator: u8,
+  with_wide: Bool,
+  max_cells: Int = Int.max_value(),
+) -> List<(Size, Size)> {
   is_aligned = separator == ' '
   end = if is_aligned { line.trim_end().size } else { line.size }
   var start: Size = if is_aligned { line.skip(0, " ") } else { 0 }
   var cells = List<(Size, Size)>(), is_quoted = false, at = start
   while at < end {
     if line[at] == '"' { is_quoted = not is_quoted }
-    if line[at] != separator or is_quoted or (is_aligned and line.get(at + 1) != ' ') {
+    is_wide = with_wide and leading_wide(line[at..]) == separator
+    if (line[at] != separator and not is_wide)
+        or is_quoted
+        or (is_aligned and line.get(at + 1) != ' ') {
       at += 1
       continue
     }
 
     cells.push((start, at))
     if cells.size >= max_cells { return [] }
-    at = if is_aligned { line.skip(at, " ") } else { at + 1 }
+    at = if is_aligned { line.skip(at, " ") } else if is_wide { at + wide_size } else { at + 1 }
     start = at
   }
 

@@ -1,5 +1,6 @@
 // Turns a file's bytes into plain text, in which a number has one spelling: ASCII.
 import unicode
+import ./separators { leading_wide }
 
 // Control characters that text doesn't have. Tabs, line ends, escapes and the ASCII field
 // separators are left out.
@@ -74,6 +75,7 @@ fn utf16_units(bytes: [u8]) -> List<u16>? {
 }
 
 // A byte that isn't valid UTF-8 is taken as Latin-1, which keeps the digits of any older encoding.
+// Full-width separators stay, since a table has to tell them from ordinary ones.
 pub fn normalize(bytes: [u8]) -> List<u8> {
   var text = List<u8>(), at = 0
   loop {
@@ -85,7 +87,7 @@ pub fn normalize(bytes: [u8]) -> List<u8> {
 
     if char == '\r' {
       if bytes.get(at) != '\n' { text.push('\n') }
-    } else if ascii_lookalike(char) is some(ascii) {
+    } else if ascii_lookalike(char) is some(ascii) and leading_wide(bytes[end..]) is none {
       text.push(ascii)
     } else if not unicode.is_default_ignorable(char) {
       text.extend("{char}")

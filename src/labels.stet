@@ -1,4 +1,5 @@
 // Reads the words around a number, to tell what its writer took it for.
+import ./separators { plain_line, trailing_wide }
 import ./words { Word, closed_tag_name, ends_sentence, last_words, split_words }
 
 // What a phrase says a number is: a kind, by its place in the rules, or something harmless such as
@@ -243,8 +244,7 @@ pub fn Vocabulary.labels_before(self, text: [u8], start: Size = 0) -> List<Label
     }
   }
 
-  near = text[start..].last_items(reach_bytes)
-  clause = near[(near.find_last_where(byte => clause_ends.has(byte)) else -1) + 1..]
+  clause = last_clause(text[start..].last_items(reach_bytes))
   words = last_words(text[start..], @words_in_view())
   mentions = @mentions(words)
   has_other = mentions.any(mention => mention.label is :other)
@@ -253,6 +253,14 @@ pub fn Vocabulary.labels_before(self, text: [u8], start: Size = 0) -> List<Label
     reach = if mention.label is :other { other_reach } else { kind_reach_words }
     if words.size - mention.end < reach { mention.label } else { none }
   })
+}
+
+fn last_clause(text: [u8]) -> [u8] {
+  for at in reverse 0..text.size {
+    if clause_ends.has(text[at]) or trailing_wide(text[..=at]) is not none { return text[at + 1..] }
+  }
+
+  text
 }
 
 // Returns the kinds that the text after a number names, as in "123 is her passport", with the
@@ -314,8 +322,9 @@ pub fn Vocabulary.heading_labels(
     }
   }
 
-  words = split_words(heading.trim().last_items(reach_bytes))
-  is_short = words.size <= other_reach_words and heading.trim().find_in(clause_ends) is none
+  plain = plain_line(heading.trim())
+  words = split_words(plain.last_items(reach_bytes))
+  is_short = words.size <= other_reach_words and plain.find_in(clause_ends) is none
   @mentions(words).filter_map(mention => {
     is_in_reach = is_short and words.size - mention.end < other_reach
     if mention.label is not :other or is_in_reach { mention.label } else { none }

@@ -1,6 +1,7 @@
 // Splits text into words that can be compared whatever their case and accents.
 import text_search
 import unicode
+import ./separators { leading_wide }
 
 // A full stop after a shorter word is taken for an abbreviation's, as in "Invoice no."
 const min_letters_before_stop = 4
@@ -88,6 +89,7 @@ fn continues_word(previous: CharClass, class: CharClass, rest: [u8]) -> Bool {
 fn begins_with_pause(text: [u8]) -> Bool {
   text is [',' | ';' | ':' | '|' | '\t' | '!' | '?' | '(' | ')' | '[' | ']', ..]
     or text is ['.', ' ', ..] | [' ', '-', ' ', ..]
+    or leading_wide(text) is not none
 }
 
 // Whether the byte at `at` ends a sentence. A space or a line break has to follow it in the text.
