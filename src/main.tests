@@ -1149,6 +1149,62 @@ test "only the last --skip counts" with scenarios {
     == found(note_in_share, Summary { bytes: 19, left_out: 1 })
 }
 
+const pdf = """
+  %PDF-1.4
+  1 0 obj<</Filter[/ASCII85Decode/FlateDecode]>>stream
+  Garg^;:$^^/1rQr0.Kg)0JkOC0f:aGe5Q^q;K*'G!.skL-i~>
+  endstream endobj
+  %%EOF
+
+  """
+
+test "a PDF isn't clean, even if something comes before its header" with scenarios {
+  files = [("a.pdf", "\n{pdf}"), ("b.pdf", "\u{feff}{pdf}"), ("c.pdf", "{pdf}")]
+  expect survey_by_folder("--where", files.map(file => (file.0, file.1[..]))) == CommandResult {
+    exit_code: 3,
+    stdout: """
+      Not checked in full
+        share/a.pdf: partly read, it has binary or encoded parts
+        share/b.pdf: partly read, it has binary or encoded parts
+        share/c.pdf: skipped, not a text file
+
+      Summary
+        Bytes read: 409
+        Files read in full with nothing to remove: 0
+        Numbers set aside as harmless: 0
+        Approved folders left unread: 0
+        Locations not checked in full: 3
+        Result: {incomplete}
+
+      """,
+  }
+}
+
+test "a note that may be a PDF is still searched" with scenarios {
+  report = """
+    Cleanup list
+      1. share/
+         1 number (1 likely): passport
+         share/note.txt
+           line 1: passport, named
+           there may be more
+
+    Not checked in full
+      share/note.txt: partly read, it has binary or encoded parts
+
+    Summary
+      Bytes read: 49
+      Files read in full with nothing to remove: 0
+      Numbers set aside as harmless: 0
+      Approved folders left unread: 0
+      Locations not checked in full: 1
+      Result: 1 distinct number out of place
+
+    """
+
+  expect_where([("note.txt", "passport P12345671\nHer scan begins with %PDF-1.7\n")], report)
+}
+
 // What follows is a plain model of a whole survey. It sees what each file was made of, and shares
 // no code with the program.
 table Place    | path: Str           | shown: Str          | has_passports: Bool | has_ids: Bool {
