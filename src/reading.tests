@@ -122,3 +122,38 @@ test "nor does joining files, in either byte order" (files: List<(Line, Bool)>) 
   bytes = files.flat_map(((line, is_big_endian)) => utf16("\u{feff}{line.text()}", is_big_endian))
   expect_all_seen_if_whole(bytes, files.map(file => file.0))
 }
+
+// Most of these change size when they're decoded, and the limit is on the file's own bytes.
+table Lead  | text: Str {
+  letter    | "a"
+  line_feed | "\n"
+  crlf      | "\r\n"
+  mark      | "\u{feff}"
+  wide      | "Ｐ"
+  percent   | "%PD"
+}
+
+type Leads = List<Lead> where it.size <= 20
+type Encoding = utf8 | little_endian | big_endian
+
+fn Encoding.bytes_of(self, text: Str) -> List<u8> {
+  if self is :utf8 { copy text.bytes } else { utf16("\u{feff}{text}", self is :big_endian) }
+}
+
+test "a file with a PDF's header in its first 1,024 bytes is never whole" (
+  leads: Leads,
+  encoding: Encoding,
+) {
+  var head = leads.map(lead => lead.text).join("")
+  min_offset = each(0, 1, 1019, 1020, 1022, 1023, 1024)
+  while encoding.bytes_of(head).size < min_offset { head.add(" ") }
+
+  bytes = encoding.bytes_of("{head}%PDF-1.4\nP12345671\n")
+  expect read_whole(bytes) == match encoding.bytes_of(head).size {
+    0 => Contents { text: [], gap: :not_text }
+    1..=1023 => Contents { text: decode(bytes), gap: :encoded_parts }
+    else => Contents { text: decode(bytes), gap: none }
+  }
+}
+
+expect read_whole("\n%PDF-1.4\n\u{0}").gap == :not_text
