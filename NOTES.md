@@ -7,12 +7,14 @@
   `103-100-046 454 286`, can't be told from a number with figures after it, and are read as before.
 - **Is `1.046 454 286` a row number and an ID, or a decimal fraction?** A fraction, as before, so
   it's set aside unless it's named. With a dash in every gap, it's an ID.
+- **Is an intact UTF-16 file with `%PDF-` near its start partly read?** Yes. The ticket says that
+  intact ones answer as before, but this one may be a PDF that a shell converted, and rule 3 wins.
 
 ## Rules that must always hold
 1. No number that the survey matched appears in what it prints, even as part of a file's name.
 2. A number counts once in a location, however often and however it's written there.
 3. A file that was skipped, left out or partly read is never called clean, and nor is a survey that
-   has one.
+   has one. A file whose text couldn't all be decoded is partly read, within README.md's limits.
 4. The survey never reads more than its budget allows.
 5. Every location with a stray number is on the cleanup list, and those with the most come first.
 6. Nobody is told to clean a number out of a folder that's approved for it, and no other folder
@@ -54,8 +56,9 @@
   and inode, so one that's reached twice is surveyed once.
 - These are listed as not checked: symbolic links, pipes, sockets, devices, other file systems that
   weren't named, folders over 500 levels deep, and files and folders that change while being read.
-- A file is text unless it's a PDF or has control characters in its first 8 KiB. UTF-16 needs a
-  byte-order mark, and bytes that aren't UTF-8 are read as Latin-1. Digits of any script count.
+- A file is text unless it begins with `%PDF-` or has control characters in its first 8 KiB. UTF-16
+  needs a byte-order mark, and bytes that aren't UTF-8 are read as Latin-1. Digits of any script
+  count.
 - Saved mail is searched as it stands, and is listed as partly read if a part's encoding is anything
   but 7bit, 8bit or binary. So is a UTF-16 file with a run of four digits in plain text.
 - A number can't begin or end inside a run of digits or a word. A letter outside ASCII ends a word

@@ -194,6 +194,10 @@ Numbers are only seen as their shapes describe them, so not when they're split a
 encoded. PDFs, spreadsheets, archives and the encoded parts of e-mails aren't opened, and are listed
 as not checked.
 
+A file that begins with `%PDF-` is skipped. If that begins later in a text file's first 1,024 bytes,
+the file may be a PDF or a note about one, so it's searched and listed as partly read. A PDF whose
+header comes later still, and that has no control characters, passes for text.
+
 A UTF-16 file is listed as partly read if it shows that it's out of step, as after a plain line of an
 odd size or a file in the other byte order. The signs are an odd count of bytes, or a byte-order
 mark, a line break or a 1 with its two bytes the wrong way round. So a garbled stretch can be missed

@@ -14,10 +14,22 @@ const plain_encodings: List<Text> = ["7bit", "8bit", "binary"]
 // In UTF-16, only rare characters give a run of this many bytes that are ASCII digits.
 const min_plain_digits = 4
 
+// Programs that show PDFs accept a header that begins anywhere in a file's first 1,024 bytes.
+const pdf_header = "%PDF-"
+const max_pdf_offset = 1023
+
 // Says whether a file that begins with these bytes is worth reading on. A PDF may have no control
 // characters at all, but its pages are encoded.
 pub fn looks_like_text(head: [u8]) -> Bool {
-  not head.starts_with("%PDF-") and decode(head).find_in(binary_bytes) is none
+  not head.starts_with(pdf_header) and decode(head).find_in(binary_bytes) is none
+}
+
+// Says whether a text file may be a PDF with something before its header, and not just a note about
+// one. A shell may have turned all of it into UTF-16.
+pub fn may_be_pdf(bytes: [u8]) -> Bool {
+  if bytes.first_items(max_pdf_offset + pdf_header.size).contains(pdf_header) { return true }
+  units = utf16_units(bytes.first_items(max_pdf_offset + 2 * pdf_header.size)) else return false
+  Text.from_utf16(units).contains(pdf_header)
 }
 
 // Says whether decoded text has parts in which a number wouldn't be seen, such as the attachments
