@@ -969,6 +969,27 @@ test "it still separates the cells of a row that only lines up that way" with sc
   )
 }
 
+test "a table with bars keeps its headings if they're centered" with scenarios {
+  query = """
+    +----------------+-----------+------------+
+    |      name      | passport  |    born    |
+    +----------------+-----------+------------+
+    | Maria Gonzalez | P12345672 | 1990-01-01 |
+    +----------------+-----------+------------+
+
+    """
+
+  expect_rows(
+    "query.txt",
+    query,
+    one_possible_passport,
+    "column 3, line 4: passport, wrong check digit",
+  )
+
+  ledger = "  name   |  invoice\n---------+-----------\n Ann Lee | 046454286\n"
+  expect_report("ledger.txt", ledger, listed: none, set_aside: 1)
+}
+
 const photo = "\u{0}\u{1}\u{2}\u{3}JFIF"
 const passport_note = "passport P12345671\n"
 
