@@ -285,3 +285,102 @@ test "outside a table, a full-width mark ends a clause and splits a phrase" (mar
   expect places_in("Ann{mark.text}invoice\nP12345671") == [(none, :unnamed)]
   expect places_in("passport{mark.text}fee P12345671") == [(none, :named)]
 }
+
+table Padding | text: Str  | repeats: Size {
+  nothing     | " "        | 0
+  one         | " "        | 1
+  two         | " "        | 2
+  long        | " "        | 130
+  full_width  | "\u{3000}" | 2
+}
+
+// The padding before and after each cell of a row.
+type RowPadding = [(Padding, Padding); 9]
+
+fn padded_row(cells: [Str], separator: Str, padding: RowPadding) -> Text {
+  var padded = List<Text>()
+  for index, cell in cells {
+    (left, right) = padding[index]
+    padded.push("{left.text.repeat(left.repeats)}{cell}{right.text.repeat(right.repeats)}")
+  }
+
+  "{padded.join(separator)}\n"
+}
+
+test "no padding moves a number out from under its heading" (
+  grid: Grid,
+  padding: [RowPadding; 3],
+  is_framed: Bool,
+) {
+  separator = each("|", "｜", ",", "，", ";", "\t")
+  frame: List<Str> = if is_framed { [""] } else { [] }
+  headings = frame + grid.columns().map(column => column.heading) + frame
+  cells = frame + grid.columns().map(column => column.cell) + frame
+  text = padded_row(headings, separator, padding[0])
+    + padded_row(cells, separator, padding[1])
+    + padded_row(cells, separator, padding[2])
+
+  row = grid.row_of_places(first_column: 1 + frame.size)
+  expect places_in(text) == row + row
+}
+
+table BarCell | text: Str {
+  plain       | "Ann"
+  empty       | ""
+  harmless    | "invoice"
+  kind        | "passport"
+  date        | "2027-01-09"
+  valid       | "P12345671"
+  mistyped    | "P12345672"
+}
+
+type BarCells = List<BarCell> where 2 <= it.size <= 3
+
+// `again` repeats the first row, as a report's next page does.
+type BarLine = row(BarCells) | again | rule | title | spaced_title
+type BarLines = List<(BarLine, RowPadding)> where it.size <= 6
+
+fn bar_document(first: BarCells, lines: BarLines, is_padded: Bool) -> Text {
+  lines
+    .map(((line, padding)) => {
+      cells = match line {
+        :row(own) => own
+        :again => first
+        :rule => return "---+---\n"
+        :title => return "Passport renewals\n"
+        :spaced_title => return "Report  invoice\n"
+      }
+
+      texts = cells.map(cell => cell.text)
+      if is_padded { padded_row(texts, "|", padding) } else { "{texts.join("|")}\n" }
+    })
+    .join("")
+}
+
+test "padding between bars changes no answer, however the lines line up" (
+  first: BarCells,
+  lines: BarLines,
+) {
+  expect places_in(bar_document(first, lines, is_padded: true))
+    == places_in(bar_document(first, lines, is_padded: false))
+}
+
+// Drawn lines seldom make these.
+test "nor on a report's next page, below a title with two spaces, or far from a row's end" {
+  text = each(
+    "name|invoice\nPassport renewals\nname  |  invoice\nAnn|P12345671",
+    "Report  invoice\nname  | passport\nAnn  | P12345672",
+    "name|invoice\npassport{" ".repeat(130)}|a|b\nAnn|P12345671",
+  )
+
+  expect places_in(text) == places_in(text.split('|').map(cell => cell.trim()).join("|"))
+}
+
+test "a table that's lined up with spaces may still have a bar in it" {
+  text = each(
+    "name   in|out   invoice   passport\nAnn   a | b   046454286   P12345672",
+    "name   |   invoice   passport\nAnn   |   046454286   P12345672",
+  )
+
+  expect places_in(text) == [(3, :looks_harmless), (4, :wrong_check_digit)]
+}
