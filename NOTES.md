@@ -40,8 +40,8 @@
 16. A number with the same mark in every gap and a right check digit counts once in a location,
     whatever row numbers stand before it, unless they're joined to it by that same mark. The open
     questions have the cases that can't be told from something else.
-17. In a table whose rows line up with its headings, a full-width comma in a cell doesn't move a
-    number out from under its heading.
+17. In a table whose rows line up with its headings, neither padding nor a full-width comma in a
+    cell moves a number out from under its heading.
 
 ## Other rules
 - A location is a file, or a folder with a number in its name. Likely numbers break ties between
@@ -89,6 +89,8 @@
   blank line. A row with another count of cells is read as ordinary text. If it reads as headings,
   it only begins a new table once a row lines up with it, before any does with the old one. A row
   that lines up with both goes by the separator that gives it the most cells.
+- Spaces beside another separator are padding, and don't count when a row's separator is chosen. A
+  line whose only runs of spaces are beside bars is no row of a table that's lined up with spaces.
 - A full-width comma, semicolon or bar is just text in a row that lines up with its headings by the
   ordinary separator alone. Otherwise it separates cells, in the headings too. Either way it stops a
   harmless word and splits a phrase. A full-width space is always a space.

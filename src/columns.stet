@@ -6,6 +6,9 @@ import ./words { words_of }
 // A space stands for two or more, as in a table that's lined up by hand.
 const cell_separators: [u8; 5] = ['\t', '|', ';', ',', ' ']
 
+// Spaces beside one of these may be only padding.
+const padded_marks = ascii_set("\t|;,")
+
 // A longer line is taken for data, such as minified JSON.
 const max_heading_row_bytes = 1 << 16
 
@@ -279,7 +282,11 @@ fn Table.line_up(self, line: [u8]) -> Row? {
 // Returns none unless the line has a cell for each column.
 fn Reading.cells_of(self, line: [u8], may_be_wide: Bool) -> List<(Size, Size)>? {
   cells = split_cells(line, @separator, with_wide: false, max_cells: @headings.size)
-  if cells.size == @headings.size { return cells }
+  if cells.size == @headings.size {
+    is_only_padded = @separator == ' ' and gaps_beside("|", line, cells) == cells.size - 1
+    return if is_only_padded { none } else { cells }
+  }
+
   if not may_be_wide or not has_wide(line) { return none }
   wide_cells = split_cells(line, @separator, with_wide: true, max_cells: @headings.size)
   if wide_cells.size == @headings.size { wide_cells } else { none }
@@ -295,31 +302,35 @@ fn Split.shape(self) -> (u8, Size) { (@separator, @cells.size) }
 // it the most. If another does once full-width separators are taken for text, that way comes first.
 fn split_row(line: [u8]) -> List<Split> {
   if line.size > max_heading_row_bytes { return [] }
-  finest = best_split(line, with_wide: true, split => split.cells.size)
+  finest = best_split(line, with_wide: true)
   if finest.cells.size < 2 { return [] }
   if not has_wide(line) { return [finest] }
 
-  plain = best_split(line, with_wide: false, split => split.cells.size - split.padding_count(line))
+  plain = best_split(line, with_wide: false)
   is_other_way = plain.cells.size >= 2 and plain.shape() != finest.shape()
   if is_other_way { [plain, finest] } else { [finest] }
 }
 
-fn best_split(line: [u8], with_wide: Bool, score: fn(Split) -> Int) -> Split {
+// Padding doesn't count towards a split by spaces, or it would outnumber the marks that it pads.
+fn best_split(line: [u8], with_wide: Bool) -> Split {
   splits = cell_separators.map(separator => Split {
     separator,
     cells: split_cells(line, separator, with_wide),
   })
 
-  splits.max_by(score) else panic("there are separators")
+  splits.max_by(split => {
+    padding = if split.separator == ' ' { gaps_beside(padded_marks, line, split.cells) } else { 0 }
+    split.cells.size - padding
+  }) else panic("there are separators")
 }
 
-// How many of the gaps between its cells are only spaces beside a full-width separator.
-fn Split.padding_count(self, line: [u8]) -> Int {
-  if @separator != ' ' { return 0 }
+// Counts the gaps between a line's cells that are beside one of the marks, in either width.
+fn gaps_beside(marks: AsciiSet, line: [u8], cells: [(Size, Size)]) -> Int {
   var count = 0
-  for at in 1..@cells.size {
-    (before, after) = (line[..@cells[at - 1].1], line[@cells[at].0..])
-    if trailing_wide(before) is not none or leading_wide(after) is not none { count += 1 }
+  for at in 1..cells.size {
+    (before, after) = (line[..cells[at - 1].1], line[cells[at].0..])
+    ends = [trailing_wide(before) else before.last(), leading_wide(after) else after.first()]
+    if ends.any(end => end is some(byte) and marks.has(byte)) { count += 1 }
   }
 
   count

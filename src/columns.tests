@@ -379,7 +379,7 @@ test "nor on a report's next page, below a title with two spaces, or far from a 
 test "a table that's lined up with spaces may still have a bar in it" {
   text = each(
     "name   in|out   invoice   passport\nAnn   a | b   046454286   P12345672",
-    "name   |   invoice   passport\nAnn   |   046454286   P12345672",
+    "name   |   invoice   passport   fee\nAnn   |   046454286   P12345672   80",
   )
 
   expect places_in(text) == [(3, :looks_harmless), (4, :wrong_check_digit)]
