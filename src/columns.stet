@@ -302,26 +302,28 @@ fn Split.shape(self) -> (u8, Size) { (@separator, @cells.size) }
 // it the most. If another does once full-width separators are taken for text, that way comes first.
 fn split_row(line: [u8]) -> List<Split> {
   if line.size > max_heading_row_bytes { return [] }
-  finest = best_split(line, with_wide: true)
-  if finest.cells.size < 2 { return [] }
-  if not has_wide(line) { return [finest] }
+  with_wide = has_wide(line)
+  finest = best_split(line, with_wide) else return []
+  if with_wide
+      and best_split(line, with_wide: false) is some(plain)
+      and plain.shape() != finest.shape() {
+    return [plain, finest]
+  }
 
-  plain = best_split(line, with_wide: false)
-  is_other_way = plain.cells.size >= 2 and plain.shape() != finest.shape()
-  if is_other_way { [plain, finest] } else { [finest] }
+  [finest]
 }
 
 // Padding doesn't count towards a split by spaces, or it would outnumber the marks that it pads.
-fn best_split(line: [u8], with_wide: Bool) -> Split {
-  splits = cell_separators.map(separator => Split {
-    separator,
-    cells: split_cells(line, separator, with_wide),
-  })
+fn best_split(line: [u8], with_wide: Bool) -> Split? {
+  var best: Split? = none, most = 1
+  for separator in cell_separators {
+    if not line.has(separator) and not (with_wide and separator is '|' | ';' | ',') { continue }
+    cells = split_cells(line, separator, with_wide)
+    count = cells.size - if separator == ' ' { gaps_beside(padded_marks, line, cells) } else { 0 }
+    if count > most { (best, most) = (Split { separator, cells }, count) }
+  }
 
-  splits.max_by(split => {
-    padding = if split.separator == ' ' { gaps_beside(padded_marks, line, split.cells) } else { 0 }
-    split.cells.size - padding
-  }) else panic("there are separators")
+  best
 }
 
 // Counts the gaps between a line's cells that are beside one of the marks, in either width.
@@ -378,7 +380,7 @@ fn split_cells(
   var cells = List<(Size, Size)>(), is_quoted = false, at = start
   while at < end {
     if line[at] == '"' { is_quoted = not is_quoted }
-    is_wide = with_wide and leading_wide(line[at..]) == separator
+    is_wide = with_wide and line[at] == 0xef and leading_wide(line[at..]) == separator
     if (line[at] != separator and not is_wide)
         or is_quoted
         or (is_aligned and line.get(at + 1) != ' ') {

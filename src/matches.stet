@@ -99,9 +99,15 @@ fn is_ruled_out(rules: Rules, text: [u8], found: Match, edit run: HexRun) -> Boo
   proved require run.is_from(text)
   claim run.is_from(text)
 
-  if found.marks is :same('-' | '.') or found.number.size == found.end - found.start {
-    return false
+  // To save time, most matches are passed over: nothing could rule them out.
+  is_safe = match found.marks {
+    :same(' ') => text.get(found.end) is none | some(' ' | '\n')
+    :same(_) => true
+    :few => found.number.size == found.end - found.start
+    :mixed => false
   }
+
+  if is_safe { return false }
 
   for start in found.start..found.end {
     if not can_begin(text, start) { continue }

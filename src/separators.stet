@@ -22,19 +22,20 @@ pub fn has_wide(text: [u8]) -> Bool {
 
 // Returns a line with ordinary separators in place of full-width ones, and no spaces beside a bar.
 pub fn plain_line(line: [u8]) -> List<u8> {
-  if not has_wide(line) and not line.has('|') { return copy line }
   var plain = List<u8>(), at = 0
-  while at < line.size {
-    wide = leading_wide(line[at..])
-    byte = wide else line[at]
-    at += if wide is none { 1 } else { wide_size }
+  plain.reserve(line.size)
+  loop {
+    end = at + (line[at..].find_where(byte => byte is '|' | 0xef) else line.size - at)
+    plain.extend(line[at..end])
+    if end == line.size { return plain }
+    wide = leading_wide(line[end..])
+    byte = wide else line[end]
+    at = end + if wide is none { 1 } else { wide_size }
     if byte == '|' {
-      while plain.last() == ' ' { plain.truncate(plain.size - 1) }
+      plain.truncate((plain.find_last_where(each => each != ' ') else -1) + 1)
       at = line.skip(at, " ")
     }
 
     plain.push(byte)
   }
-
-  plain
 }

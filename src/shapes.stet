@@ -7,7 +7,7 @@ type Slot = digit | letter | letter_or_digit | exactly(u8)
 data Position { slot: Slot, may_follow_gap: Bool }
 
 // Every shape has a place for a digit, so text without digits never holds a number.
-pub type Shape { positions: List<Position> }
+pub type Shape { positions: List<Position>, gap_count: Size }
 
 pub table ShapeError | message: Str {
   bad_character      | "may only have #, @, *, capital letters, digits, spaces, dashes and dots"
@@ -74,7 +74,7 @@ pub fn Shape.parse(pattern: Str) -> Shape {
 
   if may_follow_gap { fail ShapeError.misplaced_gap }
   if not pattern.bytes.any(byte => byte is '#' | '0'..='9') { fail ShapeError.no_digit }
-  Shape { positions }
+  Shape { gap_count: positions.count(position => position.may_follow_gap), positions }
 }
 
 // Returns the end of the number of this shape that begins at `start`, whatever is around it.
@@ -95,8 +95,9 @@ pub type Marks = same(u8) | few | mixed
 
 // `written` has this shape.
 pub fn Shape.marks_in(self, written: [u8]) -> Marks {
-  mark = written.first_where(byte => is_gap(byte)) else return :few
-  if written.any(byte => is_gap(byte) and byte != mark) { return :mixed }
-  gap_count = @positions.count(position => position.may_follow_gap)
-  if written.size == @positions.size + gap_count { :same(mark) } else { :few }
+  mark_count = written.size - @positions.size
+  if mark_count == 0 { return :few }
+  mark = written.first_where(byte => is_gap(byte)) else panic("it has marks")
+  if written.count(byte => byte == mark) < mark_count { return :mixed }
+  if mark_count == @gap_count { :same(mark) } else { :few }
 }
