@@ -146,6 +146,9 @@ row is a form's field and its value. So a ledger's invoice number stays set asid
 renewal". A line in a table that isn't one of its rows, such as the subtitle "Passport renewals",
 stops harmless headings from counting, but only for numbers with the shape of a kind that it names.
 
+Spaces that pad a table's cells don't move a number out from under its heading. Nor does a
+full-width comma, semicolon or bar in a cell, if the row lines up by its ordinary separator alone.
+
 A harmless word doesn't reach past the end of a sentence: `!`, `?`, or a full stop after a word of
 four or more letters, where a space or the line's end follows. Nor does it reach past a closing or
 empty tag whose name has a harmless word, as `</phone>` or `<phone/>`. That holds for the line above
@@ -198,11 +201,12 @@ A file that begins with `%PDF-` is skipped. If that begins later in a text file'
 the file may be a PDF or a note about one, so it's searched and listed as partly read. A PDF whose
 header comes later still, and that has no control characters, passes for text.
 
-A UTF-16 file is listed as partly read if it shows that it's out of step, as after a plain line of an
-odd size or a file in the other byte order. The signs are an odd count of bytes, or a byte-order
-mark, a line break or a 1 with its two bytes the wrong way round. So a garbled stretch can be missed
-if the file's size is even and the stretch has no CRLF, or is both shifted and in the other byte
-order. Plain text that leaves the file in step is only noticed by a run of four ASCII digits.
+A UTF-16 file is listed as partly read if it shows that it's out of step, as after a plain line of
+an odd size or a file in the other byte order. The signs are those that no intact text has: an odd
+count of bytes, or a byte-order mark, a line break or a 1 with its two bytes the wrong way round. So
+in a file of even size, a garbled stretch can be missed if it has no CRLF, or if it's both shifted
+and in the other byte order. Plain text that leaves the file in step is only noticed by a run of
+four ASCII digits.
 
 ## What's proved, and what's tested
 **"Clean" doesn't prove that a file holds no number.** The proofs cover which files are searched,
@@ -210,13 +214,13 @@ and what becomes of a number once it's found. The steps in between are only test
 any of them can leave a file clean that shouldn't be:
 - reading the rules file
 - turning a file into plain text, including UTF-16, other scripts' digits and invisible characters
-- finding what has a number's shape, and working out its check digit
+- finding what has a number's shape, working out its check digit, and choosing among overlaps
 - splitting text into words, and tables into cells
 - choosing the line, cell, heading or list whose words are read for a number
 
-[REVIEWS.md](REVIEWS.md) has cases where that happens. The proofs also take the system's answers
-about files and folders as true. Within those limits, each rule below is proved, apart from what it
-lists as only tested.
+[REVIEWS.md](REVIEWS.md) has cases where that happens, and says which are fixed. The proofs also
+take the system's answers about files and folders as true. Within those limits, each rule below is
+proved, apart from what it lists as only tested.
 
 **No number is repeated.** No number that was found appears in the report, in any case or with any
 punctuation but `?` between its characters. That includes numbers that are set aside or approved,
@@ -236,8 +240,9 @@ searched, if its path ends in one, and that it's one of these:
 - a folder whose names were all visited
 - a folder that was reached before, or is approved for every kind
 
-Only tested: telling text from other data, noticing a part that's encoded, noticing that a file or a
-folder changed meanwhile, and the list under "Not checked in full".
+Only tested: telling text from other data, noticing a part that's encoded or out of step, or a late
+PDF header, noticing that a file or a folder changed meanwhile, and the list under "Not checked in
+full".
 
 **Leaving files out.** No surveyed file with one of the endings given to `--skip` is opened. Only
 ordinary files with those endings are left out, and each one that's reached is, unless it's marked

@@ -1,4 +1,5 @@
 # Reviews
+Fixed since they were written: bugs 1 and 2 of the first review, and 1, 2 and 3 of the second.
 
 ## 2027-01-09, at 782752d
 **Tried, and found right:**
