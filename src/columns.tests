@@ -1,7 +1,7 @@
 // Draws documents that look more or less like tables, and asks what becomes of their numbers.
 import ./decoding { decode }
-import ./finder { Reason, Weight, find_numbers }
-import ./samples { office_rules }
+import ./finder { Reason, find_numbers }
+import ./samples { office_rules, weights_in }
 
 table Style | opening: Str | separator: Str | closing: Str {
   commas    | ""           | ","            | ""
@@ -27,12 +27,6 @@ type Rows = List<Fillers> where it.size <= 4
 
 fn Style.rows(self, rows: [Fillers]) -> Text {
   rows.map(row => @row(row.map(filler => filler.text))).join("")
-}
-
-fn weights_in(text: Str) -> List<Weight> {
-  var weights = List<Weight>()
-  find_numbers(office_rules(), text, sighting => weights.push(sighting.reason.weight))
-  weights
 }
 
 fn expect_counted(text: Str, count: Int) {

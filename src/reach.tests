@@ -1,7 +1,7 @@
 // Draws notes, and compares the finder with a plain model of which words reach which number. The
 // model sees the pieces that a note was made of, and shares no code with the finder.
 import ./finder { Weight, find_numbers }
-import ./samples { office_rules }
+import ./samples { office_rules, weights_in }
 
 type Kind = passport | national_id
 
@@ -134,17 +134,11 @@ fn Note.weights(self, has_lists: Bool) -> List<Weight> {
   weights
 }
 
-fn found_weights(text: Str) -> List<Weight> {
-  var weights = List<Weight>()
-  find_numbers(office_rules(), text, sighting => weights.push(sighting.reason.weight))
-  weights
-}
-
 // Neither the next line nor the next cell says anything about the note's numbers.
 fn expect_as_modeled(note: Note) {
-  expect found_weights(note.text()) == note.weights(has_lists: true)
-  expect found_weights("{note.text()}\npassport ID") == note.weights(has_lists: true)
-  expect found_weights("invoice\tnotes\tmore\n1\t{note.text()}\tpassport ID")
+  expect weights_in(note.text()) == note.weights(has_lists: true)
+  expect weights_in("{note.text()}\npassport ID") == note.weights(has_lists: true)
+  expect weights_in("invoice\tnotes\tmore\n1\t{note.text()}\tpassport ID")
     == note.weights(has_lists: false)
 }
 
@@ -225,21 +219,20 @@ test "a stop holds on a number's line, on the line above it, and in a table's ro
   (above, joint) = each(("", " "), ("", "\n"), ("", " \n- "), ("ID;a\n1;", " "))
 
   weight: Weight = if ending.is_stop { :possible } else { :set_aside }
-  expect found_weights("{above}{ending.text}{joint}046454286") == [weight]
+  expect weights_in("{above}{ending.text}{joint}046454286") == [weight]
 }
 
 test "a stop ends a harmless list, but a kind's word and a column's heading pass it" {
-  expect found_weights(each("invoice 046454286? 130692544", "<inv n='046454286'/>130692544"))
+  expect weights_in(each("invoice 046454286? 130692544", "<inv n='046454286'/>130692544"))
     == [:set_aside, :possible]
-  expect found_weights("<inv n='046454286' of='invoice'/>130692544") == [:set_aside, :possible]
-  expect found_weights("Invoices:\n1. 046454286.\n2. 130692544.") == [:set_aside, :set_aside]
+  expect weights_in("<inv n='046454286' of='invoice'/>130692544") == [:set_aside, :possible]
+  expect weights_in("Invoices:\n1. 046454286.\n2. 130692544.") == [:set_aside, :set_aside]
 
   ending = each("invoice.", "invoice?", "</invoice>")
-  expect found_weights("passport {ending}{each(" ", "\n")}P12345671! P76543219")
-    == [:likely, :likely]
-  expect found_weights("name,{ending}\nAnn,046454286") == [:set_aside]
+  expect weights_in("passport {ending}{each(" ", "\n")}P12345671! P76543219") == [:likely, :likely]
+  expect weights_in("name,{ending}\nAnn,046454286") == [:set_aside]
 }
 
 test "a sentence only ends where a space or the line's end follows" {
-  expect found_weights("invoice{each(".", "?", "!")}046454286") == [:set_aside]
+  expect weights_in("invoice{each(".", "?", "!")}046454286") == [:set_aside]
 }

@@ -1,4 +1,5 @@
 // Rules and helpers that several modules' tests share.
+import ./finder { Weight, find_numbers }
 import ./rules { KindEntry, Rules, RulesFile }
 
 // P12345671, P76543219, P11111110 and AB1234564 are valid passports, and 046454286 and 130692544
@@ -17,6 +18,13 @@ pub fn office_rules() -> Rules {
     ],
     harmless_words: ["invoice", "inv", "passport fee"],
   })
+}
+
+// Gives the weight of each sighting in a text, by those rules.
+pub fn weights_in(text: Str) -> List<Weight> {
+  var weights = List<Weight>()
+  find_numbers(office_rules(), text, sighting => weights.push(sighting.reason.weight))
+  weights
 }
 
 // It only has a byte-order mark if the text begins with one.

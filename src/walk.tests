@@ -2,7 +2,7 @@ import system { FakeDisk }
 import ./locations { Stop }
 import ./places { Spot }
 import ./rules { InvalidRules }
-import ./samples { office_rules }
+import ./samples { office_rules, utf16 }
 
 with Fs, Disk, FileInfo, FileControl = FakeDisk.new()
 
@@ -216,14 +216,12 @@ test "no places are kept unless they're asked for" {
 
 test "lines end at LF, CRLF or a lone CR, in any encoding" {
   text = "P12345671\r\n\ré\u{2028}\u{85}\u{c}P12345671\n\r\u{10a}\u{d0a} P12345671"
-  var units = List<u16>()
-  units.extend_utf16("\u{feff}{text}")
   Fs.write_file("top/a", "")
   Fs.files["top/a"] = each(
     concat([text]),
     text.bytes.replace("é", [0xe9]),
-    units.flat_map(unit => copy unit.le_bytes()[..]),
-    units.flat_map(unit => copy unit.be_bytes()[..]),
+    utf16("\u{feff}{text}"),
+    utf16("\u{feff}{text}", is_big_endian: true),
   )
 
   expect spots_in("top/a").0 == [:on_line(1, none), :on_line(3, none), :on_line(5, none)]
