@@ -3,7 +3,17 @@ import sim
 import server/scenarios { CommandResult, run_command, start_command, write_file }
 import ./samples { utf16 }
 
-const office = """
+const plain_rules = """
+  \{
+    "kinds": [
+      \{"name": "passport", "shapes": ["@ #### ####"], "check": "icao", "words": ["passport"]},
+      \{"name": "national ID", "shapes": ["###-###-###"], "check": "luhn", "words": ["national ID"]}
+    ],
+    "harmless_words": ["invoice", "order", "receipt", "phone", "passport fee"]
+  }
+  """
+
+const approving_rules = """
   \{
     "kinds": [
       \{"name": "passport", "shapes": ["@ #### ####"], "check": "icao", "words": ["passport"],
@@ -15,21 +25,32 @@ const office = """
   }
   """
 
-fn in_office(scene: fn()) {
-  scenarios.run(
-    main,
-    autostart: false,
-    files: [
-      ("office.json", office),
-      ("share/cases/a", "P12345671"),
-      ("share/staff/a", "046454286"),
-    ],
-    scene,
-  )
+// What a simulated machine starts with. The files' paths are below share/.
+data Office { rules: Str, files: [(Str, Str)] = [] }
+
+// Every kind is approved in share/cases, and national IDs in share/staff too.
+const visa_section = Office {
+  rules: approving_rules,
+  files: [("cases/a", "P12345671"), ("staff/a", "046454286")],
+}
+
+fn Office.run(self, scene: fn()) {
+  scenarios.run(main, autostart: false, files: [("office.json", @rules)], () => {
+    for (path, text) in @files { write_file("share/{path}", text) }
+    scene()
+  })
 }
 
 fn run_survey(options: Str = "") -> CommandResult {
   run_command("--rules office.json share {options}")
+}
+
+// Surveys an office that has just these files. A report by folder has no dates, so a test can
+// expect all of it.
+fn survey_by_folder(options: Str, files: [(Str, Str)], rules: Str = plain_rules) -> CommandResult {
+  var result = CommandResult {}
+  Office { rules, files }.run(() => { result = run_survey("--by folder {options}") })
+  result
 }
 
 // The simulated clock's time isn't the subject of these tests.
@@ -38,7 +59,7 @@ fn without_times(report: Str) -> Text {
 }
 
 test "the report ranks the stray files, and lists what it couldn't check" with scenarios {
-  in_office(() => {
+  visa_section.run(() => {
     write_file("share/a-repeats.txt", "P11111110 ".repeat(5))
     write_file("share/b.csv", "passport,invoice,ID\nP12345671,130692544,046454286\n")
     write_file("share/invoices.txt", "invoice 130692544")
@@ -73,7 +94,7 @@ test "the report ranks the stray files, and lists what it couldn't check" with s
 }
 
 test "by folder, a number counts once however many of the folder's files have it" with scenarios {
-  in_office(() => {
+  visa_section.run(() => {
     for name in ["1", "2", "3"] { write_file("share/copies/{name}", "passport P12345671") }
     write_file("share/P11111110/a", "P76543219")
     expect run_survey("--by folder").stdout.starts_with("""
@@ -88,7 +109,7 @@ test "by folder, a number counts once however many of the folder's files have it
 }
 
 test "files from one export are reported together" with scenarios {
-  in_office(() => {
+  visa_section.run(() => {
     write_file("share/export.csv", "name,passport,fee\nA,P12345671,1\nB,P76543219,1\nC,P11111110,1")
     write_file("share/page2.tsv", "Name\tPassport\tFee\nD\tP22222225\t1")
     write_file("share/pasted.txt", "p11111110\np12345671\np76543219\n")
@@ -103,7 +124,7 @@ test "files from one export are reported together" with scenarios {
 }
 
 test "only a complete survey is clean" with scenarios {
-  in_office(() => {
+  visa_section.run(() => {
     write_file("share/notes.txt", "nothing to see")
     expect run_survey().exit_code == 0 and run_survey().stdout.ends_with("Result: clean\n")
 
@@ -117,7 +138,7 @@ test "only a complete survey is clean" with scenarios {
 }
 
 test "each limit holds for all the folders together, and the report names it" with scenarios {
-  in_office(() => {
+  visa_section.run(() => {
     for folder in ["one", "two"] { write_file("{folder}/a", "P12345671\nP76543219\n") }
     (option, bytes_read, reason) = each(
       ("--max-bytes 30", 30, "two/a: unfinished, the survey reached --max-bytes"),
@@ -133,7 +154,7 @@ test "each limit holds for all the folders together, and the report names it" wi
 }
 
 test "an interrupted survey reports what it found, or that it's incomplete" with scenarios {
-  in_office(() => {
+  visa_section.run(() => {
     write_file("share/z/z", "passport P12345671")
     process = start_command("--rules office.json share")
     _ = sim.pause_at_file_operation(
@@ -153,7 +174,7 @@ test "an interrupted survey reports what it found, or that it's incomplete" with
 }
 
 test "a file that's moved during the survey doesn't leave it clean" with scenarios {
-  in_office(() => {
+  visa_section.run(() => {
     write_file("share/z", "passport P12345671")
     write_file("share/a", "")
     operation = each(1..=50)
@@ -175,7 +196,7 @@ test "a file that's moved during the survey doesn't leave it clean" with scenari
 }
 
 test "nor does a file that's rewritten between two reads" with scenarios {
-  in_office(() => {
+  visa_section.run(() => {
     filler = "line\n".repeat(2_000)
     write_file("share/a", "{filler}P12345671\n")
     operation = each(1..=50)
@@ -207,7 +228,7 @@ table Separator | text: Str {
 
 test "a number doesn't show, however a path spells it" (separators: [Separator; 9], is_lower: Bool)
     with scenarios {
-  in_office(() => {
+  visa_section.run(() => {
     var path = "share/x"
     for index, symbol in (if is_lower { "p12345671" } else { "P12345671" }).bytes {
       path.add("{separators[index].text}{Char(symbol)}")
@@ -221,7 +242,7 @@ test "a number doesn't show, however a path spells it" (separators: [Separator; 
 }
 
 test "a bad command line is refused without repeating a number" with scenarios {
-  in_office(() => {
+  visa_section.run(() => {
     result = run_command(
       each(
         "--rules office.json",
@@ -242,7 +263,7 @@ test "a bad command line is refused without repeating a number" with scenarios {
 }
 
 test "a mistake in the rules is refused" with scenarios {
-  in_office(() => {
+  visa_section.run(() => {
     (right, wrong, message) = each(
       ("\"approved\"", "\"aproved\"", "aproved"),
       ("icao", "iaco", "check"),
@@ -251,22 +272,12 @@ test "a mistake in the rules is refused" with scenarios {
       ("invoice", "I-797", "harmless_words[0]"),
     )
 
-    write_file("office.json", office.replace(right, wrong))
+    write_file("office.json", visa_section.rules.replace(right, wrong))
     result = run_survey()
     expect result.exit_code == 2 and result.stdout == ""
     expect result.stderr.contains(message)
   })
 }
-
-const notes_office = """
-  \{
-    "kinds": [
-      \{"name": "passport", "shapes": ["@ #### ####"], "check": "icao", "words": ["passport"]},
-      \{"name": "national ID", "shapes": ["###-###-###"], "check": "luhn", "words": ["national ID"]}
-    ],
-    "harmless_words": ["invoice", "order", "receipt", "phone", "passport fee"]
-  }
-  """
 
 // Surveys a folder with these files, and expects the whole report. With no `listed`, it's clean.
 fn expect_folder_report(files: [(Str, Str)], listed: Str?, set_aside: Int) {
@@ -287,11 +298,8 @@ fn expect_folder_report(files: [(Str, Str)], listed: Str?, set_aside: Int) {
 
     """)
 
-  scenarios.run(main, autostart: false, files: [("office.json", notes_office)], () => {
-    for (name, text) in files { write_file("share/{name}", text) }
-    expect run_survey("--by folder")
-      == CommandResult { exit_code: if listed is none { 0 } else { 1 }, stdout: report }
-  })
+  expect survey_by_folder("", files)
+    == CommandResult { exit_code: if listed is none { 0 } else { 1 }, stdout: report }
 }
 
 fn expect_report(name: Str, text: Str, listed: Str?, set_aside: Int) {
@@ -318,7 +326,7 @@ test "nor is a table's remark or a file's name that does" with scenarios {
 }
 
 test "nor is a folder's name" with scenarios {
-  in_office(() => {
+  visa_section.run(() => {
     write_file("share/Invoice_P12345671_passport/a", "")
     result = run_survey()
     expect result.exit_code == 1
@@ -396,7 +404,7 @@ test "a remark in one row doesn't hide the numbers below it" with scenarios {
 }
 
 test "a file with a part that wasn't decoded isn't clean" with scenarios {
-  in_office(() => {
+  visa_section.run(() => {
     write_file(
       "share/a",
       each(
@@ -413,7 +421,7 @@ test "a file with a part that wasn't decoded isn't clean" with scenarios {
 }
 
 test "nor is a UTF-16 file with a part that's out of step" with scenarios {
-  in_office(() => {
+  visa_section.run(() => {
     calls = utf16("\u{feff}Calls\r\n")
     write_file(
       "share/a",
@@ -431,7 +439,7 @@ test "nor is a UTF-16 file with a part that's out of step" with scenarios {
 }
 
 test "a plain line that leaves UTF-16 in step hides nothing" with scenarios {
-  in_office(() => {
+  visa_section.run(() => {
     write_file("share/a", concat([
       utf16("\u{feff}Calls\r\n"),
       "ok\r\n",
@@ -484,8 +492,8 @@ test "a harmless phrase doesn't run across a bracket, a colon or a dash" with sc
 
 test "the last name of a folder on the command line is searched, and it's listed once"
     with scenarios {
-  rules = notes_office.replace(`"words"`, `"approved": ["cases"], "words"`)
-  scenarios.run(main, autostart: false, files: [("office.json", rules)], () => {
+  rules = plain_rules.replace(`"words"`, `"approved": ["cases"], "words"`)
+  Office { rules }.run(() => {
     write_file("share/P12345671/a.txt", "P76543219\n")
     for path in ["other/P11111110/b.txt", "old/046454286/notes/c.txt", "cases/130692544/d.txt"] {
       write_file(path, "x\n")
@@ -531,18 +539,16 @@ test "a subtitle that looks like a second table's headings is taken for them" wi
 }
 
 test "a kind's word with a digit is refused" with scenarios {
-  rules = notes_office.replace(`["national ID"]`, `["national ID", "I-94"]`)
-  scenarios.run(main, autostart: false, files: [("office.json", rules)], () => {
-    write_file("share/note.txt", "The invoice is 046454286\n")
-    expect run_survey("--by folder") == CommandResult {
-      exit_code: 2,
-      stderr: "survey: in the rules, kinds[1].words[1] can't have a digit\n",
-    }
-  })
+  rules = plain_rules.replace(`["national ID"]`, `["national ID", "I-94"]`)
+  files = [("note.txt", "The invoice is 046454286\n")]
+  expect survey_by_folder("", files, rules) == CommandResult {
+    exit_code: 2,
+    stderr: "survey: in the rules, kinds[1].words[1] can't have a digit\n",
+  }
 }
 
 test "--where ends each entry with its rows" with scenarios {
-  in_office(() => {
+  visa_section.run(() => {
     write_file("share/b.csv", "ID,passport\n130692544,P12345671\n,P76543219\n\nsee P12345671\n")
     write_file("share/P11111110/invoice P12345671.txt", "invoice 271828188\nID 046454287\n")
     write_file("share/scan P76543219.pdf", "%PDF-1.7")
@@ -574,7 +580,7 @@ test "--where ends each entry with its rows" with scenarios {
 }
 
 test "when the places run out, each later entry says that there may be more" with scenarios {
-  in_office(() => {
+  visa_section.run(() => {
     for name in ["a", "b", "c"] { write_file("share/{name}", "P12345671\nP12345671\n") }
     entry = "\n     1 number (1 possible): passport\n     20 bytes\n     "
     expect without_times(run_survey("--where --max-places 3").stdout).starts_with("""
@@ -593,7 +599,7 @@ test "when the places run out, each later entry says that there may be more" wit
 
 test "rows don't unmask a number that two lines spell without them" with scenarios {
   rules = `{"kinds": [{"name": "form 1", "shapes": ["##@@@"]}]}`
-  scenarios.run(main, autostart: false, files: [("office.json", rules)], () => {
+  Office { rules }.run(() => {
     write_file("share/a/a", "12sha")
     write_file("share/b/a", "12sha")
     first = "Cleanup list\n  1. share/a/\n     1 number (1 possible): form ?\n"
@@ -605,12 +611,9 @@ test "rows don't unmask a number that two lines spell without them" with scenari
 }
 
 // Surveys these files by folder with --where, and expects the whole report.
-fn expect_where(files: [(Str, Str)], report: Str, options: Str = "", rules: Str = notes_office) {
-  scenarios.run(main, autostart: false, files: [("office.json", rules)], () => {
-    for (name, text) in files { write_file("share/{name}", text) }
-    expect run_survey("--by folder --where {options}")
-      == CommandResult { exit_code: 1, stdout: report }
-  })
+fn expect_where(files: [(Str, Str)], report: Str, options: Str = "", rules: Str = plain_rules) {
+  expect survey_by_folder("--where {options}", files, rules)
+    == CommandResult { exit_code: 1, stdout: report }
 }
 
 test "each place has the reason that it was weighed by, where it stands" with scenarios {
@@ -694,7 +697,7 @@ test "an approved number has no place, and a confirmed one has" with scenarios {
 
     """
 
-  rules = notes_office.replace(`["national ID"]`, `["national ID"], "approved": ["share/staff"]`)
+  rules = plain_rules.replace(`["national ID"]`, `["national ID"], "approved": ["share/staff"]`)
   report = """
     Cleanup list
       1. share/staff/
@@ -854,7 +857,7 @@ test "a number of two kinds has a row for each, and a cut file may have more" wi
     """
 
   tax = `{"name": "tax", "shapes": ["#########"], "check": "luhn", "words": ["tax number"]}`
-  rules = notes_office.replace(`["national ID"]}`, `["national ID"]}, ` + tax)
+  rules = plain_rules.replace(`["national ID"]}`, `["national ID"]}, ` + tax)
   report = """
     Cleanup list
       1. share/
@@ -882,7 +885,7 @@ test "a number of two kinds has a row for each, and a cut file may have more" wi
 }
 
 test "by folder, an unfinished folder says that there may be more" with scenarios {
-  in_office(() => {
+  visa_section.run(() => {
     for name in ["a", "b"] { write_file("one/{name}", "P12345671") }
     expect run_command("--rules office.json --by folder --where --max-entries 1 one/").stdout
       .starts_with("""
@@ -1017,16 +1020,6 @@ fn Summary.text(self) -> Text {
     """
 }
 
-fn survey_by_folder(options: Str, files: [(Str, Str)], rules: Str = notes_office) -> CommandResult {
-  var result = CommandResult {}
-  scenarios.run(main, autostart: false, files: [("office.json", rules)], () => {
-    for (name, text) in files { write_file("share/{name}", text) }
-    result = run_survey("--by folder {options}")
-  })
-
-  result
-}
-
 fn found(sections: Str, summary: Summary) -> CommandResult {
   CommandResult { exit_code: 1, stdout: "Cleanup list\n{sections}\n{summary.text()}" }
 }
@@ -1116,7 +1109,7 @@ test "a file that's left out uses no bytes, but does use an entry" with scenario
 }
 
 test "files in an approved folder that's left unread aren't counted" with scenarios {
-  rules = notes_office.replace(`"words"`, `"approved": ["share/cases"], "words"`)
+  rules = plain_rules.replace(`"words"`, `"approved": ["share/cases"], "words"`)
   summary = Summary { bytes: 6, clean: 1, approved: 1, left_out: 0, result: "clean" }
   files = [("menu.txt", "lunch\n"), ("cases/P12345671.jpg", photo)]
   expect survey_by_folder("--skip jpg", files, rules) == CommandResult { stdout: summary.text() }
@@ -1140,7 +1133,7 @@ test "a survey that left a file out isn't clean" with scenarios {
 
 test "a left-out file's entry has its size, and its rows say that there may be more"
     with scenarios {
-  in_office(() => {
+  visa_section.run(() => {
     write_file("share/P12345671.jpg", photo)
     expect without_times(run_survey("--skip jpg --where").stdout) == """
       Cleanup list
@@ -1397,7 +1390,7 @@ test "a survey agrees with a plain model" (
   has_overlap: Bool,
   skips_logs: Bool,
 ) with scenarios {
-  in_office(() => {
+  visa_section.run(() => {
     write_strays(files)
 
     // Naming some folders again, and first, changes nothing.
@@ -1518,7 +1511,7 @@ test "--where adds the model's rows, and changes nothing else" (
   max_places: PlaceLimit?,
   skips_logs: Bool,
 ) with scenarios {
-  in_office(() => {
+  visa_section.run(() => {
     write_strays(files)
     searched = as_searched(files, skips_logs)
     skip = if skips_logs { "--skip log" } else { "" }
@@ -1589,7 +1582,7 @@ fn masked(path: Str) -> Text {
 
 test "each folder is one location, however it's named" (operands: Operands, unit: Unit)
     with scenarios {
-  in_office(() => {
+  visa_section.run(() => {
     for folder in Folder.all { write_file("{folder.path}/a", "P76543219") }
     paths = first_paths(operands)
     var rows = List<Row>()
