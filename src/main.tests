@@ -53,6 +53,52 @@ fn survey_by_folder(options: Str, files: [(Str, Str)], rules: Str = plain_rules)
   result
 }
 
+// `found` has the count of distinct numbers that are out of place.
+type Outcome = clean | incomplete | found(Int)
+
+// The figures that end a report. `left_out` is none without --skip.
+data Summary {
+  bytes: Int,
+  clean: Int = 0,
+  set_aside: Int = 0,
+  approved: Int = 0,
+  left_out: Int? = none,
+  gaps: Int = 0,
+  outcome: Outcome,
+}
+
+fn Summary.text(self) -> Text {
+  skip_line = @left_out.map(count => "  Files left out by --skip: {count}\n") else ""
+  result = match @outcome {
+    :clean => "clean"
+    :incomplete => "no stray numbers were seen, but the survey is incomplete"
+    :found(count) => "{count.with_noun("distinct number", "distinct numbers")} out of place"
+  }
+
+  """
+    Summary
+      Bytes read: {@bytes.with_commas()}
+      Files read in full with nothing to remove: {@clean}
+      Numbers set aside as harmless: {@set_aside}
+      Approved folders left unread: {@approved}
+    {skip_line}  Locations not checked in full: {@gaps}
+      Result: {result}
+
+    """
+}
+
+// How a survey ends if it prints these sections, a blank line and this summary.
+fn reported(sections: Str, summary: Summary) -> CommandResult {
+  exit_code = match summary.outcome {
+    :clean => 0
+    :found(_) => 1
+    :incomplete => 3
+  }
+
+  head = if sections.is_empty() { "" } else { "{sections}\n\n" }
+  CommandResult { exit_code, stdout: head + summary.text() }
+}
+
 // The simulated clock's time isn't the subject of these tests.
 fn without_times(report: Str) -> Text {
   report.lines().map(line => "{line.cut_text(", modified").0}\n").join("")
@@ -66,6 +112,15 @@ test "the report ranks the stray files, and lists what it couldn't check" with s
     write_file("share/scan P76543219.pdf", "%PDF-1.7")
     result = run_survey()
     expect result.exit_code == 1 and result.stderr == ""
+    summary = Summary {
+      bytes: 134,
+      clean: 2,
+      set_aside: 1,
+      approved: 1,
+      gaps: 1,
+      outcome: :found(4),
+    }
+
     expect without_times(result.stdout) == """
       Cleanup list
         1. share/b.csv
@@ -81,14 +136,7 @@ test "the report ranks the stray files, and lists what it couldn't check" with s
       Not checked in full
         share/scan ?????????.pdf: skipped, not a text file
 
-      Summary
-        Bytes read: 134
-        Files read in full with nothing to remove: 2
-        Numbers set aside as harmless: 1
-        Approved folders left unread: 1
-        Locations not checked in full: 1
-        Result: 4 distinct numbers out of place
-
+      {summary.text()}
       """
   })
 }
@@ -279,33 +327,19 @@ test "a mistake in the rules is refused" with scenarios {
   })
 }
 
-// Surveys a folder with these files, and expects the whole report. With no `listed`, it's clean.
-fn expect_folder_report(files: [(Str, Str)], listed: Str?, set_aside: Int) {
-  var report = "", result = "clean"
-  if listed is some(numbers) {
-    report = "Cleanup list\n  1. share/\n     {numbers}\n\n"
-    result = "{numbers.cut_text(" (").0.replace(" ", " distinct ")} out of place"
-  }
-
-  report.add("""
-    Summary
-      Bytes read: {files.sum(((_, text)) => text.size).with_commas()}
-      Files read in full with nothing to remove: {if listed is none { files.size } else { 0 }}
-      Numbers set aside as harmless: {set_aside}
-      Approved folders left unread: 0
-      Locations not checked in full: 0
-      Result: {result}
-
-    """)
-
-  expect survey_by_folder("", files)
-    == CommandResult { exit_code: if listed is none { 0 } else { 1 }, stdout: report }
-}
-
+// Surveys one file, and expects the whole report. With no `listed`, it's clean.
 fn expect_report(name: Str, text: Str, listed: Str?, set_aside: Int) {
-  expect_folder_report([(name, text)], listed, set_aside)
+  summary = Summary { bytes: text.size, set_aside, outcome: :clean }
+  expect survey_by_folder("", [(name, text)]) == match listed {
+    none => reported("", Summary { ..summary, clean: 1 })
+    some(numbers) => {
+      count = numbers.cut(' ').0.to_int() else panic("it begins with the count")
+      reported("{share_entry}{numbers}", Summary { ..summary, outcome: :found(count) })
+    }
+  }
 }
 
+const share_entry = "Cleanup list\n  1. share/\n     "
 const one_possible_passport = "1 number (1 possible): passport"
 
 test "a note that calls a number a passport isn't clean, whatever comes first" with scenarios {
@@ -452,7 +486,9 @@ test "a plain line that leaves UTF-16 in step hides nothing" with scenarios {
 
 test "a number that's joined to more digits is listed, unless it's all hexadecimal" with scenarios {
   names = ["P12345671v2.txt", "20261103P76543219.txt", "case114P11111110.txt"]
-  expect_folder_report(names.map(name => (name, "x\n")), "3 numbers (3 possible): passport", 0)
+  summary = Summary { bytes: 6, outcome: :found(3) }
+  expect survey_by_folder("", names.map(name => (name, "x\n")))
+    == reported("{share_entry}3 numbers (3 possible): passport", summary)
   expect_report(
     "note.txt",
     "q=%22P12345671%22\nsaved 046454286v2\nsum a3F130692544bc91e2d4a3f09c1b7e55\n"
@@ -500,25 +536,15 @@ test "the last name of a folder on the command line is searched, and it's listed
     }
 
     folders = "./share/P12345671 share other/P11111110 old/046454286/notes cases/130692544"
-    expect run_command("--rules office.json --by folder {folders}") == CommandResult {
-      exit_code: 1,
-      stdout: """
-        Cleanup list
-          1. ./share/?????????/
-             2 numbers (2 possible): passport
-          2. other/?????????/
-             1 number (1 possible): passport
-
-        Summary
-          Bytes read: 14
-          Files read in full with nothing to remove: 2
-          Numbers set aside as harmless: 0
-          Approved folders left unread: 1
-          Locations not checked in full: 0
-          Result: 3 distinct numbers out of place
-
-        """,
-    }
+    sections = """
+      Cleanup list
+        1. ./share/?????????/
+           2 numbers (2 possible): passport
+        2. other/?????????/
+           1 number (1 possible): passport
+      """
+    summary = Summary { bytes: 14, clean: 2, approved: 1, outcome: :found(3) }
+    expect run_command("--rules office.json --by folder {folders}") == reported(sections, summary)
   })
 }
 
@@ -610,12 +636,6 @@ test "rows don't unmask a number that two lines spell without them" with scenari
   })
 }
 
-// Surveys these files by folder with --where, and expects the whole report.
-fn expect_where(files: [(Str, Str)], report: Str, options: Str = "", rules: Str = plain_rules) {
-  expect survey_by_folder("--where {options}", files, rules)
-    == CommandResult { exit_code: 1, stdout: report }
-}
-
 test "each place has the reason that it was weighed by, where it stands" with scenarios {
   diary = """
     Monday
@@ -632,7 +652,7 @@ test "each place has the reason that it was weighed by, where it stands" with sc
 
     """
 
-  report = """
+  sections = """
     Cleanup list
       1. share/
          4 numbers (2 likely, 2 possible): passport
@@ -642,18 +662,9 @@ test "each place has the reason that it was weighed by, where it stands" with sc
            line 6: passport, disputed
            line 7: passport, wrong check digit
            line 11: passport, looks harmless
-
-    Summary
-      Bytes read: 260
-      Files read in full with nothing to remove: 0
-      Numbers set aside as harmless: 1
-      Approved folders left unread: 0
-      Locations not checked in full: 0
-      Result: 4 distinct numbers out of place
-
     """
-
-  expect_where([("diary.txt", diary)], report)
+  summary = Summary { bytes: 260, set_aside: 1, outcome: :found(4) }
+  expect survey_by_folder("--where", [("diary.txt", diary)]) == reported(sections, summary)
 }
 
 test "a table's places have their columns, and lines end in CRLF or CR too" with scenarios {
@@ -664,7 +675,7 @@ test "a table's places have their columns, and lines end in CRLF or CR too" with
     + "see 271828188\"\r\n"
     + "Di,P12345671,,none\r\n"
 
-  report = """
+  sections = """
     Cleanup list
       1. share/
          5 numbers (4 likely, 1 possible): passport, national ID
@@ -674,18 +685,10 @@ test "a table's places have their columns, and lines end in CRLF or CR too" with
            line 5: national ID, unnamed
          share/old.txt
            line 4: national ID, unnamed
-
-    Summary
-      Bytes read: 192
-      Files read in full with nothing to remove: 0
-      Numbers set aside as harmless: 1
-      Approved folders left unread: 0
-      Locations not checked in full: 0
-      Result: 5 distinct numbers out of place
-
     """
-
-  expect_where([("export.csv", export), ("old.txt", "first\rsecond\r\rsee 271828188\r")], report)
+  summary = Summary { bytes: 192, set_aside: 1, outcome: :found(5) }
+  files = [("export.csv", export[..]), ("old.txt", "first\rsecond\r\rsee 271828188\r")]
+  expect survey_by_folder("--where", files) == reported(sections, summary)
 }
 
 test "an approved number has no place, and a confirmed one has" with scenarios {
@@ -698,7 +701,7 @@ test "an approved number has no place, and a confirmed one has" with scenarios {
     """
 
   rules = plain_rules.replace(`["national ID"]`, `["national ID"], "approved": ["share/staff"]`)
-  report = """
+  sections = """
     Cleanup list
       1. share/staff/
          2 numbers (2 likely): passport
@@ -708,29 +711,17 @@ test "an approved number has no place, and a confirmed one has" with scenarios {
          1 number (1 possible): passport
          share/accounts/ledger.csv
            column 2, line 3: passport, looks harmless
-
-    Summary
-      Bytes read: 152
-      Files read in full with nothing to remove: 0
-      Numbers set aside as harmless: 2
-      Approved folders left unread: 0
-      Locations not checked in full: 0
-      Result: 2 distinct numbers out of place
-
     """
-
-  expect_where(
-    [
-      ("accounts/ledger.csv", ledger),
-      ("staff/note.txt", "national ID 046454286\npassport P12345671\npassport P76543219\n"),
-    ],
-    report,
-    rules: rules,
-  )
+  summary = Summary { bytes: 152, set_aside: 2, outcome: :found(2) }
+  files = [
+    ("accounts/ledger.csv", ledger),
+    ("staff/note.txt", "national ID 046454286\npassport P12345671\npassport P76543219\n"),
+  ]
+  expect survey_by_folder("--where", files, rules) == reported(sections, summary)
 }
 
 test "a folder's own rows come before its files, and a name's before the lines" with scenarios {
-  report = """
+  sections = """
     Cleanup list
       1. share/?????????/
          4 numbers (1 likely, 3 possible): passport, national ID
@@ -744,48 +735,28 @@ test "a folder's own rows come before its files, and a name's before the lines" 
 
     Not checked in full
       share/?????????/?????????.pdf: skipped, not a text file
-
-    Summary
-      Bytes read: 37
-      Files read in full with nothing to remove: 1
-      Numbers set aside as harmless: 0
-      Approved folders left unread: 0
-      Locations not checked in full: 1
-      Result: 4 distinct numbers out of place
-
     """
-
-  expect_where(
-    [
-      ("P12345671/passport P76543219.txt", "hello\nsee P11111110\n"),
-      ("P12345671/046454286.pdf", "%PDF-1.4\n"),
-      ("P12345671/todo.txt", "nothing\n"),
-    ],
-    report,
-  )
+  summary = Summary { bytes: 37, clean: 1, gaps: 1, outcome: :found(4) }
+  files = [
+    ("P12345671/passport P76543219.txt", "hello\nsee P11111110\n"),
+    ("P12345671/046454286.pdf", "%PDF-1.4\n"),
+    ("P12345671/todo.txt", "nothing\n"),
+  ]
+  expect survey_by_folder("--where", files) == reported(sections, summary)
 }
 
 test "a long row counts the rest of its lines" with scenarios {
   see = "see P12345671\n"
   log = "no\n" + see.repeat(3) + "no\n{see}".repeat(20) + "{see}no\n{see}"
-  report = """
+  sections = """
     Cleanup list
       1. share/
          1 number (1 possible): passport
          share/log.txt
            lines 2-4, 6, 8, 10, 12, 14, 16, 18, 20, 22, 24, 26, 28, 30, 32, 34, 36, 38, 40, 42 and 3 more lines: passport, unnamed
-
-    Summary
-      Bytes read: 416
-      Files read in full with nothing to remove: 0
-      Numbers set aside as harmless: 0
-      Approved folders left unread: 0
-      Locations not checked in full: 0
-      Result: 1 distinct number out of place
-
     """
-
-  expect_where([("log.txt", log)], report)
+  summary = Summary { bytes: 416, outcome: :found(1) }
+  expect survey_by_folder("--where", [("log.txt", log)]) == reported(sections, summary)
 }
 
 test "a number that's set aside uses up a place" with scenarios {
@@ -798,25 +769,17 @@ test "a number that's set aside uses up a place" with scenarios {
 
     """
 
-  report = """
+  sections = """
     Cleanup list
       1. share/
          3 numbers (2 likely, 1 possible): passport, national ID
          share/list.txt
            lines 2-3: passport, named
            there may be more
-
-    Summary
-      Bytes read: 94
-      Files read in full with nothing to remove: 0
-      Numbers set aside as harmless: 1
-      Approved folders left unread: 0
-      Locations not checked in full: 0
-      Result: 3 distinct numbers out of place
-
     """
-
-  expect_where([("list.txt", list)], report, "--max-places 3")
+  summary = Summary { bytes: 94, set_aside: 1, outcome: :found(3) }
+  expect survey_by_folder("--where --max-places 3", [("list.txt", list)])
+    == reported(sections, summary)
 }
 
 test "line numbers that spell a number are masked" with scenarios {
@@ -827,24 +790,15 @@ test "line numbers that spell a number are masked" with scenarios {
       "no\n"
     })
     .join("")
-  report = """
+  sections = """
     Cleanup list
       1. share/
          1 number (1 possible): national ID
          share/log.txt
            lines ?, ?, ?, ??, ??, ??: national ID, unnamed
-
-    Summary
-      Bytes read: 150
-      Files read in full with nothing to remove: 0
-      Numbers set aside as harmless: 0
-      Approved folders left unread: 0
-      Locations not checked in full: 0
-      Result: 1 distinct number out of place
-
     """
-
-  expect_where([("log.txt", log)], report)
+  summary = Summary { bytes: 150, outcome: :found(1) }
+  expect survey_by_folder("--where", [("log.txt", log)]) == reported(sections, summary)
 }
 
 test "a number of two kinds has a row for each, and a cut file may have more" with scenarios {
@@ -858,7 +812,7 @@ test "a number of two kinds has a row for each, and a cut file may have more" wi
 
   tax = `{"name": "tax", "shapes": ["#########"], "check": "luhn", "words": ["tax number"]}`
   rules = plain_rules.replace(`["national ID"]}`, `["national ID"]}, ` + tax)
-  report = """
+  sections = """
     Cleanup list
       1. share/
          2 numbers (1 likely, 1 possible): national ID, tax
@@ -870,18 +824,10 @@ test "a number of two kinds has a row for each, and a cut file may have more" wi
 
     Not checked in full
       share/long.txt: partly read, it's longer than --max-file-bytes
-
-    Summary
-      Bytes read: 45
-      Files read in full with nothing to remove: 0
-      Numbers set aside as harmless: 0
-      Approved folders left unread: 0
-      Locations not checked in full: 1
-      Result: 2 distinct numbers out of place
-
     """
-
-  expect_where([("long.txt", long)], report, "--max-file-bytes 45", rules)
+  summary = Summary { bytes: 45, gaps: 1, outcome: :found(2) }
+  expect survey_by_folder("--where --max-file-bytes 45", [("long.txt", long)], rules)
+    == reported(sections, summary)
 }
 
 test "by folder, an unfinished folder says that there may be more" with scenarios {
@@ -901,49 +847,47 @@ test "by folder, an unfinished folder says that there may be more" with scenario
   })
 }
 
-// Surveys one file by folder with --where, and expects these rows under it.
-fn expect_rows(name: Str, text: Str, listed: Str, rows: Str) {
-  expect_where([(name, text)], """
-    Cleanup list
-      1. share/
-         {listed}
-         share/{name}
-           {rows}
-
-    Summary
-      Bytes read: {text.size}
-      Files read in full with nothing to remove: 0
-      Numbers set aside as harmless: 0
-      Approved folders left unread: 0
-      Locations not checked in full: 0
-      Result: 1 distinct number out of place
-
-    """)
-}
-
 test "a row number isn't read as part of a national ID" with scenarios {
   list = "national ID\n102 046-454-286\n103 046-454-286\n"
-  expect_rows("list.txt", list, "1 number (1 likely): national ID", "lines 2-3: national ID, named")
-  expect_rows(
-    "note.txt",
-    "Order 103 046-454-286\n",
-    "1 number (1 possible): national ID",
-    "line 1: national ID, unnamed",
-  )
+  sections = """
+    Cleanup list
+      1. share/
+         1 number (1 likely): national ID
+         share/list.txt
+           lines 2-3: national ID, named
+    """
+  expect survey_by_folder("--where", [("list.txt", list)])
+    == reported(sections, Summary { bytes: list.size, outcome: :found(1) })
+}
+
+test "nor does it bring the ID into a harmless word's reach" with scenarios {
+  note = "Order 103 046-454-286\n"
+  sections = """
+    Cleanup list
+      1. share/
+         1 number (1 possible): national ID
+         share/note.txt
+           line 1: national ID, unnamed
+    """
+  expect survey_by_folder("--where", [("note.txt", note)])
+    == reported(sections, Summary { bytes: note.size, outcome: :found(1) })
 }
 
 test "a full-width comma in a cell is just text" with scenarios {
   export = "姓，名,phone,passport,notes\n李明,555 0101,P12345671,已付，待取\n"
-  expect_rows(
-    "export.csv",
-    export,
-    "1 number (1 likely): passport",
-    "column 3, line 2: passport, named",
-  )
+  sections = """
+    Cleanup list
+      1. share/
+         1 number (1 likely): passport
+         share/export.csv
+           column 3, line 2: passport, named
+    """
+  expect survey_by_folder("--where", [("export.csv", export)])
+    == reported(sections, Summary { bytes: export.size, outcome: :found(1) })
 }
 
 test "it still separates the cells of a row that only lines up that way" with scenarios {
-  report = """
+  sections = """
     Cleanup list
       1. share/
          2 numbers (2 possible): passport
@@ -951,25 +895,14 @@ test "it still separates the cells of a row that only lines up that way" with sc
            column 3, line 2: passport, wrong check digit
          share/typed.txt
            column 2, line 2: passport, wrong check digit
-
-    Summary
-      Bytes read: 132
-      Files read in full with nothing to remove: 1
-      Numbers set aside as harmless: 1
-      Approved folders left unread: 0
-      Locations not checked in full: 0
-      Result: 2 distinct numbers out of place
-
     """
-
-  expect_where(
-    [
-      ("ledger.csv", "name,address,invoice\nLi,北京，朝阳,046454286\n"),
-      ("people.csv", "name,address,passport\nLi,北京，朝阳,P12345672\n"),
-      ("typed.txt", "name，passport\nLi，P12345673\n"),
-    ],
-    report,
-  )
+  summary = Summary { bytes: 132, clean: 1, set_aside: 1, outcome: :found(2) }
+  files = [
+    ("ledger.csv", "name,address,invoice\nLi,北京，朝阳,046454286\n"),
+    ("people.csv", "name,address,passport\nLi,北京，朝阳,P12345672\n"),
+    ("typed.txt", "name，passport\nLi，P12345673\n"),
+  ]
+  expect survey_by_folder("--where", files) == reported(sections, summary)
 }
 
 test "a table with bars keeps its headings if they're centered" with scenarios {
@@ -982,12 +915,15 @@ test "a table with bars keeps its headings if they're centered" with scenarios {
 
     """
 
-  expect_rows(
-    "query.txt",
-    query,
-    one_possible_passport,
-    "column 3, line 4: passport, wrong check digit",
-  )
+  sections = """
+    Cleanup list
+      1. share/
+         1 number (1 possible): passport
+         share/query.txt
+           column 3, line 4: passport, wrong check digit
+    """
+  expect survey_by_folder("--where", [("query.txt", query)])
+    == reported(sections, Summary { bytes: query.size, outcome: :found(1) })
 
   ledger = "  name   |  invoice\n---------+-----------\n Ann Lee | 046454286\n"
   expect_report("ledger.txt", ledger, listed: none, set_aside: 1)
@@ -996,35 +932,7 @@ test "a table with bars keeps its headings if they're centered" with scenarios {
 const photo = "\u{0}\u{1}\u{2}\u{3}JFIF"
 const passport_note = "passport P12345671\n"
 
-// The summary of a survey with --skip, in which no number is set aside.
-data Summary {
-  bytes: Int,
-  clean: Int = 0,
-  approved: Int = 0,
-  left_out: Int,
-  gaps: Int = 0,
-  result: Str = "1 distinct number out of place",
-}
-
-fn Summary.text(self) -> Text {
-  """
-    Summary
-      Bytes read: {@bytes}
-      Files read in full with nothing to remove: {@clean}
-      Numbers set aside as harmless: 0
-      Approved folders left unread: {@approved}
-      Files left out by --skip: {@left_out}
-      Locations not checked in full: {@gaps}
-      Result: {@result}
-
-    """
-}
-
-fn found(sections: Str, summary: Summary) -> CommandResult {
-  CommandResult { exit_code: 1, stdout: "Cleanup list\n{sections}\n{summary.text()}" }
-}
-
-const note_in_share = "  1. share/\n     1 number (1 likely): passport\n"
+const note_in_share = "{share_entry}1 number (1 likely): passport"
 
 test "files that are left out are counted, and the other gaps are still listed" with scenarios {
   result = survey_by_folder("--skip jpg", [
@@ -1035,9 +943,9 @@ test "files that are left out are counted, and the other gaps are still listed" 
   ])
 
   expect result
-    == found(
-      "{note_in_share}\nNot checked in full\n  share/scan.pdf: skipped, not a text file\n",
-      Summary { bytes: 28, left_out: 2, gaps: 1 },
+    == reported(
+      "{note_in_share}\n\nNot checked in full\n  share/scan.pdf: skipped, not a text file",
+      Summary { bytes: 28, left_out: 2, gaps: 1, outcome: :found(1) },
     )
 }
 
@@ -1051,19 +959,18 @@ test "an ending comes last and after a dot, in any case" with scenarios {
     ("jpg", "lunch\n"),
   ])
 
-  expect result
-    == found("  1. share/\n     2 numbers (2 likely): passport, national ID\n", Summary {
-      bytes: 47,
-      clean: 1,
-      left_out: 3,
-      result: "2 distinct numbers out of place",
-    })
+  expect result == reported("{share_entry}2 numbers (2 likely): passport, national ID", Summary {
+    bytes: 47,
+    clean: 1,
+    left_out: 3,
+    outcome: :found(2),
+  })
 }
 
 test "a file is left out even if it's text" with scenarios {
   log = "passport P76543219\nnational ID 046454286\n"
   expect survey_by_folder("--skip log", [("note.txt", passport_note), ("logs/app.log", log)])
-    == found(note_in_share, Summary { bytes: 19, left_out: 1 })
+    == reported(note_in_share, Summary { bytes: 19, left_out: 1, outcome: :found(1) })
 }
 
 test "a folder isn't left out, and a file with two endings counts once" with scenarios {
@@ -1074,10 +981,10 @@ test "a folder isn't left out, and a file with two endings counts once" with sce
   ])
 
   expect result
-    == found(
-      "  1. share/old.jpg/\n     1 number (1 likely): passport\n\n"
-        + "Not checked in full\n  share/guitar.gz: skipped, not a text file\n",
-      Summary { bytes: 27, left_out: 1, gaps: 1 },
+    == reported(
+      "Cleanup list\n  1. share/old.jpg/\n     1 number (1 likely): passport\n\n"
+        + "Not checked in full\n  share/guitar.gz: skipped, not a text file",
+      Summary { bytes: 27, left_out: 1, gaps: 1, outcome: :found(1) },
     )
 }
 
@@ -1089,30 +996,29 @@ test "the name of a file that's left out is searched" with scenarios {
   ])
 
   expect result
-    == found("  1. share/photos/\n     2 numbers (1 likely, 1 possible): passport\n", Summary {
-      bytes: 0,
-      left_out: 3,
-      result: "2 distinct numbers out of place",
-    })
+    == reported(
+      "Cleanup list\n  1. share/photos/\n     2 numbers (1 likely, 1 possible): passport",
+      Summary { bytes: 0, left_out: 3, outcome: :found(2) },
+    )
 }
 
 test "a file that's left out uses no bytes, but does use an entry" with scenarios {
   large = photo.repeat(20)
   files = [("a.jpg", large[..]), ("note.txt", passport_note)]
   expect survey_by_folder("--skip jpg --max-bytes 30", files)
-    == found(note_in_share, Summary { bytes: 19, left_out: 1 })
-  expect survey_by_folder("--skip jpg --max-entries 1", files) == CommandResult {
-    exit_code: 3,
-    stdout: "Not checked in full\n  share/: unfinished, the survey reached --max-entries\n\n"
-      + Summary { bytes: 0, left_out: 1, gaps: 1, result: incomplete }.text(),
-  }
+    == reported(note_in_share, Summary { bytes: 19, left_out: 1, outcome: :found(1) })
+  expect survey_by_folder("--skip jpg --max-entries 1", files)
+    == reported(
+      "Not checked in full\n  share/: unfinished, the survey reached --max-entries",
+      Summary { bytes: 0, left_out: 1, gaps: 1, outcome: :incomplete },
+    )
 }
 
 test "files in an approved folder that's left unread aren't counted" with scenarios {
   rules = plain_rules.replace(`"words"`, `"approved": ["share/cases"], "words"`)
-  summary = Summary { bytes: 6, clean: 1, approved: 1, left_out: 0, result: "clean" }
+  summary = Summary { bytes: 6, clean: 1, approved: 1, left_out: 0, outcome: :clean }
   files = [("menu.txt", "lunch\n"), ("cases/P12345671.jpg", photo)]
-  expect survey_by_folder("--skip jpg", files, rules) == CommandResult { stdout: summary.text() }
+  expect survey_by_folder("--skip jpg", files, rules) == reported("", summary)
 }
 
 test "what isn't a list of endings is refused" with scenarios {
@@ -1123,12 +1029,10 @@ test "what isn't a list of endings is refused" with scenarios {
   }
 }
 
-const incomplete = "no stray numbers were seen, but the survey is incomplete"
-
 test "a survey that left a file out isn't clean" with scenarios {
-  summary = Summary { bytes: 6, clean: 1, left_out: 1, result: incomplete }
+  summary = Summary { bytes: 6, clean: 1, left_out: 1, outcome: :incomplete }
   expect survey_by_folder("--skip log", [("menu.txt", "lunch\n"), ("app.log", passport_note)])
-    == CommandResult { exit_code: 3, stdout: summary.text() }
+    == reported("", summary)
 }
 
 test "a left-out file's entry has its size, and its rows say that there may be more"
@@ -1143,24 +1047,24 @@ test "a left-out file's entry has its size, and its rows say that there may be m
            its name: passport, unnamed
            there may be more
 
-      {Summary { bytes: 9, clean: 1, approved: 1, left_out: 1 }.text()}
+      {Summary { bytes: 9, clean: 1, approved: 1, left_out: 1, outcome: :found(1) }.text()}
       """
   })
 }
 
 test "a file whose name used up --max-numbers is unfinished, and isn't read" with scenarios {
   expect survey_by_folder("--skip jpg --max-numbers 1", [("P12345671 P76543219.jpg", photo)])
-    == found(
-      "  1. share/\n     1 number (1 possible): passport\n\nNot checked in full\n"
-        + "  share/????????? ?????????.jpg: unfinished, the survey reached --max-numbers\n",
-      Summary { bytes: 0, left_out: 0, gaps: 1 },
+    == reported(
+      "{share_entry}1 number (1 possible): passport\n\nNot checked in full\n"
+        + "  share/????????? ?????????.jpg: unfinished, the survey reached --max-numbers",
+      Summary { bytes: 0, left_out: 0, gaps: 1, outcome: :found(1) },
     )
 }
 
 test "only the last --skip counts" with scenarios {
   files = [("a.jpg", photo), ("b.log", passport_note)]
   expect survey_by_folder("--skip log --skip jpg", files)
-    == found(note_in_share, Summary { bytes: 19, left_out: 1 })
+    == reported(note_in_share, Summary { bytes: 19, left_out: 1, outcome: :found(1) })
 }
 
 const pdf = """
@@ -1174,28 +1078,19 @@ const pdf = """
 
 test "a PDF isn't clean, even if something comes before its header" with scenarios {
   files = [("a.pdf", "\n{pdf}"), ("b.pdf", "\u{feff}{pdf}"), ("c.pdf", "{pdf}")]
-  expect survey_by_folder("--where", files.map(file => (file.0, file.1[..]))) == CommandResult {
-    exit_code: 3,
-    stdout: """
-      Not checked in full
-        share/a.pdf: partly read, it has binary or encoded parts
-        share/b.pdf: partly read, it has binary or encoded parts
-        share/c.pdf: skipped, not a text file
-
-      Summary
-        Bytes read: 409
-        Files read in full with nothing to remove: 0
-        Numbers set aside as harmless: 0
-        Approved folders left unread: 0
-        Locations not checked in full: 3
-        Result: {incomplete}
-
-      """,
-  }
+  sections = """
+    Not checked in full
+      share/a.pdf: partly read, it has binary or encoded parts
+      share/b.pdf: partly read, it has binary or encoded parts
+      share/c.pdf: skipped, not a text file
+    """
+  summary = Summary { bytes: 409, gaps: 3, outcome: :incomplete }
+  expect survey_by_folder("--where", files.map(file => (file.0, file.1[..])))
+    == reported(sections, summary)
 }
 
 test "a note that may be a PDF is still searched" with scenarios {
-  report = """
+  sections = """
     Cleanup list
       1. share/
          1 number (1 likely): passport
@@ -1205,18 +1100,10 @@ test "a note that may be a PDF is still searched" with scenarios {
 
     Not checked in full
       share/note.txt: partly read, it has binary or encoded parts
-
-    Summary
-      Bytes read: 49
-      Files read in full with nothing to remove: 0
-      Numbers set aside as harmless: 0
-      Approved folders left unread: 0
-      Locations not checked in full: 1
-      Result: 1 distinct number out of place
-
     """
-
-  expect_where([("note.txt", "passport P12345671\nHer scan begins with %PDF-1.7\n")], report)
+  summary = Summary { bytes: 49, gaps: 1, outcome: :found(1) }
+  files = [("note.txt", "passport P12345671\nHer scan begins with %PDF-1.7\n")]
+  expect survey_by_folder("--where", files) == reported(sections, summary)
 }
 
 // What follows is a plain model of a whole survey. It sees what each file was made of, and shares
