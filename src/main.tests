@@ -26,22 +26,22 @@ const approving_rules = """
   """
 
 // What a simulated machine starts with. The files' paths are below share/.
-data Office { rules: Str, files: [(Str, Str)] = [] }
+pub data Office { rules: Str, files: [(Str, Str)] = [] }
 
 // Every kind is approved in share/cases, and national IDs in share/staff too.
-const visa_section = Office {
+pub const visa_section = Office {
   rules: approving_rules,
   files: [("cases/a", "P12345671"), ("staff/a", "046454286")],
 }
 
-fn Office.run(self, scene: fn()) {
+pub fn Office.run(self, scene: fn()) {
   scenarios.run(main, autostart: false, files: [("office.json", @rules)], () => {
     for (path, text) in @files { write_file("share/{path}", text) }
     scene()
   })
 }
 
-fn run_survey(options: Str = "") -> CommandResult {
+pub fn run_survey(options: Str = "") -> CommandResult {
   run_command("--rules office.json share {options}")
 }
 
@@ -1104,394 +1104,4 @@ test "a note that may be a PDF is still searched" with scenarios {
   summary = Summary { bytes: 49, gaps: 1, outcome: :found(1) }
   files = [("note.txt", "passport P12345671\nHer scan begins with %PDF-1.7\n")]
   expect survey_by_folder("--where", files) == reported(sections, summary)
-}
-
-// What follows is a plain model of a whole survey. It sees what each file was made of, and shares
-// no code with the program.
-table Place    | path: Str           | shown: Str          | has_passports: Bool | has_ids: Bool {
-  top          | "share"             | "share"             | false               | false
-  notes        | "share/notes"       | "share/notes"       | false               | false
-  same_name    | "share/notes/cases" | "share/notes/cases" | false               | false
-  similar_name | "share/cases-old"   | "share/cases-old"   | false               | false
-  numbered     | "share/P76543219"   | "share/?????????"   | false               | false
-  cases        | "share/cases/2026"  | "share/cases/2026"  | true                | true
-  staff        | "share/staff/2026"  | "share/staff/2026"  | false               | true
-}
-
-table Number | text: Str     | is_passport: Bool | is_valid: Bool {
-  first      | "P 1234 5671" | true              | true
-  second     | "P 7654 3219" | true              | true
-  mistyped   | "P 1234 5672" | true              | false
-  id         | "130 692 544" | false             | true
-}
-
-type Spelling = joined | spaced | dashed | lower_case | full_width | arabic | invisible_gaps
-type Wording = named | plain | harmless
-type Format = text | pdf
-
-// `is_log` says whether `--skip log` leaves out a file whose name ends this way.
-table Suffix | text: Str  | is_log: Bool {
-  bare       | ""         | false
-  log        | ".log"     | true
-  upper_case | ".old.LOG" | true
-  not_last   | ".log.txt" | false
-  no_dot     | "log"      | false
-}
-
-data Line { number: Number, spelling: Spelling, wording: Wording }
-type Lines = List<Line> where it.size <= 5
-data StrayFile { place: Place, lines: Lines, format: Format, suffix: Suffix }
-type StrayFiles = List<StrayFile> where it.size <= 6
-
-// With `--skip log`, a log gives no numbers.
-fn as_searched(files: [StrayFile], skips_logs: Bool) -> List<StrayFile> {
-  files.map(file => StrayFile {
-    ..file,
-    lines: if skips_logs and file.suffix.is_log { [] } else { file.lines },
-  })
-}
-
-fn Line.text(self) -> Text {
-  word = match @wording {
-    :named => if @number.is_passport { "passport" } else { "ID" }
-    :plain => "Ann"
-    :harmless => "invoice"
-  }
-
-  spaced = @number.text
-  digits = match @spelling {
-    :joined => spaced.replace(" ", "")
-    :spaced => "{spaced}"
-    :dashed => spaced.replace(" ", "\u{2011}")
-    :lower_case => spaced.lower_ascii().replace(" ", ".")
-    :full_width => with_digits_from(0xff10, spaced.replace("P", "Ｐ"))
-    :arabic => with_digits_from(0x660, spaced)
-    :invisible_gaps => spaced.replace("4", "4\u{200b}")
-  }
-
-  "{word} {digits}\n\n"
-}
-
-fn with_digits_from(zero: u32, text: Str) -> Text {
-  var written = ""
-  for char in text.chars {
-    digit = char.to_digit(10).map(value => Char.of(zero + u32(value)) else panic("not a digit"))
-    written.push_char(digit else char)
-  }
-
-  written
-}
-
-// A strength is 0 if the number is ignored, 1 if it's set aside, 2 if possible and 3 if likely.
-table strength_of(wording: Wording, is_valid: Bool) -> Int {
-  :named    | true  => 3
-  :named    | false => 2
-  :plain    | true  => 2
-  :harmless | true  => 1
-  _         | false => 0
-}
-
-data Seen { location: Text, number: Number, strength: Int }
-
-// The numbers outside their approved folders, each under the path that it's ranked by.
-fn strays_in(files: [StrayFile], unit: Unit) -> List<Seen> {
-  var strays = List<Seen>()
-  for index, file in files {
-    folder = "{file.place.shown}/"
-    if file.place is :numbered {
-      strays.push(Seen { location: folder, number: :second, strength: 2 })
-    }
-
-    if file.format is :pdf { continue }
-    for line in file.lines {
-      if (if line.number.is_passport { file.place.has_passports } else { file.place.has_ids }) {
-        continue
-      }
-
-      strays.push(Seen {
-        location: if unit is :folder { folder } else { "{folder}{index}{file.suffix.text}" },
-        number: line.number,
-        strength: strength_of(line.wording, line.number.is_valid),
-      })
-    }
-  }
-
-  strays
-}
-
-// A number that's likely anywhere moves up a row.
-fn final_strength(strays: [Seen], location: Str, number: Number) -> Int {
-  sightings = strays.filter(seen => seen.number == number)
-  here = sightings.filter(seen => seen.location == location).map(seen => seen.strength).max() else 0
-  if here is 1 | 2 and sightings.any(seen => seen.strength == 3) { here + 1 } else { here }
-}
-
-data Row { location: Text, numbers: List<Number>, likely: Int }
-
-fn rows_for(strays: [Seen]) -> List<Row> {
-  Set.of(strays.map(seen => seen.location))
-    .keys()
-    .map(location => Row {
-      location,
-      numbers: Number.all.filter(number => final_strength(strays, location, number) >= 2),
-      likely: Number.all.count(number => final_strength(strays, location, number) == 3),
-    })
-    .filter(row => not row.numbers.is_empty())
-}
-
-fn Row.text(self) -> Text {
-  possible = @numbers.size - @likely
-  var counts = List<Text>(), kinds = List<Text>()
-  if @likely > 0 { counts.push("{@likely} likely") }
-  if possible > 0 { counts.push("{possible} possible") }
-  if @numbers.any(number => number.is_passport) { kinds.push("passport") }
-  if @numbers.has(:id) { kinds.push("national ID") }
-  total = @numbers.size.with_noun("number", "numbers")
-  "{@location}\n     {total} ({counts.join(", ")}): {kinds.join(", ")}\n"
-}
-
-// The spec leaves the order of a complete tie open, so each row is looked for among its equals.
-fn expect_ranked(report: Str, rows: [Row]) {
-  for row in rows {
-    ahead = rows.count(other => (other.numbers.size, other.likely) > (row.numbers.size, row.likely))
-    tied = rows.count(other => (other.numbers.size, other.likely) == (row.numbers.size, row.likely))
-    expect any rank in ahead + 1..=ahead + tied { report.contains("  {rank}. {row.text()}") }
-  }
-
-  expect not report.contains("  {rows.size + 1}. ")
-}
-
-fn write_strays(files: [StrayFile]) {
-  for index, file in files {
-    head = if file.format is :pdf { "%PDF-1.7\n" } else { "" }
-    write_file(
-      "{file.place.path}/{index}{file.suffix.text}",
-      head + file.lines.map(line => line.text()).join(""),
-    )
-  }
-}
-
-test "a survey agrees with a plain model" (
-  files: StrayFiles,
-  unit: Unit,
-  has_overlap: Bool,
-  skips_logs: Bool,
-) with scenarios {
-  visa_section.run(() => {
-    write_strays(files)
-
-    // Naming some folders again, and first, changes nothing.
-    roots = if has_overlap { files.map(file => "{file.place.path}/ ").join("") } else { "" }
-    skip = if skips_logs { "--skip log " } else { "" }
-    result = run_command("--rules office.json --by {unit.name} {skip}{roots}share")
-    rows = rows_for(strays_in(as_searched(files, skips_logs), unit))
-    expect_ranked(result.stdout, rows)
-
-    var gaps = 0, left_out = 0
-    for index, file in files {
-      is_left_out = skips_logs and file.suffix.is_log and file.place is not :cases
-      is_skipped = file.format is :pdf and file.place is not :cases and not is_left_out
-      path = "{file.place.shown}/{index}{file.suffix.text}"
-      expect result.stdout.contains("  {path}: skipped") == is_skipped
-      gaps += Int(is_skipped)
-      left_out += Int(is_left_out)
-    }
-
-    distinct = Set.of(rows.flat_map(row => row.numbers)).size
-    (exit_code, verdict) = if distinct > 0 {
-      (1, "{distinct.with_noun("distinct number", "distinct numbers")} out of place")
-    } else if gaps + left_out > 0 {
-      (3, "no stray numbers were seen, but the survey is incomplete")
-    } else {
-      (0, "clean")
-    }
-
-    expect result.exit_code == exit_code and result.stderr == ""
-    expect result.stdout.ends_with("not checked in full: {gaps}\n  Result: {verdict}\n")
-    expect result.stdout.contains("--skip") == skips_logs
-    expect result.stdout.contains("  Files left out by --skip: {left_out}\n  Locations")
-      == skips_logs
-  })
-}
-
-// What follows adds --where to that model. An occurrence in a name has no line.
-data Occurrence { location: Text, number: Number, line: Int?, reason: Str }
-
-table reason_of(wording: Wording, is_valid: Bool) -> Str? {
-  :named    | true  => "named"
-  :named    | false => "wrong check digit"
-  :plain    | true  => "unnamed"
-  :harmless | true  => "looks harmless"
-  _         | false => none
-}
-
-const walk_order: List<Place> = [:top, :numbered, :similar_name, :notes, :same_name, :staff]
-
-// Those that could become places, in the order that they're found.
-fn occurrences_in(files: [StrayFile]) -> List<Occurrence> {
-  var found = List<Occurrence>()
-  for place in walk_order {
-    folder = "{place.shown}/"
-    if place is :numbered and files.any(file => file.place == place) {
-      found.push(Occurrence { location: folder, number: :second, line: none, reason: "unnamed" })
-    }
-
-    for index, file in files {
-      if file.place != place or file.format is :pdf { continue }
-      for at, line in file.lines {
-        if place.has_ids and not line.number.is_passport { continue }
-        reason = reason_of(line.wording, line.number.is_valid) else continue
-        found.push(Occurrence {
-          location: "{folder}{index}{file.suffix.text}",
-          number: line.number,
-          line: 2 * at + 1,
-          reason,
-        })
-      }
-    }
-  }
-
-  found
-}
-
-// A blank line follows each number, so there are no ranges.
-fn model_rows(files: [StrayFile], limit: Int, location: Str) -> List<Text> {
-  strays = strays_in(files, :file)
-  var lines_of = Map<Text, List<Int?>>(), is_cut = false
-  for index, each in occurrences_in(files) {
-    if each.location != location { continue }
-    if index >= limit {
-      is_cut = true
-    } else if final_strength(strays, location, each.number) >= 2 {
-      kind = if each.number.is_passport { "passport" } else { "national ID" }
-      lines_of.get_or_insert("{kind}, {each.reason}", []).push(each.line)
-    }
-  }
-
-  rows = lines_of.map((ending, lines) => match lines {
-    [none] => "its name: {ending}"
-    [some(line)] => "line {line}: {ending}"
-    else => "lines {lines.map(line => "{line else 0}").join(", ")}: {ending}"
-  })
-
-  if is_cut { rows + ["there may be more"] } else { rows }
-}
-
-// Splits a report into its entries, each with its path and its text, and all that follows them.
-fn entries_of(report: Str) -> (List<(Text, Text)>, Text) {
-  body = report.strip_prefix("Cleanup list\n") else return ([], report)
-  list = body.cut_text("\n\n").0
-  var entries = List<(Text, Text)>()
-  for line in list.lines() {
-    if not line.starts_with("     ") { entries.push((line.cut_text(". ").1 else "", "")) }
-    entries[entries.size - 1].1.add("{line}\n")
-  }
-
-  (entries, body[list.size + 1..])
-}
-
-type PlaceLimit = Int where 1 <= it <= 16
-
-test "--where adds the model's rows, and changes nothing else" (
-  files: StrayFiles,
-  unit: Unit,
-  max_places: PlaceLimit?,
-  skips_logs: Bool,
-) with scenarios {
-  visa_section.run(() => {
-    write_strays(files)
-    searched = as_searched(files, skips_logs)
-    skip = if skips_logs { "--skip log" } else { "" }
-    plain = run_survey("--by {unit.name} {skip}")
-    listed = entries_of(run_survey(skip).stdout).0.map(entry => entry.0)
-    limit = max_places else 2_000_000
-
-    (entries, rest) = entries_of(plain.stdout)
-    var expected = if entries.is_empty() { "" } else { "Cleanup list\n" }
-    for (path, text) in entries {
-      expected.add(text)
-      for row in model_rows(searched, limit, path) { expected.add("     {row}\n") }
-      for file in listed {
-        if unit is :file or file == path or "{file.cut_last('/').0}/" != path { continue }
-        expected.add("     {file}\n")
-        for row in model_rows(searched, limit, file) { expected.add("       {row}\n") }
-      }
-    }
-
-    options = "--by {unit.name} {skip} {max_places.map(count => "--max-places {count}") else ""}"
-    expect run_survey("{options} --where") == CommandResult { ..plain, stdout: expected + rest }
-    expect run_survey(options) == plain
-  })
-}
-
-// What follows is a plain model of a command line whose folders overlap. Each of these has a file
-// with another passport number. The last two are approved for national IDs.
-table Folder    | path: Str                         | parent: Folder? | has_stray_name: Bool {
-  top           | "top"                             | none            | false
-  numbered      | "top/P12345671"                   | :top            | true
-  inner         | "top/P12345671/P11111110"         | :numbered       | true
-  plain         | "top/P12345671/notes"             | :numbered       | false
-  approved_name | "share/staff/046454286"           | none            | false
-  stray_name    | "share/staff/046454286/P22222225" | :approved_name  | true
-}
-
-table Route  | prefix: Str | suffix: Str | ends_in_name: Bool {
-  direct     | ""          | ""          | true
-  dotted     | "./"        | ""          | true
-  roundabout | "top/../"   | ""          | true
-  slash      | ""          | "/"         | true
-  dot        | ""          | "/."        | false
-}
-
-data Operand { folder: Folder, route: Route }
-type Operands = List<Operand> where 1 <= it.size <= 4
-
-fn Operand.text(self) -> Text { "{@route.prefix}{@folder.path}{@route.suffix}" }
-
-// Each folder that's reached, with the path that it's first reached by.
-fn first_paths(operands: [Operand]) -> Map<Folder, Text> {
-  var paths = Map<Folder, Text>()
-  for operand in operands {
-    if not paths.has(operand.folder) { paths[operand.folder] = operand.text().trim_suffix("/") }
-    for folder in Folder.all {
-      parent = paths.get(folder.parent else continue) else continue
-      path = "{parent}/{folder.path.cut_last('/').1 else panic("it has a parent")}"
-      if not paths.has(folder) { paths[folder] = path }
-    }
-  }
-
-  paths
-}
-
-fn masked(path: Str) -> Text {
-  path.split('/').map(name => if name.size == 9 { "?????????" } else { name }).join("/")
-}
-
-test "each folder is one location, however it's named" (operands: Operands, unit: Unit)
-    with scenarios {
-  visa_section.run(() => {
-    for folder in Folder.all { write_file("{folder.path}/a", "P76543219") }
-    paths = first_paths(operands)
-    var rows = List<Row>()
-    for folder, path in paths {
-      is_searched = (folder.parent is some(parent) and paths.has(parent))
-        or operands.any(operand => operand.folder == folder and operand.route.ends_in_name)
-
-      // The rows only go by how many passport numbers there are.
-      name: List<Number> = if is_searched and folder.has_stray_name { [:first] } else { [] }
-      if unit is :folder {
-        rows.push(Row { location: "{masked(path)}/", numbers: name + [:second], likely: 0 })
-      } else {
-        rows.push(Row { location: "{masked(path)}/a", numbers: [:second], likely: 0 })
-        if not name.is_empty() {
-          rows.push(Row { location: "{masked(path)}/", numbers: name, likely: 0 })
-        }
-      }
-    }
-
-    folders = operands.map(operand => operand.text()).join(" ")
-    result = run_command("--rules office.json --by {unit.name} {folders}")
-    expect_ranked(result.stdout, rows)
-    expect result.stdout.contains("Locations not checked in full: 0\n")
-  })
 }
