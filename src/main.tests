@@ -176,3 +176,11 @@ test "a kind's word with a digit is refused" with scenarios {
     stderr: "survey: in the rules, kinds[1].words[1] can't have a digit\n",
   }
 }
+
+test "so is an approved folder that's missing" with scenarios {
+  rules = plain_rules.replace(`["passport"]`, `["passport"], "approved": ["share/casse"]`)
+  expect survey_by_folder("", [("cases/a.txt", "passport P12345671\n")], rules) == CommandResult {
+    exit_code: 2,
+    stderr: "survey: in the rules, kinds[0].approved[0] can't be used: no such file or folder\n",
+  }
+}

@@ -1,6 +1,8 @@
 // Tests what the cleanup list has, and how it's worded.
 import server/scenarios { run_command, write_file }
-import ../main { Office, Summary, plain_rules, reported, run_survey, visa_section, without_times }
+import ../main {
+  Office, Summary, plain_rules, reported, run_survey, survey_by_folder, visa_section, without_times,
+}
 
 test "the report ranks the stray files, and lists what it couldn't check" with scenarios {
   visa_section.run(() => {
@@ -89,4 +91,24 @@ test "files from one export are reported together" with scenarios {
 
       """)
   })
+}
+
+test "by folder, an export is still traced file by file" with scenarios {
+  files = [
+    ("export.csv", "name,passport,fee\nAnn,P12345671,80\nBo,P76543219,80\nCy,P11111110,80\n"),
+    ("page2.tsv", "Name\tPassport\tFee\nDi\tP22222225\t80\n"),
+    ("pasted.txt", "p11111110\np12345671\np76543219\n"),
+  ]
+  sections = """
+    Cleanup list
+      1. share/
+         4 numbers (4 likely): passport
+
+    Probably from one export
+      share/export.csv
+      share/pasted.txt: 3 of its 3 numbers are also in share/export.csv
+      share/page2.tsv: it has the same column headings as share/export.csv
+    """
+  summary = Summary { bytes: 131, outcome: :found(4) }
+  expect survey_by_folder("", files) == reported(sections, summary)
 }

@@ -145,6 +145,19 @@ test "a plain line that leaves UTF-16 in step hides nothing" with scenarios {
   })
 }
 
+test "saved mail is partly read if it's in base64, and whole if it's in 8bit" with scenarios {
+  files = [
+    ("a.eml", "To: Ann\nContent-Transfer-Encoding: base64\n\ncGFzc3BvcnQgUDEyMzQ1Njcx\n"),
+    ("b.eml", "To: Ann\nContent-Transfer-Encoding: 8bit\n\nLunch at noon\n"),
+  ]
+  sections = """
+    Not checked in full
+      share/a.eml: partly read, it has binary or encoded parts
+    """
+  summary = Summary { bytes: 123, clean: 1, gaps: 1, outcome: :incomplete }
+  expect survey_by_folder("--where", files) == reported(sections, summary)
+}
+
 const pdf = """
   %PDF-1.4
   1 0 obj<</Filter[/ASCII85Decode/FlateDecode]>>stream

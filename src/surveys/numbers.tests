@@ -1,6 +1,6 @@
 // Tests what's taken for a number.
 import server/scenarios
-import ../main { Summary, expect_report, reported, share_entry, survey_by_folder }
+import ../main { Summary, expect_report, plain_rules, reported, share_entry, survey_by_folder }
 
 test "a number that's joined to more digits is listed, unless it's all hexadecimal" with scenarios {
   names = ["P12345671v2.txt", "20261103P76543219.txt", "case114P11111110.txt"]
@@ -40,4 +40,46 @@ test "nor does it bring the ID into a harmless word's reach" with scenarios {
     """
   expect survey_by_folder("--where", [("note.txt", note)])
     == reported(sections, Summary { bytes: note.size, outcome: :found(1) })
+}
+
+test "a row number is told from an ID by its marks, but a fraction with spaces isn't"
+    with scenarios {
+  files = [
+    ("list.txt", "national ID\n103 100 046-454-286\n103103 046-454-286\n1.046-454-286\n"),
+    ("rate.txt", "1.130 692 544\n"),
+    ("spaced.txt", "103 046 454 286\n"),
+  ]
+  sections = """
+    Cleanup list
+      1. share/
+         2 numbers (1 likely, 1 possible): national ID
+         share/list.txt
+           lines 2-4: national ID, named
+         share/spaced.txt
+           line 1: national ID, unnamed
+    """
+  summary = Summary { bytes: 95, clean: 1, set_aside: 1, outcome: :found(2) }
+  expect survey_by_folder("--where", files) == reported(sections, summary)
+}
+
+test "a check digit may be a letter, in any case or width" with scenarios {
+  check = `{"weighted": {"weights": [1, 2, 3, 4, 5, 6, 7, 8, 9], "characters": "0123456789X"}}`
+  permit = `{"name": "permit", "shapes": ["#####-####*"], "words": ["permit"], "check": ` + check
+  rules = plain_rules.replace(`["national ID"]}`, `["national ID"]}, ` + permit + "}")
+  files = [
+    (
+      "note.txt",
+      "permit 08044-2957X\npermit ٠٨٠٤٤٢٩٥٧x\npermit ０８０４４ ２９５７Ｘ\npermit 08044-29571\n",
+    ),
+  ]
+  sections = """
+    Cleanup list
+      1. share/
+         2 numbers (1 likely, 1 possible): permit
+         share/note.txt
+           lines 1-3: permit, named
+           line 4: permit, wrong check digit
+    """
+  summary = Summary { bytes: 104, outcome: :found(2) }
+  expect survey_by_folder("--where", files, rules) == reported(sections, summary)
 }

@@ -39,6 +39,24 @@ test "a ledger's subtitle only lists numbers with the shape of the kind it names
   expect_report("ledger.csv", above + "2026-11-03,046454286,80.00\n".repeat(2_000), none, 1)
 }
 
+test "repeated headings end a subtitle's doubt, even if they're padded" with scenarios {
+  files = [
+    (
+      "ledger.txt",
+      "name | invoice\nPassport renewals\nAnn | P12345671\n  name   |   invoice\nBo | P76543219\n",
+    ),
+  ]
+  sections = """
+    Cleanup list
+      1. share/
+         1 number (1 possible): passport
+         share/ledger.txt
+           column 2, line 3: passport, unnamed
+    """
+  summary = Summary { bytes: 85, set_aside: 1, outcome: :found(1) }
+  expect survey_by_folder("--where", files) == reported(sections, summary)
+}
+
 test "a subtitle that looks like a second table's headings is taken for them" with scenarios {
   ledger = each(
     "invoice,amount\nPassport renewals, November\n046454286,80\n",
@@ -102,4 +120,25 @@ test "a table with bars keeps its headings if they're centered" with scenarios {
 
   ledger = "  name   |  invoice\n---------+-----------\n Ann Lee | 046454286\n"
   expect_report("ledger.txt", ledger, listed: none, set_aside: 1)
+}
+
+test "a form, a padded table and a second table each give their columns" with scenarios {
+  files = [
+    ("form.txt", "Payment:    invoice\nPassport:   P12345671\n"),
+    ("padded.csv", "name  ;  notes  ;  passport\nLi ; paid；due ; P12345672\n"),
+    ("two.csv", "invoice,name\n130692544,Ann\nname,city,passport\nBo,Oslo,P12345673\n"),
+  ]
+  sections = """
+    Cleanup list
+      1. share/
+         3 numbers (3 possible): passport
+         share/form.txt
+           column 2, line 2: passport, disputed
+         share/padded.csv
+           column 3, line 2: passport, wrong check digit
+         share/two.csv
+           column 3, line 4: passport, wrong check digit
+    """
+  summary = Summary { bytes: 162, set_aside: 1, outcome: :found(3) }
+  expect survey_by_folder("--where", files) == reported(sections, summary)
 }

@@ -205,6 +205,28 @@ test "by folder, an unfinished folder says that there may be more" with scenario
   })
 }
 
+test "a file and its folder both may have more, once --max-numbers runs out" with scenarios {
+  files = [
+    ("a.txt", "passport P12345671\npassport P12345671\npassport P76543219\n"),
+    ("b.txt", "lunch\n"),
+  ]
+  sections = """
+    Cleanup list
+      1. share/
+         1 number (1 likely): passport
+         there may be more
+         share/a.txt
+           lines 1-2: passport, named
+           there may be more
+
+    Not checked in full
+      share/: unfinished, the survey reached --max-numbers
+      share/a.txt: unfinished, the survey reached --max-numbers
+    """
+  summary = Summary { bytes: 57, gaps: 2, outcome: :found(1) }
+  expect survey_by_folder("--where --max-numbers 1", files) == reported(sections, summary)
+}
+
 test "when the places run out, each later entry says that there may be more" with scenarios {
   visa_section.run(() => {
     for name in ["a", "b", "c"] { write_file("share/{name}", "P12345671\nP12345671\n") }
