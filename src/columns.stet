@@ -92,7 +92,7 @@ pub fn Columns.move_to(edit self, vocabulary: Vocabulary, text: [u8], at: Size) 
   cells = lined_up?.cells else []
   @cells = cells.map(((from, to)) => (start + from, start + to))
   @multiline = multiline_columns(row, cells)
-  is_harmless = @cell_at(at) is some(cell) and cell.heading.has(:other)
+  is_harmless = @cell_at(at) is some(cell) and cell.heading.has(:harmless)
   @field = if is_harmless { field_labels(vocabulary, text, @cells, at) } else { [] }
   @row = (start, start + size)
 }
@@ -258,7 +258,7 @@ fn only_filled_column(line: [u8], cells: [(Size, Size)]) -> Size? {
 // the first would hide its numbers.
 fn Table.is_data_row(self, vocabulary: Vocabulary, line: [u8], row: Row) -> Bool {
   for column, (start, end) in row.cells {
-    if not @readings[row.reading].headings[column].has(:other) { continue }
+    if not @readings[row.reading].headings[column].has(:harmless) { continue }
     if not kinds_named(vocabulary, line[start..end]).is_empty() { return false }
   }
 
@@ -347,7 +347,7 @@ fn read_headings(vocabulary: Vocabulary, line: [u8], split: Split, is_fullest: B
   may_be_data = is_title or not is_fullest or has_numeric_cell(line, cells)
   headings = cells.map(((start, end)) => {
     vocabulary.heading_labels(line[start..end])
-      .filter(label => label is not :other or not may_be_data)
+      .filter(label => label is not :harmless or not may_be_data)
   })
 
   var reading = Reading { separator, headings, layout: "", is_title }

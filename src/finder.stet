@@ -42,7 +42,7 @@ table weigh(context: Context, check: CheckResult) -> Reason? {
   _         | :invalid => none
   :unclear  | _        => :unnamed
   :disputed | _        => :disputed
-  :other    | _        => :looks_harmless
+  :harmless | _        => :looks_harmless
 }
 
 // A number that the text calls one of the office's kinds is always counted.
@@ -84,7 +84,7 @@ pub fn find_numbers<E>(rules: Rules, text: [u8], note: fn(Sighting) fails E) {
     } else if kinds != previous_kinds
         or rules.vocabulary.last_stop(before, previous_end) is not none {
       // A list of invoice numbers ends at a number of another shape, or with its sentence.
-      labels.retain(label => label is not :other)
+      labels.retain(label => label is not :harmless)
     }
 
     // Later words can add nothing to a number that's already named as the only kind it fits.
@@ -129,7 +129,9 @@ fn weigh_as(fit: Fit, found: Match, before: [Label], after: [Label]) -> Reason? 
   claim if (before + after).has(:kind(fit.kind)) { result?.weight is not some(:set_aside) }
 
   // It's only set aside by a harmless word or heading, or by the code that it's in.
-  claim if result?.weight is some(:set_aside) { (before + after).has(:other) or found.is_in_code }
+  claim if result?.weight is some(:set_aside) {
+    (before + after).has(:harmless) or found.is_in_code
+  }
 
   // A named one isn't ignored, unless its check digit is wrong or it's named as another kind too.
   claim if before.has(:kind(fit.kind)) and fit.check is not :invalid and result is none {
@@ -144,7 +146,7 @@ fn weigh_as(fit: Fit, found: Match, before: [Label], after: [Label]) -> Reason? 
   }
 
   // An invoice number that no word for its kinds reaches isn't counted.
-  claim if before.has(:other)
+  claim if before.has(:harmless)
       and found.fits.all(each => not (before + after).has(:kind(each.kind))) {
     result?.weight is none | some(:set_aside)
   }
@@ -158,7 +160,7 @@ fn weigh_as(fit: Fit, found: Match, before: [Label], after: [Label]) -> Reason? 
   }
 
   spec is_harmless = any at in 0..labels.size {
-    labels[at] is :other and not labels[at..].has(:kind(fit.kind))
+    labels[at] is :harmless and not labels[at..].has(:kind(fit.kind))
   }
 
   claim if not has_rival {
@@ -184,7 +186,7 @@ fn weigh_as(fit: Fit, found: Match, before: [Label], after: [Label]) -> Reason? 
     } else {
       return none
     }
-    :unclear if found.is_in_code => :other
+    :unclear if found.is_in_code => :harmless
     given => given
   }
 
@@ -238,7 +240,7 @@ fn cell_labels(
   }
 
   may_be_harmless = not is_remark and not kinds.any(kind => cell.kinds_in_doubt.has(:kind(kind)))
-  var heading = cell.heading.filter(label => label is not :other or may_be_harmless)
+  var heading = cell.heading.filter(label => label is not :harmless or may_be_harmless)
   if not cell.field.is_empty() { heading = cell.field + heading }
   if is_remark { heading + rules.vocabulary.labels_before(before, lead_start) } else { heading }
 }

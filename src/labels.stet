@@ -4,15 +4,15 @@ import ./words { Word, closed_tag_name, ends_sentence, last_words, split_words }
 
 // What a phrase says a number is: a kind, by its place in the rules, or something harmless such as
 // an invoice number.
-pub type Label = kind(Size) | other
+pub type Label = kind(Size) | harmless
 
 // What the labels of a number say, taken together. They disagree if it's `disputed`, and say
 // nothing if it's `unclear`.
-pub type Context = named(kind: Size) | disputed | unclear | other
+pub type Context = named(kind: Size) | disputed | unclear | harmless
 
 // A harmless label has to be closer than a kind's, because it takes a number off the list.
 const kind_reach_words = 8
-const other_reach_words = 3
+const harmless_reach_words = 3
 
 // A harmless label and a heading are only looked for in this much text. A kind's reach is in words
 // alone, since it has to hold however long they are.
@@ -95,7 +95,7 @@ fn Vocabulary.stands_at(self, phrase: Phrase, words: [Word], start: Size) -> Boo
 
   if not is_split { return true }
   for inner in @phrases {
-    if inner.label is :other { continue }
+    if inner.label is :harmless { continue }
     for at in start..start + size {
       if (at > start or inner.words.size < size) and inner.begins_at(words, at) { return false }
     }
@@ -140,7 +140,7 @@ fn Vocabulary.mentions(self, words: [Word]) -> List<Mention> {
         }
       }
 
-      if phrase.words.size < size or (outer_size > 0 and phrase.label is :other) { continue }
+      if phrase.words.size < size or (outer_size > 0 and phrase.label is :harmless) { continue }
       if not @stands_at(phrase, words, at) { continue }
       if phrase.words.size > size { mentions.truncate(earlier_count) }
       size = phrase.words.size
@@ -204,17 +204,17 @@ pub fn Vocabulary.last_stop(self, text: [u8], start: Size) -> Size? {
     if ends_sentence(text, at) { return at + 1 }
     name = closed_tag_name(text, at) else continue
     words = split_words(name.first_items(reach_bytes))
-    if @mentions(words).any(mention => mention.label is :other) { return at + 1 }
+    if @mentions(words).any(mention => mention.label is :harmless) { return at + 1 }
   }
 
   none
 }
 
 // How many of the words in `text[start..]` a harmless one may be among, counting from the end.
-fn Vocabulary.other_reach(self, text: [u8], start: Size) -> Size {
-  claim result <= other_reach_words
+fn Vocabulary.harmless_reach(self, text: [u8], start: Size) -> Size {
+  claim result <= harmless_reach_words
 
-  split_words(text[@last_stop(text, start) else start..], max_count: other_reach_words).size
+  split_words(text[@last_stop(text, start) else start..], max_count: harmless_reach_words).size
 }
 
 // Returns the labels in `text[start..]`, which leads up to a number, with the nearest last.
@@ -238,7 +238,7 @@ pub fn Vocabulary.labels_before(self, text: [u8], start: Size = 0) -> List<Label
       any phrase in @phrases {
         phrase.label == label and any at in 0..words.size {
           phrase.is_at(words, at)
-            and words_past(phrase, words, at) < if label is :other { 3 } else { 8 }
+            and words_past(phrase, words, at) < if label is :harmless { 3 } else { 8 }
         }
       }
     }
@@ -247,10 +247,10 @@ pub fn Vocabulary.labels_before(self, text: [u8], start: Size = 0) -> List<Label
   clause = last_clause(text[start..].last_items(reach_bytes))
   words = last_words(text[start..], @words_in_view())
   mentions = @mentions(words)
-  has_other = mentions.any(mention => mention.label is :other)
-  other_reach = if has_other { @other_reach(text, text.size - clause.size) } else { 0 }
+  has_harmless = mentions.any(mention => mention.label is :harmless)
+  harmless_reach = if has_harmless { @harmless_reach(text, text.size - clause.size) } else { 0 }
   mentions.filter_map(mention => {
-    reach = if mention.label is :other { other_reach } else { kind_reach_words }
+    reach = if mention.label is :harmless { harmless_reach } else { kind_reach_words }
     if words.size - mention.end < reach { mention.label } else { none }
   })
 }
@@ -307,11 +307,11 @@ spec fn belongs_to_next(phrase: Phrase, words: [Word], at: Int, next_kinds: [Siz
 }
 
 // Returns the labels in a column's or a list's heading. Only a short one with no number of its
-// own can be harmless, and only by a phrase that ends in its last `other_reach` words.
+// own can be harmless, and only by a phrase that ends in its last `harmless_reach` words.
 pub fn Vocabulary.heading_labels(
   self,
   heading: [u8],
-  other_reach: Size = other_reach_words,
+  harmless_reach: Size = harmless_reach_words,
 ) -> List<Label> {
   // A kind's phrase counts anywhere in the words that are read.
   claim any split_words(_, _) returned words {
@@ -324,10 +324,10 @@ pub fn Vocabulary.heading_labels(
 
   plain = plain_line(heading.trim())
   words = split_words(plain.last_items(reach_bytes))
-  is_short = words.size <= other_reach_words and plain.find_in(clause_ends) is none
+  is_short = words.size <= harmless_reach_words and plain.find_in(clause_ends) is none
   @mentions(words).filter_map(mention => {
-    is_in_reach = is_short and words.size - mention.end < other_reach
-    if mention.label is not :other or is_in_reach { mention.label } else { none }
+    is_in_reach = is_short and words.size - mention.end < harmless_reach
+    if mention.label is not :harmless or is_in_reach { mention.label } else { none }
   })
 }
 
@@ -336,18 +336,22 @@ pub fn Vocabulary.heading_labels(
 pub fn Vocabulary.labels_above(self, text: [u8], start: Size) -> List<Label> {
   heading = text[start..].cut('\n').0
   labels = @heading_labels(heading)
-  if labels.has(:other) { @heading_labels(heading, @other_reach(text, start)) } else { labels }
+  if labels.has(:harmless) {
+    @heading_labels(heading, @harmless_reach(text, start))
+  } else {
+    labels
+  }
 }
 
 // `kinds` are those whose shape the number has. Labels of other kinds say nothing about it.
 pub fn context_of(labels: [Label], kinds: [Size]) -> Context {
   // A label that calls a number one of its kinds is never overruled or overlooked.
-  claim if result is :other | :unclear {
+  claim if result is :harmless | :unclear {
     every kind in kinds { not labels.has(:kind(kind)) }
   }
 
-  claim if result is :other { labels.has(:other) }
-  claim if result is :unclear { not labels.has(:other) }
+  claim if result is :harmless { labels.has(:harmless) }
+  claim if result is :unclear { not labels.has(:harmless) }
   claim if result is :named(_) | :disputed {
     any kind in kinds { labels.has(:kind(kind)) }
   }
@@ -358,17 +362,17 @@ pub fn context_of(labels: [Label], kinds: [Size]) -> Context {
   claim every at, label in labels {
     if every kind in kinds { not labels[at + 1..].has(:kind(kind)) } {
       match label {
-        :kind(kind) => if kinds.has(kind) and not labels[at + 1..].has(:other) {
+        :kind(kind) => if kinds.has(kind) and not labels[at + 1..].has(:harmless) {
           result == :named(kind)
         }
-        :other => result is :disputed | :other
+        :harmless => result is :disputed | :harmless
       }
     }
   }
 
-  claim if result is :disputed | :other {
+  claim if result is :disputed | :harmless {
     any at in 0..labels.size {
-      labels[at] is :other and every kind in kinds { not labels[at..].has(:kind(kind)) }
+      labels[at] is :harmless and every kind in kinds { not labels[at..].has(:kind(kind)) }
     }
   }
 
@@ -376,7 +380,7 @@ pub fn context_of(labels: [Label], kinds: [Size]) -> Context {
   for label in labels {
     match label {
       :kind(kind) => if kinds.has(kind) { (context, is_named) = (:named(kind), true) }
-      :other => context = if is_named { :disputed } else { :other }
+      :harmless => context = if is_named { :disputed } else { :harmless }
     }
   }
 

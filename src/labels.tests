@@ -3,7 +3,7 @@ import ./decoding { normalize }
 fn vocabulary() -> Vocabulary {
   var vocabulary = Vocabulary.new()
   for phrase in ["passport", "travel document", "护照"] { _ = vocabulary.add(phrase, :kind(0)) }
-  for phrase in ["invoice", "order", "passport fee"] { _ = vocabulary.add(phrase, :other) }
+  for phrase in ["invoice", "order", "passport fee"] { _ = vocabulary.add(phrase, :harmless) }
   _ = vocabulary.add("tax ID", :kind(1))
   vocabulary
 }
@@ -21,7 +21,7 @@ test "part of a word or of a phrase is no label" {
 }
 
 test "a harmless label counts only when it's close" {
-  expect before(each("invoice ", "Order no. ", "invoice number is ", "passport fee ")) == :other
+  expect before(each("invoice ", "Order no. ", "invoice number is ", "passport fee ")) == :harmless
   expect before(each("invoice sent to Ann ", "invoice paid, ", "invoice 17 ")) == :unclear
 }
 
@@ -39,38 +39,38 @@ test "a longer phrase doesn't hide a kind's word across a comma or a sentence's 
 
 test "nor does it hide a kind's phrase that runs on past its end" {
   var words = vocabulary()
-  _ = words.add("business travel", :other)
+  _ = words.add("business travel", :harmless)
   expect words.labels_before(each("business, travel document ", "business. Travel document "))
     == [:kind(0)]
   expect words.labels_after(" on business; travel document seen") == [:kind(0)]
-  expect words.labels_before("business, travel ") == [:other]
+  expect words.labels_before("business, travel ") == [:harmless]
 }
 
 test "a kind's phrase isn't hidden by a shorter one that begins earlier" {
   var words = vocabulary()
-  _ = words.add("order travel", :other)
-  expect words.labels_before("order travel document ") == [:other]
+  _ = words.add("order travel", :harmless)
+  expect words.labels_before("order travel document ") == [:harmless]
 
   _ = words.add("travel document no", :kind(0))
-  expect words.labels_before("order travel document no ") == [:other, :kind(0)]
+  expect words.labels_before("order travel document no ") == [:harmless, :kind(0)]
   expect words.labels_after(" order travel document no") == [:kind(0)]
 }
 
 test "nor by a longer harmless one that begins inside it" {
   var words = vocabulary()
-  _ = words.add("document handling fee", :other)
+  _ = words.add("document handling fee", :harmless)
   expect words.labels_before("travel document handling fee ") == [:kind(0)]
 }
 
 test "otherwise, punctuation doesn't break a phrase" {
   for joint in [" ", "-", "_", ".", " -", "- ", " 2027 "] {
-    expect before("passport{joint}fee ") == :other
+    expect before("passport{joint}fee ") == :harmless
     expect vocabulary().labels_after(" passport{joint}fee").is_empty()
   }
 
   var words = vocabulary()
-  for phrase in ["ref no", "passport, postage"] { _ = words.add(phrase, :other) }
-  expect words.labels_before(each("ref. no. ", "passport, postage ")) == [:other]
+  for phrase in ["ref no", "passport, postage"] { _ = words.add(phrase, :harmless) }
+  expect words.labels_before(each("ref. no. ", "passport, postage ")) == [:harmless]
   expect before("travel, document ") == :named(0)
 }
 
@@ -106,7 +106,7 @@ test "a phrase is split as by a comma, or not at all, and no reach is shortened"
   }
 
   expect words.labels_before("passport a b c d e{joint}invoice{joint}no{joint}")
-    == [:kind(0), :other]
+    == [:kind(0), :harmless]
 }
 
 test "a kind reaches eight words" {
@@ -120,12 +120,12 @@ test "after a number, only a kind counts" {
 }
 
 test "a sentence isn't a harmless heading" {
-  expect under("Invoice No") == :other
+  expect under("Invoice No") == :harmless
   expect under(each("I have paid the invoice", "ref,name,invoice")) == :unclear
   expect under("Here are the passports that came in today:") == :named(0)
 }
 
 test "a phrase needs a word" {
   var empty = Vocabulary.new()
-  expect not empty.add("#1", :other)
+  expect not empty.add("#1", :harmless)
 }

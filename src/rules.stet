@@ -49,7 +49,7 @@ pub fn Rules.from_file(file: RulesFile) -> Rules {
     kinds.push(Kind { name: entry.name, shapes, check: entry.check, approved: entry.approved })
   }
 
-  add_phrases(edit vocabulary, file.harmless_words, :other, "harmless_words")
+  add_phrases(edit vocabulary, file.harmless_words, :harmless, "harmless_words")
   Rules { kinds, vocabulary, widest_shape }
 }
 

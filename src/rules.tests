@@ -7,7 +7,7 @@ fn with_one_kind(shapes: Patterns, words: List<Text>) -> Rules {
 
 test "each kind's words name that kind" {
   expect office_rules().vocabulary.labels_before("passport, ID or invoice ")
-    == [:kind(0), :kind(1), :other]
+    == [:kind(0), :kind(1), :harmless]
 }
 
 test "a mistake is located but not quoted" {
@@ -40,7 +40,7 @@ test "a phrase is refused, or works as it's written" (pieces: List<Piece>, is_ha
     return
   }
 
-  label: Label = if is_harmless { :other } else { :kind(0) }
+  label: Label = if is_harmless { :harmless } else { :kind(0) }
   expect rules.vocabulary.labels_before(normalize("{phrase} ")) == [label]
 
   // Only its letters are compared, so a digit would let it match what it doesn't say.
