@@ -1,23 +1,15 @@
 // Follows the tables in a text, so that a number can be given its column's heading.
+import ./cells { Format, Span, Split, filled_cells, splits_of }
 import ./labels { Label, Vocabulary }
-import ./separators { has_wide, leading_wide, plain_line, trailing_wide, wide_size }
+import ./separators { Separator, plain_line }
 import ./words { words_of }
-
-// A space stands for two or more, as in a table that's lined up by hand.
-const cell_separators: [u8; 5] = ['\t', '|', ';', ',', ' ']
-
-// Spaces beside one of these may be only padding.
-const padded_marks = ascii_set("\t|;,")
-
-// A longer line is taken for data, such as minified JSON.
-const max_heading_row_bytes = 1 << 16
 
 // One way to split a row of headings. `headings` has the labels of each column, and `layout` the
 // words of the whole row. Headings with only one cell filled may be a title, and give way to any
 // others.
-data Reading { separator: u8, headings: List<List<Label>>, layout: Text, is_title: Bool }
+data Reading { format: Format, headings: List<List<Label>>, layout: Text, is_title: Bool }
 
-// `readings` has one for each way that `split_row` gives.
+// `readings` has one for each way that `splits_of` gives.
 // A kind is in doubt once a line that isn't one of its rows has named it, since what follows may be
 // a list of those. That lasts until `heading_row` is repeated, as on a report's next page.
 // A row with only one cell filled is a subtitle, and the table `is_at_subtitle` from there until
@@ -30,7 +22,7 @@ data Table {
 }
 
 // A line's cells, and the index of the table's reading that they line up with.
-data Row { reading: Size, cells: List<(Size, Size)> }
+data Row { reading: Size, cells: List<Span> }
 
 // `column` counts from 1. `field` has the kinds that the row names, if it may be a form's field
 // under a harmless heading.
@@ -56,10 +48,10 @@ pub data Cell {
 pub type Columns {
   table: Table? = none,
   next_table: Table? = none,
-  most_filled: Map<(u8, Size), Size> = Map(),
+  most_filled: Map<(Separator, Size), Size> = Map(),
   row: (Size, Size)? = none,
   reading: Size = 0,
-  cells: List<(Size, Size)> = [],
+  cells: List<Span> = [],
   field: List<Label> = [],
   multiline: Set<Size> = Set(),
 }
@@ -76,7 +68,7 @@ pub fn Columns.move_to(edit self, vocabulary: Vocabulary, text: [u8], at: Size) 
   // A row with a number is data, so it counts as full. To save time, it's only split if the next
   // row has none.
   if start + size <= at and @row is some((from, to)) {
-    for data in split_row(text[from..to]) { @most_filled[data.shape()] = data.cells.size }
+    for data in splits_of(text[from..to]) { @most_filled[data.format.outline()] = data.cells.size }
   }
 
   while start + size <= at {
@@ -90,7 +82,7 @@ pub fn Columns.move_to(edit self, vocabulary: Vocabulary, text: [u8], at: Size) 
   lined_up = @table?.line_up(row)
   if lined_up is some(own) { @reading = own.reading }
   cells = lined_up?.cells else []
-  @cells = cells.map(((from, to)) => (start + from, start + to))
+  @cells = cells.map(cell => Span { start: start + cell.start, end: start + cell.end })
   @multiline = multiline_columns(row, cells)
   is_harmless = @cell_at(at) is some(cell) and cell.heading.has(:harmless)
   @field = if is_harmless { field_labels(vocabulary, text, @cells, at) } else { [] }
@@ -115,7 +107,8 @@ fn Table.takes_row(self, row: [u8], from: Table?) -> Bool {
   if not @has_row(row) { return false }
   earlier = from else return true
   lined_up = earlier.line_up(row) else return true
-  not split_row(row).any(split => split.separator == earlier.readings[lined_up.reading].separator)
+  separator = earlier.readings[lined_up.reading].format.separator
+  not splits_of(row).any(split => split.format.separator == separator)
 }
 
 // Lines are only joined if their quotes begin a cell, and together they line up with the table.
@@ -130,18 +123,18 @@ fn Table.first_row(self, text: [u8]) -> [u8] {
 
   if end == line.size { return line }
   joined = @line_up(text[..end]) else return line
-  cells = joined.cells.map(((from, to)) => text[from..to])
+  cells = joined.cells.map(cell => cell.of(text))
   is_row = cells.all(cell => not cell.has('\n') or cell.trim_start().starts_with("\""))
   if is_row { text[..end] } else { line }
 }
 
 fn has_open_quote(line: [u8]) -> Bool { line.has('"') and line.count(byte => byte == '"') % 2 == 1 }
 
-fn multiline_columns(row: [u8], cells: [(Size, Size)]) -> Set<Size> {
+fn multiline_columns(row: [u8], cells: [Span]) -> Set<Size> {
   var columns = Set<Size>()
   if not row.has('\n') { return columns }
-  for column, (start, end) in cells {
-    if row[start..end].has('\n') { columns.add(column) }
+  for column, cell in cells {
+    if cell.of(row).has('\n') { columns.add(column) }
   }
 
   columns
@@ -149,18 +142,9 @@ fn multiline_columns(row: [u8], cells: [(Size, Size)]) -> Set<Size> {
 
 // A row with just two filled cells may be a form's, as in "Passport: | P12345671", and then the
 // lines above it aren't headings. `at` is the position of the row's first number.
-fn field_labels(
-  vocabulary: Vocabulary,
-  text: [u8],
-  cells: [(Size, Size)],
-  at: Size,
-) -> List<Label> {
-  [(start, end), _] = filled_cells(text, cells) else return []
-  if at < end { [] } else { kinds_named(vocabulary, text[start..end]) }
-}
-
-fn filled_cells(text: [u8], cells: [(Size, Size)]) -> List<(Size, Size)> {
-  cells.filter(((start, end)) => not text[start..end].trim().is_empty())
+fn field_labels(vocabulary: Vocabulary, text: [u8], cells: [Span], at: Size) -> List<Label> {
+  [first, _] = filled_cells(text, cells) else return []
+  if at < first.end { [] } else { kinds_named(vocabulary, first.of(text)) }
 }
 
 fn kinds_named(vocabulary: Vocabulary, text: [u8]) -> List<Label> {
@@ -171,8 +155,8 @@ fn kinds_named(vocabulary: Vocabulary, text: [u8]) -> List<Label> {
 // several lines, which may have lists and headings of its own.
 pub fn Columns.cell_at(self, at: Size) -> Cell? {
   table = try @table
-  column = @cells.partition_point(((_, end)) => end <= at)
-  (start, end) = try @cells.get(column)
+  column = @cells.partition_point(cell => cell.end <= at)
+  Span { start, end } = try @cells.get(column)
   if @multiline.has(column) { return none }
   reading = table.readings[@reading]
   Cell {
@@ -227,9 +211,9 @@ fn Columns.pass_row(edit self, vocabulary: Vocabulary, row: [u8]) {
   }
 
   var readings = List<Reading>()
-  for split in split_row(row) {
+  for split in splits_of(row) {
     filled = filled_cells(row, split.cells).size
-    edit most = @most_filled.get_or_insert(split.shape(), 0)
+    edit most = @most_filled.get_or_insert(split.format.outline(), 0)
     readings.push(read_headings(vocabulary, row, split, is_fullest: filled > most))
     most = max(most, filled)
   }
@@ -249,7 +233,7 @@ fn Table.gives_way_to(self, line: [u8], row: Row) -> Bool {
   @readings[row.reading].is_title or (@is_at_subtitle and not has_numeric_cell(line, row.cells))
 }
 
-fn only_filled_column(line: [u8], cells: [(Size, Size)]) -> Size? {
+fn only_filled_column(line: [u8], cells: [Span]) -> Size? {
   [only] = filled_cells(line, cells) else return none
   cells.find(only)
 }
@@ -257,9 +241,9 @@ fn only_filled_column(line: [u8], cells: [(Size, Size)]) -> Size? {
 // A row that names a kind in a harmless column is the heading row of a second table. Going on with
 // the first would hide its numbers.
 fn Table.is_data_row(self, vocabulary: Vocabulary, line: [u8], row: Row) -> Bool {
-  for column, (start, end) in row.cells {
+  for column, cell in row.cells {
     if not @readings[row.reading].headings[column].has(:harmless) { continue }
-    if not kinds_named(vocabulary, line[start..end]).is_empty() { return false }
+    if not kinds_named(vocabulary, cell.of(line)).is_empty() { return false }
   }
 
   true
@@ -267,134 +251,42 @@ fn Table.is_data_row(self, vocabulary: Vocabulary, line: [u8], row: Row) -> Bool
 
 fn Table.has_row(self, line: [u8]) -> Bool { @line_up(line) is not none }
 
-// Full-width separators only count if the line doesn't line up without them. It isn't a row if it
-// lines up with a reading in which the headings say nothing.
+// A line isn't a row if it lines up with a reading in which the headings say nothing.
 fn Table.line_up(self, line: [u8]) -> Row? {
   for index, reading in @readings {
-    may_be_wide = index == @readings.size - 1
-    cells = reading.cells_of(line, may_be_wide) else continue
+    cells = reading.format.cells_of(line) else continue
     return if reading.has_labels() { Row { reading: index, cells } } else { none }
   }
 
   none
 }
 
-// Returns none unless the line has a cell for each column.
-fn Reading.cells_of(self, line: [u8], may_be_wide: Bool) -> List<(Size, Size)>? {
-  cells = split_cells(line, @separator, with_wide: false, max_cells: @headings.size)
-  if cells.size == @headings.size {
-    is_only_padded = @separator == ' ' and gaps_beside("|", line, cells) == cells.size - 1
-    return if is_only_padded { none } else { cells }
-  }
-
-  if not may_be_wide or not has_wide(line) { return none }
-  wide_cells = split_cells(line, @separator, with_wide: true, max_cells: @headings.size)
-  if wide_cells.size == @headings.size { wide_cells } else { none }
-}
-
 fn Reading.has_labels(self) -> Bool { @headings.any(labels => not labels.is_empty()) }
-
-data Split { separator: u8, cells: List<(Size, Size)> }
-
-fn Split.shape(self) -> (u8, Size) { (@separator, @cells.size) }
-
-// Returns the ways to split a line into two or more cells. The last is by whichever separator gives
-// it the most. If another does once full-width separators are taken for text, that way comes first.
-fn split_row(line: [u8]) -> List<Split> {
-  if line.size > max_heading_row_bytes { return [] }
-  with_wide = has_wide(line)
-  finest = best_split(line, with_wide) else return []
-  if with_wide
-      and best_split(line, with_wide: false) is some(plain)
-      and plain.shape() != finest.shape() {
-    return [plain, finest]
-  }
-
-  [finest]
-}
-
-// Padding doesn't count towards a split by spaces, or it would outnumber the marks that it pads.
-fn best_split(line: [u8], with_wide: Bool) -> Split? {
-  var best: Split? = none, most = 1
-  for separator in cell_separators {
-    if not line.has(separator) and not (with_wide and separator is '|' | ';' | ',') { continue }
-    cells = split_cells(line, separator, with_wide)
-    count = cells.size - if separator == ' ' { gaps_beside(padded_marks, line, cells) } else { 0 }
-    if count > most { (best, most) = (Split { separator, cells }, count) }
-  }
-
-  best
-}
-
-// Counts the gaps between a line's cells that are beside one of the marks, in either width.
-fn gaps_beside(marks: AsciiSet, line: [u8], cells: [(Size, Size)]) -> Int {
-  var count = 0
-  for at in 1..cells.size {
-    (before, after) = (line[..cells[at - 1].1], line[cells[at].0..])
-    ends = [trailing_wide(before) else before.last(), leading_wide(after) else after.first()]
-    if ends.any(end => end is some(byte) and marks.has(byte)) { count += 1 }
-  }
-
-  count
-}
 
 // A row `is_fullest` if it has more of its cells filled than each row above that it lines up with.
 fn read_headings(vocabulary: Vocabulary, line: [u8], split: Split, is_fullest: Bool) -> Reading {
-  Split { separator, cells } = split
+  Split { format, cells } = split
   is_title = filled_cells(line, cells).size == 1
 
   // A row that may be data isn't trusted to make a column harmless.
   may_be_data = is_title or not is_fullest or has_numeric_cell(line, cells)
-  headings = cells.map(((start, end)) => {
-    vocabulary.heading_labels(line[start..end])
+  headings = cells.map(cell => {
+    vocabulary.heading_labels(cell.of(line))
       .filter(label => label is not :harmless or not may_be_data)
   })
 
-  var reading = Reading { separator, headings, layout: "", is_title }
+  var reading = Reading { format, headings, layout: "", is_title }
   if reading.has_labels() {
-    reading.layout = cells.map(((start, end)) => words_of(line[start..end]).join(" ")).join(",")
+    reading.layout = cells.map(cell => words_of(cell.of(line)).join(" ")).join(",")
   }
 
   reading
 }
 
-fn has_numeric_cell(line: [u8], cells: [(Size, Size)]) -> Bool {
-  cells.any(((start, end)) => is_numeric(line[start..end]))
+fn has_numeric_cell(line: [u8], cells: [Span]) -> Bool {
+  cells.any(cell => is_numeric(cell.of(line)))
 }
 
 fn is_numeric(cell: [u8]) -> Bool {
   cell.count(byte => byte.is_digit()) > cell.count(byte => byte.is_letter())
-}
-
-// Returns where each cell starts and ends. There are none if the line has too many, or ends inside
-// quotes. If `with_wide`, the separator's full-width form separates them too.
-fn split_cells(
-  line: [u8],
-  separator: u8,
-  with_wide: Bool,
-  max_cells: Int = Int.max_value(),
-) -> List<(Size, Size)> {
-  is_aligned = separator == ' '
-  end = if is_aligned { line.trim_end().size } else { line.size }
-  var start: Size = if is_aligned { line.skip(0, " ") } else { 0 }
-  var cells = List<(Size, Size)>(), is_quoted = false, at = start
-  while at < end {
-    if line[at] == '"' { is_quoted = not is_quoted }
-    is_wide = with_wide and line[at] == 0xef and leading_wide(line[at..]) == separator
-    if (line[at] != separator and not is_wide)
-        or is_quoted
-        or (is_aligned and line.get(at + 1) != ' ') {
-      at += 1
-      continue
-    }
-
-    cells.push((start, at))
-    if cells.size >= max_cells { return [] }
-    at = if is_aligned { line.skip(at, " ") } else if is_wide { at + wide_size } else { at + 1 }
-    start = at
-  }
-
-  if is_quoted or start > end { return [] }
-  cells.push((start, end))
-  cells
 }
