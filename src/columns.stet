@@ -1,28 +1,23 @@
 // Follows the tables in a text, so that a number can be given its column's heading.
-import ./cells { Format, Span, Split, filled_cells, splits_of }
+import ./cells { Span, filled_cells, splits_of }
+import ./headings { HeadingJudge, Headings, has_numeric_cell, kinds_named }
 import ./labels { Label, Vocabulary }
-import ./separators { Separator, plain_line }
-import ./words { words_of }
+import ./separators { plain_line }
 
-// One way to split a row of headings. `headings` has the labels of each column, and `layout` the
-// words of the whole row. Headings with only one cell filled may be a title, and give way to any
-// others.
-data Reading { format: Format, headings: List<List<Label>>, layout: Text, is_title: Bool }
-
-// `readings` has one for each way that `splits_of` gives.
+// `alternatives` has the headings for each way to split `heading_row`.
 // A kind is in doubt once a line that isn't one of its rows has named it, since what follows may be
 // a list of those. That lasts until `heading_row` is repeated, as on a report's next page.
 // A row with only one cell filled is a subtitle, and the table `is_at_subtitle` from there until
 // its next number.
 data Table {
   heading_row: List<u8>,
-  readings: List<Reading>,
+  alternatives: List<Headings>,
   is_at_subtitle: Bool = false,
   kinds_in_doubt: List<Label> = [],
 }
 
-// A line's cells, and the index of the table's reading that they line up with.
-data Row { reading: Size, cells: List<Span> }
+// A line's cells, and the index of the table's headings that they line up with.
+data Row { alternative: Size, cells: List<Span> }
 
 // `column` counts from 1. `field` has the kinds that the row names, if it may be a form's field
 // under a harmless heading.
@@ -39,18 +34,16 @@ pub data Cell {
 
 // A table lasts from a row of headings to the next blank line. Headings that don't line up with it
 // may be just a stray line, so they wait in `next_table` for a row of their own.
-// `most_filled` has the most cells that a row has filled since the last blank line, for each
-// separator and count of cells.
 //
 // A row is a line, or more if a quoted cell goes on. `row` is where the last one with a number is.
-// If that's a row of the table, `reading`, `cells` and `field` are its own, and `multiline` has the
-// columns in which it has a line break.
+// If that's a row of the table, `alternative`, `cells` and `field` are its own, and `multiline` has
+// the columns in which it has a line break.
 pub type Columns {
   table: Table? = none,
   next_table: Table? = none,
-  most_filled: Map<(Separator, Size), Size> = Map(),
+  judge: HeadingJudge = HeadingJudge.new(),
   row: (Size, Size)? = none,
-  reading: Size = 0,
+  alternative: Size = 0,
   cells: List<Span> = [],
   field: List<Label> = [],
   multiline: Set<Size> = Set(),
@@ -65,10 +58,9 @@ pub fn Columns.move_to(edit self, vocabulary: Vocabulary, text: [u8], at: Size) 
   var start = if @row is some((_, end)) { end + 1 } else { 0 }
   var size = @begin_row(text[start..])
 
-  // A row with a number is data, so it counts as full. To save time, it's only split if the next
-  // row has none.
+  // To save time, the judge is only shown a row with a number if the next row has none.
   if start + size <= at and @row is some((from, to)) {
-    for data in splits_of(text[from..to]) { @most_filled[data.format.outline()] = data.cells.size }
+    @judge.pass_line_with_number(text[from..to])
   }
 
   while start + size <= at {
@@ -80,7 +72,7 @@ pub fn Columns.move_to(edit self, vocabulary: Vocabulary, text: [u8], at: Size) 
   if edit @table is some(table) { table.is_at_subtitle = false }
   row = text[start..start + size]
   lined_up = @table?.line_up(row)
-  if lined_up is some(own) { @reading = own.reading }
+  if lined_up is some(own) { @alternative = own.alternative }
   cells = lined_up?.cells else []
   @cells = cells.map(cell => Span { start: start + cell.start, end: start + cell.end })
   @multiline = multiline_columns(row, cells)
@@ -107,7 +99,7 @@ fn Table.takes_row(self, row: [u8], from: Table?) -> Bool {
   if not @has_row(row) { return false }
   earlier = from else return true
   lined_up = earlier.line_up(row) else return true
-  separator = earlier.readings[lined_up.reading].format.separator
+  separator = earlier.alternatives[lined_up.alternative].format.separator
   not splits_of(row).any(split => split.format.separator == separator)
 }
 
@@ -147,10 +139,6 @@ fn field_labels(vocabulary: Vocabulary, text: [u8], cells: [Span], at: Size) -> 
   if at < first.end { [] } else { kinds_named(vocabulary, first.of(text)) }
 }
 
-fn kinds_named(vocabulary: Vocabulary, text: [u8]) -> List<Label> {
-  vocabulary.heading_labels(text).filter(label => label is :kind(_))
-}
-
 // Returns the cell that has the position last passed to `move_to`. There's none in a cell of
 // several lines, which may have lists and headings of its own.
 pub fn Columns.cell_at(self, at: Size) -> Cell? {
@@ -158,23 +146,23 @@ pub fn Columns.cell_at(self, at: Size) -> Cell? {
   column = @cells.partition_point(cell => cell.end <= at)
   Span { start, end } = try @cells.get(column)
   if @multiline.has(column) { return none }
-  reading = table.readings[@reading]
+  headings = table.alternatives[@alternative]
   Cell {
     column: column + 1,
     start,
     end,
-    heading: reading.headings[column],
+    heading: headings.labels[column],
     field: @field,
     kinds_in_doubt: table.kinds_in_doubt,
     column_count: @cells.size,
-    layout: reading.layout,
+    layout: headings.layout,
   }
 }
 
 fn Columns.pass_row(edit self, vocabulary: Vocabulary, row: [u8]) {
   if row.trim().is_empty() {
     (@table, @next_table) = (none, none)
-    @most_filled.clear()
+    @judge.pass_blank_line()
     return
   }
 
@@ -199,10 +187,10 @@ fn Columns.pass_row(edit self, vocabulary: Vocabulary, row: [u8]) {
 
     // A spreadsheet pads a subtitle so that it lines up. It adds to its column's heading.
     if lined_up is some(own)
-        and not table.readings[own.reading].is_title
+        and not table.alternatives[own.alternative].is_title
         and only_filled_column(row, own.cells) is some(column) {
       for kind in kinds {
-        table.readings[own.reading].headings[column].push_unique(kind)
+        table.alternatives[own.alternative].labels[column].push_unique(kind)
       }
 
       table.is_at_subtitle = true
@@ -210,16 +198,8 @@ fn Columns.pass_row(edit self, vocabulary: Vocabulary, row: [u8]) {
     }
   }
 
-  var readings = List<Reading>()
-  for split in splits_of(row) {
-    filled = filled_cells(row, split.cells).size
-    edit most = @most_filled.get_or_insert(split.format.outline(), 0)
-    readings.push(read_headings(vocabulary, row, split, is_fullest: filled > most))
-    most = max(most, filled)
-  }
-
-  if not readings.any(reading => reading.has_labels()) { return }
-  found = Table { heading_row: plain_line(row.trim()), readings }
+  alternatives = @judge.headings_in(vocabulary, row) else return
+  found = Table { heading_row: plain_line(row.trim()), alternatives }
   if @table is some(table) and not table.has_row(row) {
     @next_table = found
   } else {
@@ -230,7 +210,8 @@ fn Columns.pass_row(edit self, vocabulary: Vocabulary, row: [u8]) {
 // Whether the row may be new headings, even if it lines up. A subtitle may be another table's
 // title.
 fn Table.gives_way_to(self, line: [u8], row: Row) -> Bool {
-  @readings[row.reading].is_title or (@is_at_subtitle and not has_numeric_cell(line, row.cells))
+  @alternatives[row.alternative].is_title
+    or (@is_at_subtitle and not has_numeric_cell(line, row.cells))
 }
 
 fn only_filled_column(line: [u8], cells: [Span]) -> Size? {
@@ -242,7 +223,7 @@ fn only_filled_column(line: [u8], cells: [Span]) -> Size? {
 // the first would hide its numbers.
 fn Table.is_data_row(self, vocabulary: Vocabulary, line: [u8], row: Row) -> Bool {
   for column, cell in row.cells {
-    if not @readings[row.reading].headings[column].has(:harmless) { continue }
+    if not @alternatives[row.alternative].labels[column].has(:harmless) { continue }
     if not kinds_named(vocabulary, cell.of(line)).is_empty() { return false }
   }
 
@@ -251,42 +232,12 @@ fn Table.is_data_row(self, vocabulary: Vocabulary, line: [u8], row: Row) -> Bool
 
 fn Table.has_row(self, line: [u8]) -> Bool { @line_up(line) is not none }
 
-// A line isn't a row if it lines up with a reading in which the headings say nothing.
+// A line isn't a row if it lines up with headings that say nothing.
 fn Table.line_up(self, line: [u8]) -> Row? {
-  for index, reading in @readings {
-    cells = reading.format.cells_of(line) else continue
-    return if reading.has_labels() { Row { reading: index, cells } } else { none }
+  for index, headings in @alternatives {
+    cells = headings.format.cells_of(line) else continue
+    return if headings.has_labels() { Row { alternative: index, cells } } else { none }
   }
 
   none
-}
-
-fn Reading.has_labels(self) -> Bool { @headings.any(labels => not labels.is_empty()) }
-
-// A row `is_fullest` if it has more of its cells filled than each row above that it lines up with.
-fn read_headings(vocabulary: Vocabulary, line: [u8], split: Split, is_fullest: Bool) -> Reading {
-  Split { format, cells } = split
-  is_title = filled_cells(line, cells).size == 1
-
-  // A row that may be data isn't trusted to make a column harmless.
-  may_be_data = is_title or not is_fullest or has_numeric_cell(line, cells)
-  headings = cells.map(cell => {
-    vocabulary.heading_labels(cell.of(line))
-      .filter(label => label is not :harmless or not may_be_data)
-  })
-
-  var reading = Reading { format, headings, layout: "", is_title }
-  if reading.has_labels() {
-    reading.layout = cells.map(cell => words_of(cell.of(line)).join(" ")).join(",")
-  }
-
-  reading
-}
-
-fn has_numeric_cell(line: [u8], cells: [Span]) -> Bool {
-  cells.any(cell => is_numeric(cell.of(line)))
-}
-
-fn is_numeric(cell: [u8]) -> Bool {
-  cell.count(byte => byte.is_digit()) > cell.count(byte => byte.is_letter())
 }
