@@ -68,6 +68,26 @@ test "marks settle nothing between two kinds, and do between two shapes of one" 
   expect found_by(Rules.from_file(RulesFile { kinds: [both] }), text) == "046454286"
 }
 
+test "a kind with no check digit doesn't lose to another kind's right one" {
+  unchecked = KindEntry { name: "unchecked", shapes: ["@ ###"] }
+  checked = KindEntry { name: "checked", shapes: ["###-###-###"], check: :luhn }
+  rules = Rules.from_file(RulesFile { kinds: [unchecked, checked] })
+  expect found_by(rules, "P 046 454 286") == "P046"
+}
+
+test "but mixed marks with a right check digit win over a number that only fits such a kind" {
+  unchecked = KindEntry { name: "unchecked", shapes: ["###-###-###"] }
+  rules = Rules.from_file(RulesFile { kinds: [unchecked, KindEntry { ..unchecked, check: :luhn }] })
+  expect found_by(rules, "103 046-454-287") == "103046454"
+  expect found_by(rules, "102 046-454-287") == "046454287"
+}
+
+test "marks never rule out a number that has none" {
+  kind = KindEntry { name: "a", shapes: ["@########", "########-#"], check: :icao }
+  expect found_by(Rules.from_file(RulesFile { kinds: [kind] }), "P12345671-{each(0..10)}")
+    == "P12345671"
+}
+
 table Mark | text: Str {
   space    | " "
   dash     | "-"
