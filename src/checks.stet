@@ -18,8 +18,8 @@ type CheckCharacters = Text
 
 pub Check is Json
 
-// What a number's check digit says about it.
-pub type CheckResult = valid | invalid | no_rule
+// What a number's check digit says about it, from the worst up.
+pub type CheckResult = invalid | no_rule | valid
 
 // `number` has only digits and capital letters.
 pub fn check_number(check: Check?, number: [u8]) -> CheckResult {

@@ -1,5 +1,5 @@
 // Tells whether a number is only part of a code, such as a hash or a decimal fraction.
-import ./shapes { is_symbol }
+import ./shapes { Marks, is_symbol }
 
 const digits = ascii_set("0123456789")
 const hex_digits = ascii_set("0123456789abcdefABCDEF")
@@ -22,8 +22,10 @@ pub spec fn is_in_hex(text: [u8], start: Int, end: Int) -> Bool {
   }
 }
 
-pub fn begins_fraction(text: [u8], start: Size) -> Bool {
-  text[..start] is [.., '0'..='9', '.'] and text[start].is_digit()
+// Whether a number with these marks is what follows a decimal point. Nobody groups a fraction's
+// digits with dashes, so "1.046-454-286" is a list's item.
+pub fn begins_fraction(text: [u8], start: Size, marks: Marks) -> Bool {
+  text[..start] is [.., '0'..='9', '.'] and text[start].is_digit() and marks is not :same('-')
 }
 
 // Letters around a number, as in ID046454286, leave it a number. More digits may make it a code,

@@ -1,9 +1,10 @@
 // Goes through a text, and weighs each match by its check digit and its context.
+import ./candidates { Fit, Match }
 import ./checks { CheckResult }
 import ./codes { HexRun }
 import ./columns { Cell, Columns }
 import ./labels { Context, Label, context_of, reach_bytes }
-import ./matches { Fit, Match, next_match }
+import ./matches { next_match }
 import ./rules { Rules }
 import ./words { last_words }
 

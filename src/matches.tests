@@ -1,4 +1,5 @@
 import unicode
+import ./candidates { Fit }
 import ./decoding { normalize }
 import ./rules { KindEntry, Rules, RulesFile }
 import ./samples { office_rules }

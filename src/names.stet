@@ -2,8 +2,8 @@
 // because it's mistyped, lacks its letter or was never reached, so this hides whatever might be
 // one.
 import unicode
+import ./candidates { end_of_any_candidate }
 import ./decoding { ascii_lookalike }
-import ./matches { end_of_any_reading }
 import ./numbers { mask }
 import ./rules { Rules }
 import ./shapes { is_symbol }
@@ -15,7 +15,7 @@ pub fn printable_path(rules: Rules, path: Str) -> List<u8> {
   plain = plain_characters(path)
   var shown = hide_long_digits(plain)
   for start in 0..plain.size {
-    end = end_of_any_reading(rules, plain, start) else continue
+    end = end_of_any_candidate(rules, plain, start) else continue
     for edit byte in shown[start..end] {
       if is_symbol(byte) { byte = mask }
     }

@@ -10,7 +10,7 @@ test "whatever has a number's shape is hidden, even with a wrong check digit" {
 }
 
 // These have too few digits to be hidden for that alone.
-test "so is each of two readings that overlap" {
+test "so is each of two candidates that overlap" {
   kind = KindEntry { name: "a", shapes: ["@#-@#-@#"], check: each(none, :icao) }
   rules = Rules.from_file(RulesFile { kinds: [kind] })
   (first, second, third) = (each(" ", "-", ""), each(" ", "-", ""), each(" ", "-", ""))

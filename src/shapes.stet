@@ -90,13 +90,13 @@ pub fn Shape.end_of_match(self, text: [u8], start: Size) -> Size? {
 }
 
 // The spaces, dashes and dots that a number is written with. It has the `same` one in every gap of
-// its shape, or `mixed` ones, or else `few`: one that's missing from some gaps, or none at all.
-pub type Marks = same(u8) | few | mixed
+// its shape, or `mixed` ones. It has `few` if it has one mark, but not in every gap.
+pub type Marks = same(u8) | mixed | few | unmarked
 
 // `written` has this shape.
 pub fn Shape.marks_in(self, written: [u8]) -> Marks {
   mark_count = written.size - @positions.size
-  if mark_count == 0 { return :few }
+  if mark_count == 0 { return :unmarked }
   mark = written.first_where(byte => is_gap(byte)) else panic("it has marks")
   if written.count(byte => byte == mark) < mark_count { return :mixed }
   if mark_count == @gap_count { :same(mark) } else { :few }
