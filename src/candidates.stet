@@ -18,6 +18,8 @@ pub data Match {
   is_in_code: Bool,  // it's part of a hexadecimal code, such as a hash, or of a decimal fraction
 }
 
+pub fn Match.kinds(self) -> List<Size> { @fits.map(fit => fit.kind) }
+
 // The match's number is the one that its stretch of the text spells.
 pub spec fn Match.is_from(self, text: [u8]) -> Bool {
   @start <= @end <= text.size and @number == spelled_by(text[@start..@end])

@@ -3,10 +3,10 @@ import ./candidates { Fit, Match }
 import ./checks { CheckResult }
 import ./codes { HexRun }
 import ./columns { Cell, Columns }
-import ./labels { Context, Label, context_of, reach_bytes }
+import ./labeler { Labeled, Labeler }
+import ./labels { Context, Label, context_of }
 import ./matches { next_match }
 import ./rules { Rules }
-import ./words { last_words }
 
 // How strongly a sighting calls for a cleanup, from the weakest up. A number that's `set_aside`
 // looks like an identifier but is called something harmless. The finder doesn't know where a text
@@ -59,9 +59,9 @@ pub fn find_numbers<E>(rules: Rules, text: [u8], note: fn(Sighting) fails E) {
       and after next_match(_, _, _, _) returned some(found) { is_handled(text, found) }
   }
 
-  var columns = Columns.new(), labels = List<Label>(), is_remark = false, run = HexRun.new()
+  labeler = Labeler { vocabulary: rules.vocabulary, text }
+  var columns = Columns.new(), run = HexRun.new(), previous: Labeled? = none
   var next = next_match(rules, text, 0, edit run)
-  var previous_end: Size = 0, previous_kinds = List<Size>()
   while next.take() is some(found) {
     invariant after next_match(_, _, _, _) returned some(earlier) {
       next == earlier or is_handled(text, earlier)
@@ -70,33 +70,9 @@ pub fn find_numbers<E>(rules: Rules, text: [u8], note: fn(Sighting) fails E) {
     next = next_match(rules, text, found.end, edit run)
     columns.move_to(rules.vocabulary, text, found.start)
     cell = columns.cell_at(found.start)
-
-    before = text[..found.start]
-    kinds = kinds_of(found)
-    if cell is some(in_table) {
-      // Looking back past another number is limited, so that a cell full of them stays quick.
-      lead_start = max(in_table.start, min(previous_end, found.start - reach_bytes))
-      is_remark = (is_remark and previous_end > in_table.start)
-        or has_words(before[lead_start..])
-        or has_words(text[found.end..in_table.end].first_items(reach_bytes))
-      labels = cell_labels(rules, in_table, kinds, before, previous_end, lead_start, is_remark)
-    } else if previous_end == 0 or not continues_list(before[previous_end..]) {
-      labels = leading_labels(rules, before, previous_end)
-    } else if kinds != previous_kinds
-        or rules.vocabulary.last_stop(before, previous_end) is not none {
-      // A list of invoice numbers ends at a number of another shape, or with its sentence.
-      labels.retain(label => label is not :harmless)
-    }
-
-    // Later words can add nothing to a number that's already named as the only kind it fits.
-    is_settled = kinds.size == 1 and context_of(labels, kinds) is :named(_)
-    limit = cell?.end else text.size
-    after = if is_settled { [] } else { trailing_labels(rules, text[..limit], found, next) }
-    note_sightings(found, labels, after, cell, note)
-    (previous_end, previous_kinds) = (found.end, kinds)
-
-    // A list doesn't go on from a table's cell.
-    if cell is not none { labels.clear() }
+    labeled = labeler.label(found, cell, previous.take(), next)
+    note_sightings(found, labeled.before, labeled.after, cell, note)
+    previous = labeled
   }
 }
 
@@ -104,8 +80,6 @@ spec fn is_handled(text: [u8], found: Match) -> Bool {
   next_match(text: text, from: found.end) called
     and every fit in found.fits { weigh_as(fit, found) returned _ }
 }
-
-fn kinds_of(found: Match) -> List<Size> { found.fits.map(fit => fit.kind) }
 
 // A row of the table in README.md is known by the reason that it gives a right check digit.
 spec fn is_in_row(reason: Reason?, fit: Fit, row: Reason) -> Bool {
@@ -180,7 +154,7 @@ fn weigh_as(fit: Fit, found: Match, before: [Label], after: [Label]) -> Reason? 
   claim if result?.weight is some(:likely) { is_named and fit.check is not :invalid }
 
   // The last label has the most say, so a harmless word disputes a kind that's named afterwards.
-  context: Context = match context_of(after + before, kinds_of(found)) {
+  context: Context = match context_of(after + before, found.kinds()) {
     // A number that's named as one kind is only taken for another if a word after it says so.
     :named(kind) if kind != fit.kind => if after.has(:kind(fit.kind)) {
       :disputed
@@ -221,61 +195,5 @@ fn note_sightings<E>(
       column: cell?.column,
       layout,
     })
-  }
-}
-
-// A harmless heading only covers a cell without words, since remarks can go in any column. Where
-// the heading says nothing, the row is read as a sentence, which it may well be. `before` is all
-// the text up to the number, and the cell's own is read from `lead_start`.
-fn cell_labels(
-  rules: Rules,
-  cell: Cell,
-  kinds: [Size],
-  before: [u8],
-  previous_end: Size,
-  lead_start: Size,
-  is_remark: Bool,
-) -> List<Label> {
-  if cell.heading.is_empty() {
-    return rules.vocabulary.labels_before(before, line_start(before, previous_end))
-  }
-
-  may_be_harmless = not is_remark and not kinds.any(kind => cell.kinds_in_doubt.has(:kind(kind)))
-  var heading = cell.heading.filter(label => label is not :harmless or may_be_harmless)
-  if not cell.field.is_empty() { heading = cell.field + heading }
-  if is_remark { heading + rules.vocabulary.labels_before(before, lead_start) } else { heading }
-}
-
-// Numbers share a label while there's neither a word nor a blank line between them.
-fn continues_list(gap: [u8]) -> Bool { gap.count(byte => byte == '\n') <= 1 and not has_words(gap) }
-
-fn has_words(text: [u8]) -> Bool {
-  text.any(byte => byte.is_letter()) or (not text.is_ascii() and not last_words(text, 1).is_empty())
-}
-
-// Returns where the text's last line begins, or `from` if that's later.
-fn line_start(text: [u8], from: Size) -> Size { from + (text[from..].find_last('\n') else -1) + 1 }
-
-// `before` is all the text up to the number. With no words on its line, a number takes the line
-// above as its heading, unless that line has a number of its own.
-fn leading_labels(rules: Rules, before: [u8], previous_end: Size) -> List<Label> {
-  start = line_start(before, previous_end)
-  if start == previous_end or has_words(before[start..]) {
-    return rules.vocabulary.labels_before(before, start)
-  }
-
-  above = line_start(before[..start - 1], previous_end)
-  has_number = previous_end > 0 and above == previous_end
-  if has_number { [] } else { rules.vocabulary.labels_above(before, above) }
-}
-
-// `text` ends where the number's cell does, if it's in one. Looking stops there, at the end of the
-// line, or at the next number.
-fn trailing_labels(rules: Rules, text: [u8], found: Match, next: Match?) -> List<Label> {
-  (same_line, _) = text[found.end..min(next?.start else text.size, text.size)].cut('\n')
-  if next is some(later) and later.start == found.end + same_line.size {
-    rules.vocabulary.labels_after(same_line, kinds_of(later))
-  } else {
-    rules.vocabulary.labels_after(same_line)
   }
 }
