@@ -3,16 +3,8 @@ import io
 import tasks
 import ./locations { Stop }
 
-// `numbers` limits memory: it counts each distinct number once for each location that has it. So
-// does `places`, but running out of those doesn't end the survey. It's none without --where.
-pub data Budget {
-  bytes: Size,
-  file_bytes: Size,
-  entries: Size,
-  numbers: Size,
-  time: Duration,
-  places: Size? = none,
-}
+// `numbers` limits memory: it counts each distinct number once for each location that has it.
+pub data Budget { bytes: Size, file_bytes: Size, entries: Size, numbers: Size, time: Duration }
 
 pub unique type Meter {
   pub readonly budget: Budget,

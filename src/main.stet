@@ -11,6 +11,7 @@ import ./endings { Endings }
 import ./finder
 import ./names { printable_message }
 import ./numbers { Numbers }
+import ./places { Places }
 import ./report { Addition, Unit, spares_ending, states_verdict, with_additions, write_report }
 import ./rules { Rules, RulesFile }
 import ./walk { has_weighed_numbers, survey_folders }
@@ -44,6 +45,11 @@ claim before Meter.start(budget) {
 // The survey leaves out what the command line says.
 claim before survey_folders(skip: skip) {
   last Options.endings returned given and identical(skip, given)
+}
+
+// It keeps places if the command line asks for them, and up to the limit that it gives.
+claim before survey_folders(places: places) {
+  last Options.places returned given and identical(places, given)
 }
 
 // Of the surveyed files, only those that are given to Folder.open are opened. The others here open
@@ -105,10 +111,6 @@ fn Options.budget(self) -> Budget {
     parse_size(@max_bytes) == result.bytes and parse_size(@max_file_bytes) == result.file_bytes
   }
 
-  claim if succeeds {
-    result.places == if @shows_places { @max_places } else { none }
-  }
-
   Budget {
     bytes: parse_size(@max_bytes)
       else fail cli.invalid("survey", "--max-bytes must be a size, such as 500M"),
@@ -117,8 +119,13 @@ fn Options.budget(self) -> Budget {
     entries: @max_entries,
     numbers: @max_numbers,
     time: @max_time,
-    places: if @shows_places { @max_places } else { none },
   }
+}
+
+fn Options.places(self) -> Places? {
+  claim result?.limit == if @shows_places { @max_places } else { none }
+
+  if @shows_places { Places.new(@max_places) } else { none }
 }
 
 fn Options.endings(self) -> Endings? {
@@ -220,6 +227,7 @@ fn main() -> u8 {
   options = cli.read<Options>("survey") catch e { return refuse_command_line(e) }
   budget = options.budget() catch e { return refuse_command_line(e) }
   skip = options.endings() catch e { return refuse_command_line(e) }
+  places = options.places()
   rules = load_rules() catch e { return refuse("{e}") }
   roots = options.folders.map(folder => folder.path())
 
@@ -227,7 +235,7 @@ fn main() -> u8 {
   (survey, _) = sockets.until_signal(
     [:int, :term, :hup],
     time_to_stop,
-    () => survey_folders(roots, rules, budget, skip),
+    () => survey_folders(roots, rules, budget, skip, places),
   ) catch e {
     return refuse("{e}")
   }

@@ -105,11 +105,13 @@ spec fn leaves_out_only(skip: Endings?) -> Bool {
   }
 }
 
+// With --where, `places` is where to keep them. Running out of those doesn't end the survey.
 pub fn survey_folders(
   roots: [Path],
   rules: Rules,
   budget: Budget,
   skip: Endings? = none,
+  take places: Places? = none,
 ) -> Survey {
   // The locations are those of all the visits, with each folder's merged into one.
   claim if succeeds {
@@ -149,7 +151,7 @@ pub fn survey_folders(
     approvals: Approvals.look_up(rules),
     meter: Meter.start(budget),
     skip,
-    places: budget.places.map(limit => Places.new(limit)),
+    places,
   }
 
   var folders = List<(Path, Metadata)>()

@@ -203,7 +203,7 @@ test "an approved folder has to exist" {
 // Gives the spots that were kept for a path, and whether any there weren't.
 fn spots_in(path: Str, roots: [Path] = ["top"], limit: Size = 1000) -> (List<Spot>, Bool) {
   for folder in ["cases", "staff"] { write("top/{folder}/empty", "") }
-  survey = survey_folders(roots, rules_with_approvals(), Budget { ..ample, places: limit })
+  survey = survey_folders(roots, rules_with_approvals(), ample, places: Places.new(limit))
   places = survey.places else panic("they were asked for")
   location = survey.locations.first_where(each => each.path == path) else panic("it wasn't reached")
   (places.kept_in(location).map(place => place.spot), places.has_unkept_in(location))
