@@ -24,17 +24,26 @@ pub fn looks_like_text(head: [u8]) -> Bool {
   not head.starts_with(pdf_header) and decode(head).find_in(binary_bytes) is none
 }
 
+// Says whether a text file may have a number that doesn't show in `text`, which is its bytes
+// decoded.
+pub fn may_hide_numbers(bytes: [u8], text: [u8]) -> Bool {
+  if has_encoded_parts(text) or may_be_pdf(bytes) { return true }
+  order = utf16_order(bytes) else return false
+  has_plain_digits(bytes) or is_out_of_step(bytes, order)
+}
+
 // Says whether a text file may be a PDF with something before its header, and not just a note about
 // one. A shell may have turned all of it into UTF-16.
-pub fn may_be_pdf(bytes: [u8]) -> Bool {
+fn may_be_pdf(bytes: [u8]) -> Bool {
   if bytes.first_items(max_pdf_offset + pdf_header.size).contains(pdf_header) { return true }
-  units = utf16_units(bytes.first_items(max_pdf_offset + 2 * pdf_header.size)) else return false
+  order = utf16_order(bytes) else return false
+  units = utf16_units(bytes.first_items(max_pdf_offset + 2 * pdf_header.size), order)
   Text.from_utf16(units).contains(pdf_header)
 }
 
 // Says whether decoded text has parts in which a number wouldn't be seen, such as the attachments
 // of a saved e-mail.
-pub fn has_encoded_parts(text: [u8]) -> Bool {
+fn has_encoded_parts(text: [u8]) -> Bool {
   if text.find_in(binary_bytes) is not none { return true }
   for line in text.split('\n') {
     (header, value) = line.cut(':')
@@ -50,8 +59,7 @@ pub fn has_encoded_parts(text: [u8]) -> Bool {
 
 // Says whether a UTF-16 file has a number in plain text too, which decoding would garble. That
 // happens when one program adds to a file that another began.
-pub fn has_mixed_encodings(bytes: [u8]) -> Bool {
-  if bytes is not [0xff, 0xfe, ..] | [0xfe, 0xff, ..] { return false }
+fn has_plain_digits(bytes: [u8]) -> Bool {
   var digits = 0
   for byte in bytes {
     if byte.is_digit() { digits += 1 } else if byte is not ' ' | '-' | '.' { digits = 0 }
@@ -63,8 +71,8 @@ pub fn has_mixed_encodings(bytes: [u8]) -> Bool {
 
 // Says whether part of a UTF-16 file is out of step: shifted by a byte, or in the other byte order.
 // Such a part mostly reads as Chinese, so this goes by what no intact text has.
-pub fn is_out_of_step(bytes: [u8]) -> Bool {
-  units = utf16_units(bytes) else return false
+fn is_out_of_step(bytes: [u8], order: ByteOrder) -> Bool {
+  units = utf16_units(bytes, order)
   bytes.size % 2 == 1 or any at in 0..units.size {
     // With their bytes swapped, a byte-order mark, an LF and a 1 aren't characters. The last
     // pattern is a CRLF whose LF has run into the next byte.
@@ -74,15 +82,25 @@ pub fn is_out_of_step(bytes: [u8]) -> Bool {
 
 // Reads UTF-16 if there's a byte-order mark, and otherwise UTF-8. Returns UTF-8 with LF line ends.
 pub fn decode(bytes: [u8]) -> List<u8> {
-  text = utf16_units(bytes).map(units => Text.from_utf16(units)) else return normalize(bytes)
-  normalize(text)
+  order = utf16_order(bytes) else return normalize(bytes)
+  normalize(Text.from_utf16(utf16_units(bytes, order)))
 }
 
-fn utf16_units(bytes: [u8]) -> List<u16>? {
+type ByteOrder = little_endian | big_endian
+
+// A file is only UTF-16 if it begins with a byte-order mark.
+fn utf16_order(bytes: [u8]) -> ByteOrder? {
   match bytes {
-    [0xff, 0xfe, ..] => bytes.chunks(2).filter_map(pair => pair.le16(0))
-    [0xfe, 0xff, ..] => bytes.chunks(2).filter_map(pair => pair.be16(0))
+    [0xff, 0xfe, ..] => :little_endian
+    [0xfe, 0xff, ..] => :big_endian
     else => none
+  }
+}
+
+fn utf16_units(bytes: [u8], order: ByteOrder) -> List<u16> {
+  match order {
+    :little_endian => bytes.chunks(2).filter_map(pair => pair.le16(0))
+    :big_endian => bytes.chunks(2).filter_map(pair => pair.be16(0))
   }
 }
 

@@ -3,9 +3,7 @@ import file_details
 import io
 import unix { Metadata }
 import ./budget { Meter }
-import ./decoding {
-  decode, has_encoded_parts, has_mixed_encodings, is_out_of_step, looks_like_text, may_be_pdf,
-}
+import ./decoding { decode, looks_like_text, may_hide_numbers }
 import ./locations { Gap }
 import ./shapes { is_symbol }
 
@@ -30,11 +28,7 @@ pub fn read_text(file: io.File, edit meter: Meter) -> Contents {
 
   var text = decode(bytes)
   if gap is none {
-    is_partly_hidden = has_encoded_parts(text)
-      or has_mixed_encodings(bytes)
-      or is_out_of_step(bytes)
-      or may_be_pdf(bytes)
-    return Contents { gap: if is_partly_hidden { :encoded_parts } else { none }, text }
+    return Contents { gap: if may_hide_numbers(bytes, text) { :encoded_parts } else { none }, text }
   }
 
   // What's at the cut may be only the beginning of a longer number.
