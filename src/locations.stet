@@ -35,7 +35,8 @@ pub fn Gap.of_failure(reason: FsError) -> Gap {
 pub data Finding { kind: Size, weight: Weight }
 
 // A folder's findings are the numbers in its name. `layout` is that of the first table in which a
-// file has a number. `gap` has no default, so that nothing counts as checked by omission.
+// file has a likely number, of those that are wide enough to have one. `gap` has no default, so
+// that nothing counts as checked by omission.
 pub data Location {
   path: Text,
   is_folder: Bool,
