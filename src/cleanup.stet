@@ -78,13 +78,6 @@ pub fn cleanup_list(locations: [Location]) -> List<Item> {
   // Those with the most distinct numbers come first.
   claim every rank in 1..result.size { result[rank - 1].numbers.size >= result[rank].numbers.size }
 
-  // No location with a stray number is left out.
-  claim every index, location in locations {
-    if has_stray_number(location) {
-      any item in result { item.location == index }
-    }
-  }
-
   // Nobody is sent to remove a number that isn't there, or that's where it belongs.
   claim every item in result {
     item.location < locations.size and item.numbers.size > 0 and every number, _ in item.numbers {
@@ -101,7 +94,7 @@ pub fn cleanup_list(locations: [Location]) -> List<Item> {
     }
   }
 
-  // A location is listed even if all that it has is a confirmed one.
+  // Each location with a stray number is listed, even if all that it has is a confirmed one.
   claim every index, location in locations {
     every number, _ in location.findings {
       if is_stray(locations, location, number) {
