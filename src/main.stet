@@ -12,7 +12,9 @@ import ./finder
 import ./names { printable_message }
 import ./numbers { Numbers }
 import ./places { Places }
-import ./report { Addition, Unit, spares_ending, states_verdict, with_additions, write_report }
+import ./report {
+  Addition, Unit, hide_numbers, spares_ending, states_verdict, with_additions, write_report,
+}
 import ./rules { Rules, RulesFile }
 import ./walk { has_weighed_numbers, survey_folders }
 
@@ -169,13 +171,6 @@ fn print_report(text: Str, additions: [Addition], numbers: Numbers) {
   }
 
   io.write_stdout(shown)
-}
-
-fn hide_numbers(text: [u8], numbers: Numbers) -> List<u8> {
-  claim not numbers.appear_in(result) and numbers.is_masking_of(result, text)
-  claim if result.ends_with("clean\n") { text.ends_with("clean\n") }
-
-  numbers.hide_in(text)
 }
 
 // A message may quote a path, and so a number.

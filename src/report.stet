@@ -6,7 +6,7 @@ import ./cleanup {
 import ./exports { group_by_export }
 import ./locations { Gap, Location }
 import ./names { plain_characters, printable_path }
-import ./numbers { NumberId }
+import ./numbers { NumberId, Numbers }
 import ./places { Places }
 import ./rows { location_rows }
 import ./rules { Rules }
@@ -69,14 +69,6 @@ pub fn write_report(survey: Survey, rules: Rules, unit: Unit) -> Report {
   Report { text: sections.filter(section => not section.is_empty()).join("\n"), additions, verdict }
 }
 
-// This many bytes at the end of a report tell whether it's clean.
-const ending_size = "clean\n".size
-
-pub spec fn spares_ending(additions: [Addition], text: [u8]) -> Bool {
-  text.size >= ending_size
-    and every addition in additions { addition.at <= text.size - ending_size }
-}
-
 pub fn with_additions(text: [u8], additions: [Addition]) -> List<u8> {
   claim if spares_ending(additions, text) { result.ends_with(text[text.size - ending_size..]) }
 
@@ -89,6 +81,24 @@ pub fn with_additions(text: [u8], additions: [Addition]) -> List<u8> {
 
   whole.extend(text[from..])
   whole
+}
+
+// The next three are only here for main's proof that a report can't end in "clean" unless the
+// survey is. `spares_ending` says that no row goes into the last `ending_size` bytes.
+// `hide_numbers` is just `hide_in` with a claim that masking can't spell the word there, and the
+// proof fails without it.
+const ending_size = "clean\n".size
+
+pub spec fn spares_ending(additions: [Addition], text: [u8]) -> Bool {
+  text.size >= ending_size
+    and every addition in additions { addition.at <= text.size - ending_size }
+}
+
+pub fn hide_numbers(text: [u8], numbers: Numbers) -> List<u8> {
+  claim not numbers.appear_in(result) and numbers.is_masking_of(result, text)
+  claim if result.ends_with("clean\n") { text.ends_with("clean\n") }
+
+  numbers.hide_in(text)
 }
 
 fn counted(count: Int, noun: Str) -> Text {
