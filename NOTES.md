@@ -48,15 +48,19 @@
 - A location is a file, or a folder with a number in its name. It has the numbers of all the names
   that it's reached by, including a link's on the command line. Likely numbers break ties between
   locations.
-- Each hard link is a location of its own, since each has to be removed. Folders are known by device
-  and inode, so one that's reached twice is surveyed once.
+- Each hard link is a location of its own, since each has to be removed. A folder that's reached
+  twice is surveyed once, and spelled as it was first reached, taking the command line from the
+  left.
 - The name of a link on the command line has the approvals of the folder that it leads to. So if
   `share/P12345671` is a link into an approved folder, `share/*` is clean, though `share` isn't.
-- A path on the command line is read without any `/./` in it, so the last name of `a/./` is `a`. One
-  that isn't a folder is listed as not checked, whatever its ending, and its name isn't searched.
+- The last name of a folder on the command line is searched, unless it's `.` or `..`, but the names
+  above it aren't. Its path is read without any `/./` in it, so the last name of `a/./` is `a`. A
+  path that isn't a folder is listed as not checked, whatever its ending, and its name isn't
+  searched.
 - These are listed as not checked: symbolic links, pipes, sockets, devices, other file systems that
   weren't named, and files and folders that change while being read. So is a folder over 500 levels
   deep, even if it's named and surveyed as well.
+- When `--max-time` runs out, what has been read is still searched and reported.
 - A second Ctrl-C ends the survey with no report, and so does a search that's still going a minute
   after the first.
 
@@ -65,22 +69,46 @@
   needs a byte-order mark, and bytes that aren't UTF-8 are read as Latin-1. Digits of any script
   count, and a full-width space is a space.
 - Saved mail is searched as it stands, and is listed as partly read if a part declares any encoding
-  but 7bit, 8bit or binary. So is a file with `%PDF-` near its start, even in intact UTF-16.
+  but 7bit, 8bit or binary. So is a file in which `%PDF-` begins later in the first 1,024 bytes,
+  since it may be a PDF or a note about one.
+- A UTF-16 file is partly read if it has a run of four digits in plain text, or is out of step. The
+  signs of that are an odd count of bytes, or a byte-order mark, a line break or a 1 with its two
+  bytes the wrong way round.
 - A number can't begin or end inside a run of digits or a word. A letter outside ASCII ends a word
   here, unless it's an accented one between two plain letters.
-- A number is in a code only if more digits are joined to it, so abc046454286 isn't. Its own gaps
-  don't end the code, and a run that's padded with `<<`, as on a passport, isn't one.
+- A number is in a hexadecimal code if more digits are joined to it, and the whole run of letters
+  and digits, the number included, has no letter after F. So abc046454286 and P12345671v2 aren't.
+  Its own gaps don't end the code, and a run that's padded with `<<`, as on a passport, isn't one.
+- Where two candidates of one kind overlap, one with the same mark in every gap wins over one with
+  mixed marks, unless only the mixed one has a right check digit. If its own check digit is right,
+  it also wins over one that runs into it by another mark, and has only spaces or leaves some gaps
+  empty, as in `103 100 046-454-286` and `103103 046-454-286`.
+- In any other overlap, the winner is the candidate that's outside a code, then the one whose check
+  digit isn't wrong, then the one with no more digits joined to it, then the first, and then the
+  longest. A printed name hides every candidate.
 
 ### Words
-- A phrase is in reach if its nearest word is. Where one phrase begins inside another, the earlier
-  one counts, and the later one only if it's a kind's and is longer.
-- A semicolon, a bar, a tab, `!`, `?` or a dot before a space splits a phrase as a comma does. A
-  phrase that's split still counts if that hides no kind's word, as in "ref. no.".
+- Words count in the same way in sentences, in a table's remarks, and in the names of files and
+  folders. Only their letters count. A kind's word says nothing about a number without its shape.
+- A phrase is in reach if its nearest word is. The longest phrase wins, so "passport fee" can be
+  harmless. Where one begins inside another, the earlier one counts, and the later one only if it's
+  a kind's and is longer.
+- A comma splits a phrase, so "passport, fee" names a passport. So do a semicolon, a bar, a tab,
+  `!`, `?` and a dot before a space. A round or square bracket, a colon and a dash with a space on
+  each side split one too, but don't shorten a word's reach. A phrase that's split still counts if
+  that hides no kind's word, as in "ref. no.".
 - A harmless word doesn't reach past a comma, a digit or 128 bytes, though it does past an Arabic or
-  an ideographic comma. A full stop only ends a sentence directly after its word, and the last word
-  of "InvoiceNo." is "No".
+  an ideographic comma. Nor does it pass the end of a sentence, or a closing or empty tag whose name
+  has a harmless word, as `</phone>` does. Those two stop the line above a list too, but not a
+  column's heading.
+- A sentence ends at `!`, `?` or a full stop directly after a word of four or more letters, where a
+  space or the line's end follows. The last word of "InvoiceNo." is "No".
 - Going forward, a kind's word stops at the next number, but outside a table a label carries on down
   a list of numbers.
+- Looking after a number stops at the end of its line or cell, or at the next number. A kind's word
+  between two numbers belongs to the later one alone if that one is in reach and has the kind's
+  shape, even with a wrong check digit. Otherwise it reaches back to the earlier one, as a word at
+  the end of a cell always does.
 - A kind's word between a harmless word and the number makes it likely, as in "invoice for passport
   P12345671", and a second one after the number doesn't undo that.
 - A number that fits two kinds is taken for the one that's named nearest before it, or else nearest
@@ -97,10 +125,10 @@
 - A full-width comma, semicolon or bar separates cells, in the headings too, unless the row lines up
   without it. Either way it stops a harmless word and splits a phrase.
 - A cell that begins with a quote may run over several lines, which are read as ordinary text.
-- In a column with a label, a kind's word in the cell also passes other numbers, for up to 128
-  bytes. A word at the end of a cell always reaches back to the number in its own cell.
-- A row with just two filled cells may be a form's field, so a kind's word in the first reaches the
-  second even under a harmless heading.
+- Under a heading that has one of the rules' words, only that and the cell's own words count, and
+  there a kind's word also passes other numbers, for up to 128 bytes. But a row with just two filled
+  cells may be a form's field, so a kind's word in the first reaches the second under a harmless
+  heading.
 - A row can't make a column harmless if it has a date or an amount, has only one cell filled, or
   lines up with a row above that has a number or as many cells filled.
 - A line with only one cell filled may be a title, so headings below it take its place. Inside a
@@ -112,24 +140,38 @@
   file's first such table with a likely number. A number that's in a hundred larger files may not
   count as shared. Stray files are only compared with each other, and not with approved ones.
 - In a printed path, whatever has a number's shape is masked, and so are six or more digits that
-  aren't a date. A count or a date is masked if it happens to spell a matched number.
+  aren't a date. A count, a date or a row's line numbers are masked if they happen to spell a
+  matched number.
 
 ### `--where`
-- A row that begins with a bar has its first text in column 2. A place in a name has no line or
-  column, even if the name has a line break.
-- Rows whose first places share a line come in the order of those places on the line.
-- A location has the same rows with `--by folder` as without. So a number that's set aside in a
-  folder's name has no row just because it's possible in one of the folder's files.
+- A place is each occurrence of a number that counts for the location, repeats included, unless it's
+  ignored or its kind is approved there. It's a place for each kind that it's weighed as, and its
+  reason is how it was weighed where it stands, whatever other files say.
+- Places with the same column, kind and reason share a row. After 20 lines or ranges, the rest are
+  counted. Rows whose first places share a line come in the order of those places on the line.
+- Lines count from 1, and end at LF, CRLF or a lone CR. A place in a name has no line or column,
+  even if the name has a line break.
+- Columns count from 1, empty cells included, so a row that begins with a bar has its first text in
+  column 2. One is only given in a table whose headings have one of the rules' words, and not for a
+  cell of several lines.
+- With `--by folder`, an entry has the folder's own rows, and then each of its files that would be
+  listed without that option. A location has the same rows either way. So a number that's set aside
+  in a folder's name has no row just because it's possible in one of the folder's files.
 - With `--by folder`, a folder itself says `there may be more`, before its files, if it's listed as
   not checked in full or an occurrence in its name wasn't kept, even if its name has no row. A
   file's gap only shows under that file, so a skipped or left-out file with no counted number has no
   row.
-- An occurrence uses one of `--max-places` for each kind that it's weighed as, and none if it's
-  ignored or approved, so that one never brings on `there may be more`. One in a folder's name is
-  paid for once, however often the folder is reached.
-- `--max-places 0` is refused even without `--where`.
+- Each occurrence that could become a place uses one of `--max-places`, in the order found, even if
+  it's set aside and never counts. One that's ignored or approved uses none, and never brings on
+  `there may be more`. One in a folder's name is paid for once, however often the folder is reached.
+- Without `--where`, `--max-places` does nothing, but 0 is still refused.
 
 ### `--skip`
+- An ending is ASCII letters and digits, with single dots between them, and may have one leading
+  dot, which means nothing. Anything else, such as `*.jpg`, is refused.
+- A file that's left out uses none of `--max-bytes` and one of `--max-entries`. It isn't listed or
+  counted as not checked in full, but counts once on the summary's line "Files left out by --skip",
+  unless it's in an approved folder that's left unread.
 - Endings are compared with a name as it's spelled, so `--skip jpg` leaves out `.jpg`, but not a
   name that ends in full-width letters or an invisible character.
 - A name that can't be looked up is listed as not checked whatever its ending, since it may be a
