@@ -5,6 +5,8 @@ import ./columns { Cell }
 import ./labels { Label, Vocabulary, context_of, reach_bytes }
 import ./words { last_words }
 
+const ascii_letters = ascii_set_where(byte => byte.is_letter())
+
 // Where a number stands. A remark is a table's cell with words in it.
 type Setting = running_text | plain_cell | remark
 
@@ -126,7 +128,8 @@ fn Labeler.trailing_labels(self, found: Match, cell: Cell?, next: Match?) -> Lis
 }
 
 fn has_words(text: [u8]) -> Bool {
-  text.any(byte => byte.is_letter()) or (not text.is_ascii() and not last_words(text, 1).is_empty())
+  text.find_in(ascii_letters) is not none
+    or (not text.is_ascii() and not last_words(text, 1).is_empty())
 }
 
 // Returns where the text's last line begins, or `from` if that's later.
